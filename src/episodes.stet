@@ -8,7 +8,7 @@ pub data Stall {
   to: Time,
   // The wait began some time after this sample, and no later than `from`.
   last_working: Time? = none,
-} where from < to
+} where (last_working else -1) < from < to
 
 pub data Episode { span: Span, stalls: List<Stall> }
 
