@@ -1,0 +1,83 @@
+// Turns a program's open paths into the storage locations that they lie in.
+//
+// Mount numbers and paths differ between bind mounts and between mount namespaces, and many
+// services have a namespace of their own. So a location is named by its device and its place on
+// that device.
+
+// `root` is the folder of the device that appears at `point`. It's "/" except in a bind mount.
+pub data Mount { id: Int, device: Text, root: Text, point: Text, kind: Text, source: Text }
+
+pub data OpenPath { path: Text, mount: Int, is_folder: Bool = false }
+
+// What a program had open at one moment, and the mounts that those paths are on.
+pub data Listing { paths: List<OpenPath>, mounts: List<Mount> }
+
+// No mount table lists a mount after `umount -l`, but its holders still share its number.
+pub type FileSystem = device(Text) | unlisted_mount(Int)
+
+// `folder` starts at the file system's own root. With none, this is the file system as a whole.
+pub data Location { file_system: FileSystem, folder: Text? = none }
+
+const kernel_file_systems: List<Text> = [
+  "binfmt_misc", "bpf", "cgroup", "cgroup2", "configfs", "debugfs", "devpts", "devtmpfs", "fusectl",
+  "mqueue", "nsfs", "proc", "securityfs", "selinuxfs", "sysfs", "tracefs",
+]
+
+// A container's /dev is a plain tmpfs.
+fn Mount.is_storage(self) -> Bool { not kernel_file_systems.has(@kind) and @point != "/dev" }
+
+// Returns "" for the folder itself, a text such as "/a/b" for a path below it, and otherwise none.
+pub fn path_within(folder: Str, path: Str) -> Str? {
+  rest = try path.trim_suffix("/").strip_prefix(folder.trim_suffix("/"))
+  if rest.is_empty() or rest.starts_with("/") { rest } else { none }
+}
+
+// The folder above this one, and at the top, the file system.
+pub fn Location.parent(self) -> Location? {
+  (above, name) = (try @folder).cut_last('/')
+  Location { ..self, folder: if above.is_empty() or name is none { none } else { above } }
+}
+
+// Returns the folder that holds the path, or none if it isn't in storage.
+fn Listing.innermost(self, open: OpenPath) -> Location? {
+  var file_system = FileSystem.unlisted_mount(open.mount)
+  var path: Text = open.path.trim_suffix("/")
+  if @mounts.first_where(mount => mount.id == open.mount) is some(mount) {
+    if not mount.is_storage() { return none }
+    file_system = :device(mount.device)
+
+    // A path that a program in a chroot sees may say nothing about where on the mount it is.
+    below = path_within(mount.point, open.path) else return Location { file_system }
+    path = mount.root.trim_suffix("/") + below
+  }
+
+  if path.is_empty() { return Location { file_system } }
+  itself = Location { file_system, folder: path }
+  if open.is_folder { itself } else { itself.parent() }
+}
+
+// Holding a path holds each folder above it on its own file system, and that file system.
+pub fn Listing.locations(self) -> Set<Location> {
+  var held = Set<Location>()
+  for open in @paths {
+    var next = @innermost(open)
+    while next is some(location) and held.add(location) { next = location.parent() }
+  }
+
+  held
+}
+
+// Returns the mount that shows most of the file system, among those that show the location.
+pub fn Location.widest_mount(self, mounts: [Mount]) -> Mount? {
+  mounts
+    .filter(mount => @file_system == :device(mount.device))
+    .filter(mount => @folder is not some(folder) or path_within(mount.root, folder) is not none)
+    .min_by(mount => (mount.root.size, mount.id))
+}
+
+// The path that a person would use for the location, if any of these mounts shows it.
+pub fn Location.visible_path(self, mounts: [Mount]) -> Text? {
+  mount = try @widest_mount(mounts)
+  below = try path_within(mount.root, @folder else mount.root)
+  if below.is_empty() { mount.point } else { mount.point.trim_suffix("/") + below }
+}

@@ -1,0 +1,56 @@
+fn mount(id: Int, device: Str, root: Str, point: Str, kind: Str = "ext4") -> Mount {
+  Mount { id, device, root, point, kind, source: "disk" }
+}
+
+const table_of_mounts: List<Mount> = [
+  mount(1, "8:1", "/", "/"),
+  mount(2, "8:2", "/", "/srv"),
+  mount(3, "8:2", "/aid/forms", "/home/ann/forms"),
+  mount(4, "0:5", "/", "/proc", "proc"),
+  mount(5, "0:6", "/", "/dev", "tmpfs"),
+]
+
+fn held(path: Str, mount_id: Int, is_folder: Bool = false) -> Text {
+  listing = Listing {
+    paths: [OpenPath { path, mount: mount_id, is_folder }],
+    mounts: table_of_mounts,
+  }
+
+  listing.locations().map(each => each.folder else "{each.file_system}").join(" ")
+}
+
+test "a file holds the folders above it, as far as the top of its own file system" {
+  expect held("/var/log/mail.log", 1) == `/var/log /var device("8:1")`
+  expect held("/srv/aid/list.db", 2) == `/aid device("8:2")`
+  expect held("/srv/list.db", 2) == `device("8:2")`
+}
+
+test "an open folder holds itself too" {
+  expect held("/srv/aid", 2, true) == `/aid device("8:2")`
+  expect held("/srv", 2, true) == `device("8:2")`
+  expect held("/", 1, true) == `device("8:1")`
+}
+
+test "a folder is the same location through a bind mount" {
+  expect held("/home/ann/forms/a.pdf", 3) == held("/srv/aid/forms/a.pdf", 2)
+}
+
+test "the kernel's own file systems aren't storage" {
+  expect held("/proc/meminfo", 4) == "" and held("/dev/null", 5) == ""
+}
+
+test "a path that can't be placed still holds what's known of it" {
+  expect held("/aid/list.db", 9) == "/aid unlisted_mount(9)"
+  expect held("/srv2/aid/list.db", 2) == `device("8:2")`
+}
+
+fn shown(folder: Text?, mounts: [Mount]) -> Text? {
+  Location { file_system: :device("8:2"), folder }.visible_path(mounts)
+}
+
+test "a location is shown through the widest mount that reaches it" {
+  expect shown("/aid/forms", table_of_mounts) == "/srv/aid/forms"
+  expect shown(none, table_of_mounts) == "/srv"
+  expect shown("/aid/forms/old", table_of_mounts[2..]) == "/home/ann/forms/old"
+  expect shown("/aid", table_of_mounts[2..]) is none
+}
