@@ -9,3 +9,9 @@ pub fn Span.length(self) -> Int { @to - @from }
 
 // Spans that only touch don't overlap.
 pub fn Span.overlaps(self, other: Span) -> Bool { @from < other.to and other.from < @to }
+
+// Returns those that overlap `window`, of spans that are in order and don't overlap each other.
+pub fn overlapping(spans: [Span], window: Span) -> [Span] {
+  rest = spans[spans.partition_point(span => span.to <= window.from)..]
+  rest[..rest.partition_point(span => span.from < window.to)]
+}

@@ -1,0 +1,61 @@
+// Each character is a tenth of a second: "." is working, "D" is waiting and " " has no sample.
+fn timeline_of(samples: Str) -> Timeline {
+  var timeline = Timeline.new(1, Thresholds { min_stall: 500, max_gap: 350 })
+  for tick, sample in samples.bytes {
+    if sample == '.' { timeline.add_working(tick * 100) }
+    if sample == 'D' { timeline.add_waiting(tick * 100) }
+  }
+
+  timeline
+}
+
+fn stalls_of(samples: Str) -> Text {
+  timeline_of(samples).stalls.map(stall => "{stall.from}-{stall.to}").join(" ")
+}
+
+test "a wait is a stall once it has been seen to last long enough" {
+  expect stalls_of(".DDDDD.DDDDD.") == ""
+  expect stalls_of(".DDDDDD.DDDDDDDD") == "100-600 800-1500"
+}
+
+test "two missed samples are bridged, and three end the stall" {
+  expect stalls_of("DDD  DDD") == "0-700"
+  expect stalls_of("DDDDDD   DDDDDD") == "0-500 900-1400"
+  expect timeline_of("DDDDDD   DDDDDD").sampled == 1000
+}
+
+test "a stall remembers when the program was last seen working" {
+  expect timeline_of("DDDDDD..     DDDDDD").stalls.map(stall => stall.last_working) == [none, 700]
+}
+
+fn is_healthy(samples: Str) -> Bool {
+  timeline_of(samples).kept_working(Span { from: 0, to: (samples.size - 1) * 100 })
+}
+
+test "a program that does ordinary input and output keeps working" {
+  expect is_healthy("....................")
+  expect is_healthy(".D..DD.D.D..DD.D..D.")
+  expect is_healthy("  ................. ")
+}
+
+test "a program that may have stalled unseen isn't healthy" {
+  expect not is_healthy("                    ")
+  expect not is_healthy("........    ........")
+  expect not is_healthy("......DD  ..........")
+  expect not is_healthy("..........          ")
+  expect not is_healthy("..DDD.")
+}
+
+table Sample | mark: Str {
+  working    | "."
+  waiting    | "D"
+  missed     | " "
+}
+
+type RunLength = Int where 1 <= it <= 12
+
+test "nobody is healthy who wasn't seen working for half a second" (runs: [(Sample, RunLength)]) {
+  samples = "." + runs.map(((sample, length)) => sample.mark.repeat(length)).join("") + "."
+  if samples.replace("D", " ").contains("    ") { expect not is_healthy(samples) }
+  if not samples.replace("D", " ").contains("   ") { expect is_healthy(samples) }
+}
