@@ -1,0 +1,41 @@
+import json
+import ./recording { Sight }
+
+fn new_history() -> History {
+  header = Header { began: Moment.epoch(), every_ms: 100, files_every_ms: 500, pids: [7] }
+  History.new(header, 200)
+}
+
+fn History.add_line(edit self, line: Str) { @add(json.decode<Event>(line)) }
+
+test "a listing may arrive after later samples" {
+  var history = new_history()
+  history.add_line(`{"at":0,"pid":7,"saw":{"name":"mail"}}`)
+  for at in [0, 100, 200] { history.add(Event { at, pid: 7, saw: :waiting }) }
+  history.add_line(
+    `{"at":5,"pid":7,"saw":{"files":{"paths":[{"path":"/a/b","mount":3}],"mounts":[]}}}`
+  )
+
+  program = history.programs.get(7) else panic("it's in the header")
+  expect program.name == "mail" and program.timeline.stalls.size == 1
+  expect program.holdings.by_location().size == 2 and history.length == 200
+}
+
+test "events that no sampler would write are refused" {
+  var history = new_history()
+  history.add_line(`{"at":9,"pid":7,"saw":"working"}`)
+  expect history.add_line(`{"at":9,"pid":7,"saw":"waiting"}`) fails Inconsistency.out_of_order
+  expect history.add_line(`{"at":9,"pid":8,"saw":"working"}`) fails Inconsistency.unknown_pid
+  expect history.add_line(
+    `{"at":9,"pid":7,"saw":"same_files"}`
+  ) fails Inconsistency.nothing_to_repeat
+}
+
+test "no run of events makes it panic" (events: [(recording.ClockTime, Sight)], in_order: Bool) {
+  var history = new_history(), arriving = copy events
+  if in_order { arriving.sort_by(event => event.0) }
+  for (at, saw) in arriving {
+    history.add(Event { at, pid: 7, saw }) catch _ { continue }
+    expect history.length >= at
+  }
+}

@@ -1,0 +1,30 @@
+// A recording is lines of JSON: a Header, and then Events. Samplers write the same Events.
+import json { Json }
+import ./locations { Listing }
+
+pub type Pid = Int where 1 <= it <= 4_194_304  // Linux's PID_MAX_LIMIT.
+
+// The system's clock counts nanoseconds in an Int, which is good for 292 years.
+pub const clock_range_ms = Int.max_value() / 1_000_000
+
+pub type ClockTime = Int where 0 <= it <= clock_range_ms
+pub type Period = Int where 1 <= it <= clock_range_ms
+
+pub data Header { began: Moment, every_ms: Period, files_every_ms: Period, pids: List<Pid> }
+
+// `at` is in milliseconds since the recording began.
+pub data Event { at: ClockTime, pid: Pid, saw: Sight }
+
+pub type Sight =
+  | name(Text)
+  | working
+  | waiting
+  | state_unreadable(Text)
+  | exit
+  | files(Listing)
+  | same_files
+  | files_unreadable(Text)
+  | end_of_recording
+
+pub Header is Json
+pub Event is Json
