@@ -42,6 +42,10 @@ pub fn History.new(header: Header, min_stall: Milliseconds) -> History {
   History { header, programs }
 }
 
+pub fn History.program(self, pid: Pid) -> read Program {
+  @programs.get(pid) else panic("only a watched program is asked for")
+}
+
 // Each sampler's events come in order, but those of different samplers may be mixed in any way.
 pub fn History.add(edit self, event: Event) {
   edit program = @programs.get(event.pid) else fail Inconsistency.unknown_pid

@@ -1,0 +1,105 @@
+// Counts the victims and the healthy programs that held each location in each episode.
+import ./freezes { Freeze }
+import ./history { History }
+import ./locations { Location }
+import ./ranking { Evidence, Share, Tally }
+import ./spans { Span }
+
+type Side = victim | healthy
+
+// The programs that an episode compares, which are those whose open paths are known.
+pub data Headcount { victims: Size = 0, healthy: Size = 0 }
+
+// `evidence` has the locations that a victim held, with a tally for each episode in which any of
+// the compared programs did.
+pub data Comparison { headcounts: List<Headcount>, evidence: List<Evidence> }
+
+// The time at which a program's open paths count toward an episode. A victim is judged by what it
+// held while it was stalled, since what it opens after it recovers can't be the cause.
+data Window { episode: Int, side: Side, span: Span }
+
+pub fn gather(history: History, episodes: [Freeze]) -> Comparison {
+  windows = windows_by_program(history, episodes)
+  var headcounts = List.filled(episodes.size, Headcount {})
+  for _, of_program in windows {
+    for window in of_program {
+      match window.side {
+        :victim => headcounts[window.episode].victims += 1
+        :healthy => headcounts[window.episode].healthy += 1
+      }
+    }
+  }
+
+  var tallies = Map<Location, Map<Int, Tally>>()
+  for pid, of_program in windows {
+    for location, held in history.program(pid).holdings.by_location() {
+      for window in windows_during(of_program, held) {
+        edit by_episode = tallies.get_or_insert(location, Map())
+        edit tally =
+          by_episode.get_or_insert(window.episode, headcounts[window.episode].blank_tally())
+        match window.side {
+          :victim => tally.victims.holding += 1
+          :healthy => tally.healthy.holding += 1
+        }
+      }
+    }
+  }
+
+  Comparison { headcounts, evidence: worth_ranking(tallies) }
+}
+
+fn Headcount.blank_tally(self) -> Tally {
+  Tally { victims: Share { of: @victims }, healthy: Share { of: @healthy } }
+}
+
+fn windows_by_program(history: History, episodes: [Freeze]) -> Map<Int, List<Window>> {
+  var windows = Map<Int, List<Window>>()
+  for episode, freeze in episodes {
+    for victim in freeze.victims {
+      windows.get_or_insert(victim.pid, [])
+        .push(Window { episode, side: :victim, span: victim.span })
+    }
+
+    for pid in freeze.healthy {
+      windows.get_or_insert(pid, []).push(Window { episode, side: :healthy, span: freeze.span })
+    }
+  }
+
+  for pid, edit of_program in windows {
+    of_program.retain(window => history.program(pid).holdings.are_known(window.span))
+  }
+
+  windows
+}
+
+// Returns each window that overlaps any of the spans, once. Both lists are in order of time.
+fn windows_during(windows: [Window], held: [Span]) -> List<Window> {
+  var found = List<Window>(), next = 0
+  for span in held {
+    next += windows[next..].partition_point(window => window.span.to <= span.from)
+    while next < windows.size and windows[next].span.overlaps(span) {
+      found.push(windows[next])
+      next += 1
+    }
+  }
+
+  found
+}
+
+// Leaves out what no victim held, and each folder that only repeats the tallies of one inside it.
+fn worth_ranking(tallies: Map<Location, Map<Int, Tally>>) -> List<Evidence> {
+  var repeats = Set<Location>()
+  for location, by_episode in tallies {
+    parent = location.parent() else continue
+    if parent.folder is not none and tallies.get(parent) == by_episode { repeats.add(parent) }
+  }
+
+  var kept = List<Evidence>()
+  for location, by_episode in tallies {
+    if not repeats.has(location) and by_episode.any((_, tally) => tally.victims.holding > 0) {
+      kept.push(Evidence { location, tallies: by_episode.values() })
+    }
+  }
+
+  kept
+}
