@@ -1,0 +1,181 @@
+// Writes the report: the ranked locations, each episode, and then each program.
+import printf
+import time
+import unicode
+import ./evidence { Headcount }
+import ./freezes { Freeze }
+import ./history { History, Program, max_gap }
+import ./locations { Location, Mount }
+import ./ranking { Suspect }
+
+pub data Options { min_victims: Size, top: Size }
+
+pub fn write(history: History, options: Options) -> Text {
+  all = freezes.find(history)
+  episodes = all.filter(freeze => freeze.victims.size >= options.min_victims)
+
+  var summary = "Watched {history.programs.size.with_noun("program")} for {seconds(history.length)}"
+  summary += " from {clock_time(history, 0)}, and found {episodes.size.with_noun("episode")}.\n"
+  if episodes.size < all.size {
+    summary += "Left out {(all.size - episodes.size).with_noun("freeze")}"
+    summary += " of fewer than {options.min_victims} programs (see --min-victims).\n"
+  }
+
+  var sections: List<Text> = [summary]
+  if not episodes.is_empty() {
+    sections.append(location_sections(history, episodes, options.top))
+  }
+
+  for index, freeze in episodes { sections.push(episode_section(history, index + 1, freeze)) }
+  sections.push(program_section(history))
+  sections.join("\n")
+}
+
+fn location_sections(history: History, episodes: [Freeze], top: Size) -> List<Text> {
+  comparison = evidence.gather(history, episodes)
+  headcounts = comparison.headcounts
+  suspects = ranking.rank(comparison.evidence)
+  separating = suspects.count(suspect => suspect.score > 0)
+  pairs = headcounts.sum(count => count.victims * count.healthy)
+  mounts = history.mounts.keys()
+
+  var sections = List<Text>()
+  if separating > 0 {
+    sections.push(
+      top_table(
+        "Locations that separate the victims from the healthy programs",
+        ["score", "episodes", "victims", "healthy"],
+        suspects[..separating],
+        top,
+        suspect => separating_row(suspect, pairs, episodes.size, mounts),
+      )
+    )
+  } else if pairs > 0 {
+    sections.push("No location separates the victims from the healthy programs.\n")
+  } else {
+    sections.push(
+      "No episode had both a victim and a healthy program whose files could be compared.\n"
+    )
+  }
+
+  if separating < suspects.size {
+    sections.push(
+      top_table(
+        "Locations that victims held, but that don't set them apart",
+        ["victims", "healthy"],
+        suspects[separating..],
+        top,
+        suspect => other_row(suspect, headcounts, mounts),
+      )
+    )
+  }
+
+  sections
+}
+
+// Its counts cover only the episodes that the location separates.
+fn separating_row(suspect: Suspect, pairs: Int, episodes: Int, mounts: [Mount]) -> List<Text> {
+  tallies = suspect.evidence.tallies.filter(tally => tally.pairs_separated() > 0)
+  percent = suspect.score * 100 / pairs
+  [
+    if percent == 0 { "<1%" } else { "{percent}%" },
+    "{tallies.size} of {episodes}",
+    "{tallies.sum(each => each.victims.holding)} of {tallies.sum(each => each.victims.of)}",
+    "{tallies.sum(each => each.healthy.holding)} of {tallies.sum(each => each.healthy.of)}",
+    location_name(suspect.evidence.location, mounts),
+  ]
+}
+
+fn other_row(suspect: Suspect, headcounts: [Headcount], mounts: [Mount]) -> List<Text> {
+  tallies = suspect.evidence.tallies
+  [
+    "{tallies.sum(each => each.victims.holding)} of {headcounts.sum(count => count.victims)}",
+    "{tallies.sum(each => each.healthy.holding)} of {headcounts.sum(count => count.healthy)}",
+    location_name(suspect.evidence.location, mounts),
+  ]
+}
+
+fn top_table(
+  title: Str,
+  figures: List<Text>,
+  suspects: [Suspect],
+  top: Size,
+  row: fn(Suspect) -> List<Text>,
+) -> Text {
+  var rows: List<List<Text>> = [figures + ["location"]]
+  for suspect in suspects.first_items(top) { rows.push(row(suspect)) }
+  var text = titled_table(title, rows, figures.map(_ => unicode.Align.right))
+  if suspects.size > top { text += "  and {suspects.size - top} more (see --top)\n" }
+  text
+}
+
+fn location_name(location: Location, mounts: [Mount]) -> Text {
+  kind = if location.folder is none { "file system" } else { "folder" }
+  if location.widest_mount(mounts) is some(mount) and location.visible_path(mounts) is some(path) {
+    return "{kind} {path} ({mount.kind} {mount.source}, mount {mount.id})"
+  }
+
+  place = if location.folder is some(folder) { "folder {folder}" } else { "file system" }
+  match location.file_system {
+    :device(device) => "{place} of device {device}"
+    :unlisted_mount(id) => "{place} of unlisted mount {id}"
+  }
+}
+
+fn episode_section(history: History, number: Int, freeze: Freeze) -> Text {
+  rows = freeze.victims.map(victim => victim_row(history, victim, freeze))
+  title = "Episode {number} at {clock_time(history, freeze.span.from)}, for {seconds(freeze.span.length())}"
+  titled_table(title, rows, [:left, :right])
+    + name_line(history, "kept working", freeze.healthy)
+    + name_line(history, "couldn't tell", freeze.unsure)
+}
+
+fn victim_row(history: History, victim: freezes.Victim, freeze: Freeze) -> List<Text> {
+  [
+    victim.role.label,
+    "+{seconds(victim.span.from - freeze.span.from)}",
+    program_name(history.program(victim.pid)),
+    "stalled for {seconds(victim.stalled)}",
+  ]
+}
+
+fn name_line(history: History, label: Str, pids: [Int]) -> Text {
+  if pids.is_empty() { return "" }
+  "  {label}: {pids.map(pid => program_name(history.program(pid))).join(", ")}\n"
+}
+
+fn program_section(history: History) -> Text {
+  titled_table("Programs", history.programs.map((_, program) => program_row(history, program)), [])
+}
+
+fn program_row(history: History, program: Program) -> List<Text> {
+  stalls = program.timeline.stalls
+  var facts: List<Text> = [stalls.size.with_noun("stall")]
+  if not stalls.is_empty() {
+    facts[0] += ", {seconds(stalls.sum(stall => stall.to - stall.from))} in all"
+  }
+
+  unsampled = (program.exited else history.length) - program.timeline.sampled
+  if unsampled > max_gap(history.header.every_ms) {
+    facts.push("not sampled for {seconds(unsampled)}")
+  }
+
+  if program.exited is some(at) { facts.push("exited after {seconds(at)}") }
+  facts.extend(program.problems)
+  [program_name(program), facts.join("; ")]
+}
+
+// A program chooses its own name, which may have escape codes in it.
+fn program_name(program: Program) -> Text {
+  "{printf.replace_control_chars(program.name)} ({program.pid})"
+}
+
+fn titled_table(title: Str, rows: [List<Text>], alignments: [unicode.Align]) -> Text {
+  "{title}\n" + unicode.format_table(rows, alignments).lines().map(line => "  {line}\n").join("")
+}
+
+fn seconds(ms: Int) -> Text { "{(F64(ms) / 1000.0).to_fixed(2)}s" }
+
+fn clock_time(history: History, at: Int) -> Text {
+  time.format_ms(history.header.began + Duration.from_ms(at))
+}

@@ -1,0 +1,89 @@
+import ./sketches { Sketch, history_of, sketch }
+
+fn report_of(sketches: [Sketch], min_victims: Size = 2, top: Size = 10) -> Text {
+  write(history_of(sketches), Options { min_victims, top })
+}
+
+test "a whole report" {
+  report = report_of([
+    sketch("intake", "..DDDDDD.....DDDD...", "/nas/aid/cases/a.db /var/log/intake"),
+    sketch("payroll", "....DDDD.....DDD....", "/nas/aid/pay/b.db /var/log/payroll"),
+    sketch("backup", "....................", "/nas/old/c.tar /var/log/backup"),
+    sketch("mail", "...      .........x", "/var/log/mail"),
+  ])
+  expect report == """
+    Watched 4 programs for 1.90s from 2027-01-08T09:20:00.000Z, and found 2 episodes.
+
+    Locations that separate the victims from the healthy programs
+      score  episodes  victims  healthy  location
+       100%    2 of 2   4 of 4   0 of 3  folder /nas/aid (nfs4 depot:/share, mount 45)
+        50%    2 of 2   2 of 4   0 of 3  folder /nas/aid/cases (nfs4 depot:/share, mount 45)
+        50%    2 of 2   2 of 4   0 of 3  folder /nas/aid/pay (nfs4 depot:/share, mount 45)
+        33%    1 of 2   2 of 2   1 of 2  file system /nas (nfs4 depot:/share, mount 45)
+
+    Locations that victims held, but that don't set them apart
+      victims  healthy  location
+       4 of 4   3 of 3  folder /var/log (ext4 /dev/sda1, mount 21)
+       4 of 4   3 of 3  file system / (ext4 /dev/sda1, mount 21)
+
+    Episode 1 at 2027-01-08T09:20:00.200Z, for 0.50s
+      first     +0.00s  intake (1)   stalled for 0.50s
+      followed  +0.20s  payroll (2)  stalled for 0.30s
+      kept working: backup (3)
+      couldn't tell: mail (4)
+
+    Episode 2 at 2027-01-08T09:20:01.300Z, for 0.30s
+      maybe first  +0.00s  intake (1)   stalled for 0.30s
+      maybe first  +0.00s  payroll (2)  stalled for 0.20s
+      kept working: backup (3), mail (4)
+
+    Programs
+      intake (1)   2 stalls, 0.80s in all
+      payroll (2)  2 stalls, 0.50s in all
+      backup (3)   0 stalls
+      mail (4)     0 stalls; not sampled for 0.80s; exited after 1.80s
+
+    """
+}
+
+test "a program that stalls alone is only ranked on request" {
+  sketches = [sketch("a", "DDDD", "/nas/x"), sketch("b", "....", "/x")]
+  expect report_of(sketches)
+    .contains("found 0 episodes.\nLeft out 1 freeze of fewer than 2 programs")
+  expect not report_of(sketches).contains("/nas")
+  expect report_of(sketches, min_victims: 1)
+    .contains("100%    1 of 1   1 of 1   0 of 1  file system /nas")
+}
+
+test "it says so when nothing separates them, and when there's nobody to compare with" {
+  victims: List<Sketch> = [sketch("a", "DDDD", "/nas/x"), sketch("b", "DDDD", "/nas/y")]
+  expect report_of(victims + [sketch("c", "....", "/nas/z")]).contains("No location separates")
+
+  blind = report_of(victims + [sketch("c", "....", none)])
+  expect blind.contains("No episode had both")
+    and blind.contains("2 of 2   0 of 0  file system /nas")
+  expect blind.contains("c (3)  0 stalls; couldn't list its files: access is denied")
+}
+
+test "a long list is cut short, and says so" {
+  sketches = [
+    sketch("a", "DDDD", "/a/x /b/x /c/x"),
+    sketch("b", "DDDD", "/a/x"),
+    sketch("c", "....", "/x"),
+  ]
+  expect report_of(sketches, top: 1).contains("folder /a (ext4 /dev/sda1, mount 21)\n  and 2 more")
+}
+
+test "no name or path can send codes to the terminal" {
+  clear = "\u{1b}[2J"
+  report =
+    report_of([sketch(clear, "DDDD", "/{clear}/x"), sketch("b", "DDDD"), sketch(clear, "....")])
+  expect report.contains("[2J") and not report.contains("\u{1b}")
+}
+
+test "a location that no known mount shows is named by its device or its mount" {
+  expect location_name(Location { file_system: :device("8:2"), folder: "/aid" }, [])
+    == "folder /aid of device 8:2"
+  expect location_name(Location { file_system: :unlisted_mount(9) }, [])
+    == "file system of unlisted mount 9"
+}
