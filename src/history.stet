@@ -54,11 +54,11 @@ pub fn History.add(edit self, event: Event) {
     :name(name) => program.name = name
     :working => {
       check_order(program.timeline.last_sample, at)
-      program.timeline.add_working(at)
+      program.timeline.add_sample(at, [])
     }
-    :waiting => {
+    :waiting(threads) => {
       check_order(program.timeline.last_sample, at)
-      program.timeline.add_waiting(at)
+      program.timeline.add_sample(at, threads)
     }
     :files(listing) => {
       check_order(program.holdings.last_listing, at)

@@ -11,7 +11,7 @@ fn History.add_line(edit self, line: Str) { @add(json.decode<Event>(line)) }
 test "a listing may arrive after later samples" {
   var history = new_history()
   history.add_line(`{"at":0,"pid":7,"saw":{"name":"mail"}}`)
-  for at in [0, 100, 200] { history.add(Event { at, pid: 7, saw: :waiting }) }
+  for at in [0, 100, 200] { history.add(Event { at, pid: 7, saw: :waiting([7]) }) }
   history.add_line(
     `{"at":5,"pid":7,"saw":{"files":{"paths":[{"path":"/a/b","mount":3}],"mounts":[]}}}`
   )
@@ -24,7 +24,7 @@ test "a listing may arrive after later samples" {
 test "events that no sampler would write are refused" {
   var history = new_history()
   history.add_line(`{"at":9,"pid":7,"saw":"working"}`)
-  expect history.add_line(`{"at":9,"pid":7,"saw":"waiting"}`) fails Inconsistency.out_of_order
+  expect history.add_line(`{"at":9,"pid":7,"saw":{"waiting":[7]}}`) fails Inconsistency.out_of_order
   expect history.add_line(`{"at":9,"pid":8,"saw":"working"}`) fails Inconsistency.unknown_pid
   expect history.add_line(
     `{"at":9,"pid":7,"saw":"same_files"}`

@@ -18,7 +18,7 @@ pub data Event { at: ClockTime, pid: Pid, saw: Sight }
 pub type Sight =
   | name(Text)
   | working
-  | waiting
+  | waiting(threads: List<Int>)
   | state_unreadable(Text)
   | exit
   | files(Listing)

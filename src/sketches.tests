@@ -36,7 +36,7 @@ pub fn events_of(sketches: [Sketch]) -> List<Event> {
     for tick, sample in program.samples.bytes {
       at = tick * 100
       if sample == '.' { events.push(Event { at, pid, saw: :working }) }
-      if sample == 'D' { events.push(Event { at, pid, saw: :waiting }) }
+      if sample == 'D' { events.push(Event { at, pid, saw: :waiting([pid]) }) }
       if sample == 'x' { events.push(Event { at, pid, saw: :exit }) }
 
       files: Sight = match program.paths {

@@ -12,9 +12,6 @@ pub data Thresholds {
   max_gap: Milliseconds,
 }
 
-// A run of samples that all showed an uninterruptible wait.
-data Wait { from: Time, is_stall: Bool = false }
-
 pub type Timeline {
   pid: Int,
   thresholds: Thresholds,
@@ -23,16 +20,38 @@ pub type Timeline {
   // The time that the samples account for, which leaves out the gaps.
   pub readonly sampled: Int = 0,
   working: List<Span> = [],
-  wait: Wait? = none,
+  waiting_since: Map<Int, Time> = Map(),
 }
 
 pub fn Timeline.new(pid: Int, thresholds: Thresholds) -> Timeline { Timeline { pid, thresholds } }
 
-pub fn Timeline.add_working(edit self, at: Time) {
+// `waiting` has the threads that were in an uninterruptible wait.
+pub fn Timeline.add_sample(edit self, at: Time, waiting: [Int]) {
   require at > (@last_sample else -1)
 
-  @advance(at)
-  @wait = none
+  if @last_sample is some(last) and at - last <= @thresholds.max_gap {
+    @sampled += at - last
+    if @have_taken_turns(last, waiting) { @mark_working(last) }
+    @waiting_since.retain((thread, _) => waiting.has(thread))
+  } else {
+    @waiting_since.clear()
+  }
+
+  @last_sample = at
+  for thread in waiting { _ = @waiting_since.get_or_insert(thread, at) }
+  match @waiting_since.values().min() {
+    none => @mark_working(at)
+    some(since) => if at - since >= @thresholds.min_stall { @mark_stalled(since, at) }
+  }
+}
+
+// A busy database always has some thread waiting. It's working so long as the threads change.
+fn Timeline.have_taken_turns(self, last: Time, waiting: [Int]) -> Bool {
+  not waiting.is_empty()
+    and @waiting_since.all((thread, since) => since == last and not waiting.has(thread))
+}
+
+fn Timeline.mark_working(edit self, at: Time) {
   if edit @working.last() is some(stretch) and at - stretch.to <= @thresholds.max_gap {
     stretch.to = at
   } else {
@@ -40,29 +59,12 @@ pub fn Timeline.add_working(edit self, at: Time) {
   }
 }
 
-pub fn Timeline.add_waiting(edit self, at: Time) {
-  require at > (@last_sample else -1)
-
-  @advance(at)
-  var wait = @wait else Wait { from: at }
-  if wait.is_stall {
-    @stalls[@stalls.size - 1].to = at
-  } else if at - wait.from >= @thresholds.min_stall {
-    @stalls.push(Stall { pid: @pid, from: wait.from, to: at, last_working: @working.last()?.to })
-    wait.is_stall = true
-  }
-
-  @wait = wait
-}
-
-fn Timeline.advance(edit self, at: Time) {
-  if @last_sample is some(last) and at - last <= @thresholds.max_gap {
-    @sampled += at - last
+fn Timeline.mark_stalled(edit self, from: Time, to: Time) {
+  if edit @stalls.last() is some(stall) and from <= stall.to {
+    stall.to = to
   } else {
-    @wait = none
+    @stalls.push(Stall { pid: @pid, from, to, last_working: @working.last()?.to })
   }
-
-  @last_sample = at
 }
 
 // Whether it was seen working for most of the span, with too little left over to hide a stall.

@@ -1,9 +1,10 @@
-// Each character is a tenth of a second: "." is working, "D" is waiting and " " has no sample.
+// Each character is a tenth of a second: "." is working, a letter is a thread that's waiting, and "
+// " has no sample.
 fn timeline_of(samples: Str) -> Timeline {
   var timeline = Timeline.new(1, Thresholds { min_stall: 500, max_gap: 350 })
   for tick, sample in samples.bytes {
-    if sample == '.' { timeline.add_working(tick * 100) }
-    if sample == 'D' { timeline.add_waiting(tick * 100) }
+    if sample == '.' { timeline.add_sample(tick * 100, []) }
+    if sample.is_letter() { timeline.add_sample(tick * 100, [Int(sample)]) }
   }
 
   timeline
@@ -28,6 +29,13 @@ test "a stall remembers when the program was last seen working" {
   expect timeline_of("DDDDDD..     DDDDDD").stalls.map(stall => stall.last_working) == [none, 700]
 }
 
+test "the overlapping waits of two threads are one stall" {
+  var timeline = timeline_of("aaaaaa")
+  timeline.add_sample(600, [Int('a'), 2])
+  for at in 700..=1200 by 100 { timeline.add_sample(at, [2]) }
+  expect timeline.stalls == [Stall { pid: 1, from: 0, to: 1200 }]
+}
+
 fn is_healthy(samples: Str) -> Bool {
   timeline_of(samples).kept_working(Span { from: 0, to: (samples.size - 1) * 100 })
 }
@@ -36,6 +44,12 @@ test "a program that does ordinary input and output keeps working" {
   expect is_healthy("....................")
   expect is_healthy(".D..DD.D.D..DD.D..D.")
   expect is_healthy("  ................. ")
+}
+
+test "threads that take turns at short waits are working" {
+  expect stalls_of("abcabbcabcaabc") == "" and is_healthy("abcabbcabcaabc")
+  expect timeline_of("abcdddddd").stalls
+    == [Stall { pid: 1, from: 300, to: 800, last_working: 200 }]
 }
 
 test "a program that may have stalled unseen isn't healthy" {
