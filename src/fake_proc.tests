@@ -1,4 +1,12 @@
-// The text of files in /proc, for tests on a fake disk.
+// The files and links of /proc, for tests on a fake disk.
+import ./links { LinkError, Links }
+
+// The share was mounted by an automounter, whose own mount it hides.
+pub const mountinfo = """
+  21 1 8:1 / / rw - ext4 /dev/sda1 rw
+  44 21 0:51 / /nas rw - autofs systemd-1 rw
+  45 44 0:52 / /nas rw - nfs4 depot:/share rw
+  """
 
 pub fn stat_text(
   state: Str,
@@ -9,4 +17,19 @@ pub fn stat_text(
   exit_signal: Int = 17,
 ) -> Text {
   "1 ({name}) {state} 1 1 1 0 -1 {flags}{" 0".repeat(10)} {threads} 0 {start_time}{" 0".repeat(15)} {exit_signal} 0\n"
+}
+
+// Its keys are such as "7/fd/3" and "7/cwd".
+pub shared type FakeLinks { pub targets: Map<Text, Text> = Map() }
+
+pub FakeLinks is Links {
+  fn descriptor(self, pid: Int, _thread: Int, number: Int) -> List<u8> fails LinkError {
+    (@targets.get("{pid}/fd/{number}") else fail LinkError.gone).bytes
+  }
+
+  fn working_folder(self, pid: Int, _thread: Int) -> List<u8> fails LinkError {
+    (@targets.get("{pid}/cwd") else "/").bytes
+  }
+
+  fn folder_flag(self) -> Int { 0x10000 }
 }

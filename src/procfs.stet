@@ -2,6 +2,9 @@
 //
 // It leaves alone cmdline, environ and maps, which wait for a lock that a stalled process may hold.
 import io
+import unix
+import ./links { LinkError, Links }
+import ./locations { Listing, Mount, OpenPath, path_within }
 import ./proc_text { Stat }
 import ./recording { Pid }
 
@@ -32,6 +35,75 @@ pub fn Target.state(self) -> State? {
   }
 
   State { name: main.name, waiting }
+}
+
+// Returns none if the process, or the thread that was being read, ended meanwhile.
+pub fn Target.open_paths(self) -> Listing? {
+  thread = try @threads(try @main_thread()).first_where(each => @has_files(each))
+  listing = list_paths(@pid, thread) catch e {
+    if @has_files(thread) { fail e }
+    return none
+  }
+
+  if @has_files(thread) { listing } else { none }
+}
+
+// A thread lets go of its files as it exits, and would then seem to hold nothing.
+fn Target.has_files(self, thread: Int) -> Bool {
+  read_stat(@pid, thread) is some(stat) and not stat.is_dead and not stat.is_exiting
+}
+
+fn list_paths(pid: Int, thread: Int) -> Listing {
+  var found = Set<OpenPath>()
+  for number in numbers_in("/proc/{pid}/task/{thread}/fd") {
+    open = read_descriptor(pid, thread, number) catch LinkError.gone { none }
+    if open is some(path) { found.add(path) }
+  }
+
+  mounts = read_mounts(pid, thread)
+  if working_folder(pid, thread, mounts) is some(folder) { found.add(folder) }
+  paths = found.keys()
+  Listing { paths, mounts: mounts_of(paths, mounts) }
+}
+
+fn read_descriptor(pid: Int, thread: Int, number: Int) -> OpenPath? {
+  target = Links.descriptor(pid, thread, number)
+  path = try proc_text.linked_path(target)
+  text = try read_unless_gone("/proc/{pid}/task/{thread}/fdinfo/{number}")
+  info = proc_text.parse_fdinfo(text)
+    else fail Unreadable { reason: "fdinfo isn't in a known format" }
+
+  // If the number has just been reused, the path is one file's and the mount may be another's.
+  if Links.descriptor(pid, thread, number) != target { return none }
+  OpenPath { path, mount: info.mount, is_folder: (info.flags & Links.folder_flag()) != 0 }
+}
+
+// /proc gives no mount number for it, so it's taken to be on the deepest mount above it.
+fn working_folder(pid: Int, thread: Int, mounts: [Mount]) -> OpenPath? {
+  path = try proc_text.linked_path(Links.working_folder(pid, thread))
+  above = mounts.filter(mount => path_within(mount.point, path) is not none)
+
+  // Of two mounts at one point, the later hides the earlier.
+  mount = try above.sorted_by(each => each.point.size).last()?.id
+  OpenPath { path, mount, is_folder: true }
+}
+
+// A process's own table leaves out the mount around its chroot, and that of a file which it was
+// handed from another namespace. This program's table usually has those.
+fn mounts_of(paths: [OpenPath], theirs: [Mount]) -> List<Mount> {
+  used = Set.of(paths.map(path => path.mount))
+  var mounts = theirs.filter(mount => used.has(mount.id))
+  missing = used.difference(Set.of(mounts.map(mount => mount.id)))
+  if not missing.is_empty() {
+    mounts.append(read_mounts(Process.pid(), Process.pid()).filter(mount => missing.has(mount.id)))
+  }
+
+  mounts
+}
+
+fn read_mounts(pid: Int, thread: Int) -> List<Mount> {
+  proc_text.parse_mountinfo(io.read("/proc/{pid}/task/{thread}/mountinfo"))
+    else fail Unreadable { reason: "mountinfo isn't in a known format" }
 }
 
 // The main thread may be dead while the others work on.

@@ -1,0 +1,12 @@
+// Reads the links in /proc that name a thread's open paths, which std has no call for. links.c
+// answers the port, with readlink(2), which gives a link's text and never visits its target.
+
+pub type LinkError = gone | other(message: Text)
+
+pub port Links {
+  descriptor(pid: Int, thread: Int, number: Int) readonly -> List<u8> fails LinkError
+  working_folder(pid: Int, thread: Int) readonly -> List<u8> fails LinkError
+
+  // O_DIRECTORY, which differs between processors.
+  folder_flag() readonly -> Int
+}
