@@ -2,13 +2,16 @@
 import cli
 import io
 import system
-import ./recording
+import ./recording { ClockTime, Period, Pid }
 import ./replay
 import ./report
+import ./sampler { Reading, Sampler }
+import ./stopwatch { Stopwatch }
 
 // Finds the folder or file system that programs which freeze together have in common.
 type Stalls =
   | report(Reporting)  // report on a recording, read from standard input
+  | sample(Sample)     // only for this program's own use
 
 data Reporting {
   min_stall: Length = 500ms,  // how long a wait has to last to be a stall
@@ -16,7 +19,10 @@ data Reporting {
   top: Count = 10,            // how many locations to show in each list
 }
 
+data Sample { pid: Pid, reading: Reading, period: Period, origin: ClockTime }
+
 Stalls is cli.Cli
+Sample is cli.Cli { reading as "--reading" }
 Reporting is cli.Cli
 
 type Count = Size where it >= 1
@@ -41,9 +47,20 @@ fn report_on_input(reporting: Reporting) -> u8 {
   0
 }
 
+fn run_sampler(sample: Sample) -> u8 {
+  Sample { pid, reading, period, origin } = sample
+  if origin > stopwatch.since_boot() {
+    return cli.report(cli.invalid("stalls", "--origin is in the future"))
+  }
+
+  Sampler { pid, reading, period, stopwatch: Stopwatch { origin } }.run()
+  0
+}
+
 fn run(command: Stalls) -> u8 {
   match command {
     :report(reporting) => report_on_input(reporting)
+    :sample(sample) => run_sampler(sample)
   }
 }
 

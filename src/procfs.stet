@@ -56,8 +56,7 @@ fn Target.has_files(self, thread: Int) -> Bool {
 fn list_paths(pid: Int, thread: Int) -> Listing {
   var found = Set<OpenPath>()
   for number in numbers_in("/proc/{pid}/task/{thread}/fd") {
-    open = read_descriptor(pid, thread, number) catch LinkError.gone { none }
-    if open is some(path) { found.add(path) }
+    if read_descriptor(pid, thread, number) is some(path) { found.add(path) }
   }
 
   mounts = read_mounts(pid, thread)
@@ -67,20 +66,20 @@ fn list_paths(pid: Int, thread: Int) -> Listing {
 }
 
 fn read_descriptor(pid: Int, thread: Int, number: Int) -> OpenPath? {
-  target = Links.descriptor(pid, thread, number)
+  target = try link_unless_gone(() => Links.descriptor(pid, thread, number))
   path = try proc_text.linked_path(target)
   text = try read_unless_gone("/proc/{pid}/task/{thread}/fdinfo/{number}")
   info = proc_text.parse_fdinfo(text)
     else fail Unreadable { reason: "fdinfo isn't in a known format" }
 
   // If the number has just been reused, the path is one file's and the mount may be another's.
-  if Links.descriptor(pid, thread, number) != target { return none }
+  if link_unless_gone(() => Links.descriptor(pid, thread, number)) != target { return none }
   OpenPath { path, mount: info.mount, is_folder: (info.flags & Links.folder_flag()) != 0 }
 }
 
 // /proc gives no mount number for it, so it's taken to be on the deepest mount above it.
 fn working_folder(pid: Int, thread: Int, mounts: [Mount]) -> OpenPath? {
-  path = try proc_text.linked_path(Links.working_folder(pid, thread))
+  path = try proc_text.linked_path(try link_unless_gone(() => Links.working_folder(pid, thread)))
   above = mounts.filter(mount => path_within(mount.point, path) is not none)
 
   // Of two mounts at one point, the later hides the earlier.
@@ -102,7 +101,9 @@ fn mounts_of(paths: [OpenPath], theirs: [Mount]) -> List<Mount> {
 }
 
 fn read_mounts(pid: Int, thread: Int) -> List<Mount> {
-  proc_text.parse_mountinfo(io.read("/proc/{pid}/task/{thread}/mountinfo"))
+  text = read_unless_gone("/proc/{pid}/task/{thread}/mountinfo")
+    else fail Unreadable { reason: "mountinfo is missing" }
+  proc_text.parse_mountinfo(text)
     else fail Unreadable { reason: "mountinfo isn't in a known format" }
 }
 
@@ -129,6 +130,13 @@ fn read_unless_gone(path: Path) -> List<u8>? {
   }
 }
 
+fn link_unless_gone(read_link: fn() -> List<u8> fails LinkError) -> List<u8>? {
+  read_link() catch e {
+    if e is :other(message) { fail Unreadable { reason: message } }
+    none
+  }
+}
+
 fn numbers_in(folder: Path) -> List<Int> {
   names = io.list_names(folder) catch e {
     check_gone(folder, e)
@@ -140,5 +148,8 @@ fn numbers_in(folder: Path) -> List<Int> {
 
 // If a thread ends between the open and the read, the error is ESRCH and not ENOENT.
 fn check_gone(path: Path, error: io.Error) {
-  if error.reason is not :missing and io.exists(path) { fail error }
+  if error.reason is :missing { return }
+  failure = Unreadable { reason: "{error.reason}" }
+  still_exists = io.exists(path) catch _ { fail failure }
+  if still_exists { fail failure }
 }

@@ -27,7 +27,7 @@ test "a reading that's refused isn't taken for an exit" {
   put("7/task/7/stat", stat_text("S"))
   target = find(7)
   Fs.read.answer_next(:failed(:denied))
-  expect target.state() fails io.Error { reason: :denied, .. }
+  expect target.state() fails Unreadable { reason: "access is denied" }
 }
 
 test "only a process can be watched" {
@@ -84,7 +84,7 @@ test "a mount that the process can't see is looked up in this program's table" {
 test "a process that's exiting, or that can't be read, isn't said to hold nothing" {
   target = intake()
   Fs.list.answer_next(:failed(:denied))
-  expect target.open_paths() fails io.Error { reason: :denied, .. }
+  expect target.open_paths() fails Unreadable { reason: "access is denied" }
 
   put("7/task/7/stat", stat_text("D", flags: 4))
   expect target.open_paths() is none
