@@ -70,12 +70,11 @@ pub fn History.add(edit self, event: Event) {
       check_order(program.holdings.last_listing, at)
       program.holdings.repeat_listing(at)
     }
-    :state_unreadable(reason) => program.problems.push_unique("couldn't read its state: {reason}")
-    :files_unreadable(reason) => program.problems.push_unique("couldn't list its files: {reason}")
     :exit => program.exited = at
-    :end_of_recording => {}
+    :state_unreadable(_) | :files_unreadable(_) | :end_of_recording => {}
   }
 
+  if event.saw.problem() is some(problem) { program.problems.push_unique(problem) }
   @length = max(@length, at)
 }
 

@@ -1,8 +1,13 @@
 // The command line, and the exit codes.
 import cli
 import io
+import json
+import sockets
 import system
-import ./recording { ClockTime, Period, Pid }
+import tasks
+import ./history { History }
+import ./recorder
+import ./recording { ClockTime, Event, Header, Period, Pid }
 import ./replay
 import ./report
 import ./sampler { Reading, Sampler }
@@ -10,8 +15,16 @@ import ./stopwatch { Stopwatch }
 
 // Finds the folder or file system that programs which freeze together have in common.
 type Stalls =
-  | report(Reporting)  // report on a recording, read from standard input
-  | sample(Sample)     // only for this program's own use
+  | watch(pids: Pids, Sampling, Reporting)  // sample the processes, and then report on them
+  | record(pids: Pids, Sampling)            // sample the processes, and print a recording
+  | report(Reporting)                       // report on a recording, read from standard input
+  | sample(Sample)                          // only for this program's own use
+
+data Sampling {
+  length: Length?,               // stop after this long, without waiting for Ctrl-C
+  period: Length = 100ms,        // how often to look for waits
+  files_period: Length = 500ms,  // how often to list open paths
+}
 
 data Reporting {
   min_stall: Length = 500ms,  // how long a wait has to last to be a stall
@@ -23,8 +36,13 @@ data Sample { pid: Pid, reading: Reading, period: Period, origin: ClockTime }
 
 Stalls is cli.Cli
 Sample is cli.Cli { reading as "--reading" }
-Reporting is cli.Cli
+Reporting is cli.Cli { min_stall as "--min-stall TIME" }
 
+Sampling is cli.Cli {
+  length as "--for TIME", period as "--every TIME", files_period as "--files-every TIME"
+}
+
+type Pids = List<Pid> where it.size > 0
 type Count = Size where it >= 1
 
 type Length = Duration
@@ -33,6 +51,53 @@ type Length = Duration
 fn Reporting.options(self) -> report.Options {
   report.Options { min_victims: @min_victims, top: @top }
 }
+
+fn Sampling.header(self, pids: [Pid]) -> Header {
+  Header {
+    began: Clock.now(),
+    every_ms: @period.ms(),
+    files_every_ms: @files_period.ms(),
+    pids: Set.of(pids).keys(),
+  }
+}
+
+// Returns the exit code. A signal is an ordinary way to finish. Problems are logged as they come,
+// so that nobody waits all night to learn that they needed sudo.
+fn record_until_signal<E>(header: Header, length: Length?, handle: fn(Event) fails E) -> u8 {
+  var has_sample = false, logged = Set<(Pid, Text)>()
+  _ = sockets.until_signal([:int, :term, :hup], 5s, () => {
+    recorder.record(header, length else forever, event => {
+      if event.saw is :working | :waiting(_) { has_sample = true }
+      if event.saw.problem() is some(problem) and logged.add((event.pid, problem)) {
+        Log.line("stalls: process {event.pid}: {system.unquoted_line(problem)}")
+      }
+
+      handle(event)
+    })
+  })
+
+  if has_sample { 0 } else { io.report(1, "stalls: no process could be sampled") }
+}
+
+fn watch(pids: [Pid], sampling: Sampling, reporting: Reporting) -> u8 {
+  header = sampling.header(pids)
+  var history = History.new(header, reporting.min_stall.ms())
+  exit_code = record_until_signal(header, sampling.length, event => {
+    history.add(event) catch _ { panic("a sampler's events are consistent") }
+  })
+
+  if exit_code == 0 { io.write_stdout(report.write(history, reporting.options())) }
+  exit_code
+}
+
+fn record(pids: [Pid], sampling: Sampling) -> u8 {
+  header = sampling.header(pids)
+  print_whole_line(json.encode(header))
+  record_until_signal(header, sampling.length, event => print_whole_line(json.encode(event)))
+}
+
+// A signal mustn't cut a line in half.
+fn print_whole_line(line: Str) { tasks.uncanceled(forever, () => io.write_stdout("{line}\n")) }
 
 fn report_on_input(reporting: Reporting) -> u8 {
   replayed = replay.read(reporting.min_stall.ms()) catch replay.Damaged(damage) {
@@ -59,6 +124,8 @@ fn run_sampler(sample: Sample) -> u8 {
 
 fn run(command: Stalls) -> u8 {
   match command {
+    :watch(pids, sampling, reporting) => watch(pids, sampling, reporting)
+    :record(pids, sampling) => record(pids, sampling)
     :report(reporting) => report_on_input(reporting)
     :sample(sample) => run_sampler(sample)
   }

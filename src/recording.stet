@@ -26,5 +26,13 @@ pub type Sight =
   | files_unreadable(Text)
   | end_of_recording
 
+pub fn Sight.problem(self) -> Text? {
+  match self {
+    :state_unreadable(reason) => "couldn't read its state: {reason}"
+    :files_unreadable(reason) => "couldn't list its files: {reason}"
+    else => none
+  }
+}
+
 pub Header is Json
 pub Event is Json
