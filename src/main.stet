@@ -43,7 +43,7 @@ Sampling is cli.Cli {
 }
 
 type Pids = List<Pid> where it.size > 0
-type Count = Size where it >= 1
+type Count = Int where it >= 1
 
 type Length = Duration
   where 1 <= it.ms() <= recording.clock_range_ms, "must be from 1ms to 292 years"

@@ -8,7 +8,7 @@ import ./history { History, Program, max_gap }
 import ./locations { Location, Mount }
 import ./ranking { Suspect }
 
-pub data Options { min_victims: Size, top: Size }
+pub data Options { min_victims: Int, top: Int }
 
 pub fn write(history: History, options: Options) -> Text {
   all = freezes.find(history)
@@ -31,7 +31,7 @@ pub fn write(history: History, options: Options) -> Text {
   sections.join("\n")
 }
 
-fn location_sections(history: History, episodes: [Freeze], top: Size) -> List<Text> {
+fn location_sections(history: History, episodes: [Freeze], top: Int) -> List<Text> {
   comparison = evidence.gather(history, episodes)
   headcounts = comparison.headcounts
   suspects = ranking.rank(comparison.evidence)
@@ -99,7 +99,7 @@ fn top_table(
   title: Str,
   figures: List<Text>,
   suspects: [Suspect],
-  top: Size,
+  top: Int,
   row: fn(Suspect) -> List<Text>,
 ) -> Text {
   var rows: List<List<Text>> = [figures + ["location"]]

@@ -1,0 +1,161 @@
+#!/usr/bin/env python3
+# Runs the built program, $PROGRAM, against real processes in real uninterruptible waits.
+import json
+import os
+import re
+import shutil
+import signal
+import subprocess
+import sys
+import time
+import unittest
+from pathlib import Path
+from subprocess import PIPE
+
+PROGRAM = os.environ["PROGRAM"]
+WORKER = Path(__file__).with_name("worker.py")
+
+
+def run(*arguments, input=None, under=()):
+    command = [*under, PROGRAM, *map(str, arguments)]
+    return subprocess.run(command, input=input, capture_output=True, text=True, timeout=30)
+
+
+def samplers_of(worker):
+    found = []
+    for folder in Path("/proc").glob("[0-9]*"):
+        try:
+            if f"\0sample\0--pid\0{worker.pid}\0".encode() in (folder / "cmdline").read_bytes():
+                found.append(int(folder.name))
+        except (FileNotFoundError, ProcessLookupError):
+            pass
+    return found
+
+
+class Recording:
+    def __init__(self, process):
+        self.process = process
+        self.lines = [process.stdout.readline()]
+
+    def wait_for(self, worker, sight, times=1):
+        while times > 0:
+            self.lines.append(self.process.stdout.readline())
+            event = json.loads(self.lines[-1])
+            [kind] = [event["saw"]] if isinstance(event["saw"], str) else event["saw"]
+            times -= event["pid"] == worker.pid and kind == sight
+
+    def report(self):
+        self.process.send_signal(signal.SIGINT)
+        self.lines.append(self.process.stdout.read())
+        assert self.process.wait() == 0
+        return run("report", input="".join(self.lines)).stdout
+
+
+class Office(unittest.TestCase):
+    def setUp(self):
+        signal.signal(signal.SIGALRM, lambda *_: self.fail("it took too long"))
+        signal.alarm(40)
+
+    def start(self, *command):
+        command = list(map(str, command))
+        process = subprocess.Popen(command, stdin=PIPE, stdout=PIPE, stderr=PIPE, text=True)
+        self.addCleanup(process.communicate)
+        self.addCleanup(process.kill)
+        return process
+
+    def worker(self, name, *paths):
+        process = self.start(sys.executable, WORKER, name, *paths)
+        self.assertEqual(process.stdout.readline(), "ready\n")
+        return process
+
+    def record(self, *workers):
+        return Recording(self.start(PROGRAM, "record", "--every=200ms", *(w.pid for w in workers)))
+
+    def stall(self, worker):
+        """Returns a function that ends the stall."""
+        pipe = f"pipe-{worker.pid}"
+        os.mkfifo(pipe)
+        print(pipe, file=worker.stdin, flush=True)
+
+        def release():
+            os.close(os.open(pipe, os.O_RDWR))
+
+        self.addCleanup(release)
+        return release
+
+    def test_finds_the_shared_folder_while_one_programs_samplers_are_stuck(self):
+        intake = self.worker("intake", "aid files/cases/a.db", "log/intake")
+        payroll = self.worker("payroll", "aid files/pay\udcff/b.db", "log/payroll")
+        mail = self.worker("mail", "spool/c", "log/mail")
+        unseen = self.worker("unseen", "aid files/d")
+        recording = self.record(unseen, payroll, intake, mail)
+        recording.wait_for(mail, "same_files")
+
+        stuck = samplers_of(unseen)
+        self.assertEqual(len(stuck), 2)
+        for pid in stuck:
+            os.kill(pid, signal.SIGSTOP)
+
+        release_intake = self.stall(intake)
+        recording.wait_for(intake, "waiting", times=3)
+        release_payroll = self.stall(payroll)
+        recording.wait_for(payroll, "waiting", times=6)
+        release_intake()
+        release_payroll()
+        recording.wait_for(payroll, "working", times=2)
+
+        report = recording.report()
+        print(report)
+        here = re.escape(os.getcwd())
+        self.assertIn("found 1 episode.", report)
+        self.assertRegex(report, rf"location\n +100% +1 of 1 +2 of 2 +0 of 1  folder {here}/aid files \(")
+        self.assertRegex(report, rf"apart\n.*\n +2 of 2 +1 of 1  folder {here}/log \(")
+        self.assertRegex(report, r"\n  first +\+0.00s  intake .*\n  followed .* payroll ")
+        self.assertIn(f"kept working: mail ({mail.pid})\n  couldn't tell: unseen", report)
+
+    def test_watch_reports_at_a_signal_and_leaves_no_sampler_behind(self):
+        mail = self.worker("mail", "spool/c")
+        for how in (signal.SIGINT, signal.SIGTERM, signal.SIGKILL):
+            watch = self.start(PROGRAM, "watch", mail.pid, mail.pid)
+            while len(samplers_of(mail)) < 2:
+                time.sleep(0.05)
+            time.sleep(1)
+            watch.send_signal(how)
+            report = watch.stdout.read()
+            if how != signal.SIGKILL:
+                self.assertEqual(watch.wait(), 0)
+                self.assertRegex(report, "^Watched 1 program .* found 0 episodes")
+            while samplers_of(mail):
+                time.sleep(0.05)
+
+    def test_watch_ends_when_its_programs_have_exited(self):
+        result = run("watch", self.start("sleep", 2).pid, 4194304)
+        self.assertEqual(result.returncode, 0)
+        self.assertRegex(result.stdout, r"sleep \(\d+\) .*exited after")
+        self.assertIn("process 4194304: couldn't read its state: no such process", result.stderr)
+
+    def test_fails_if_nothing_can_be_sampled(self):
+        result = run("watch", 4194304)
+        self.assertEqual((result.returncode, result.stdout), (1, ""))
+        self.assertEqual(run("watch").returncode, 2)
+
+    @unittest.skipUnless(shutil.which("strace"), "needs strace")
+    def test_never_touches_a_suspect_file(self):
+        intake = self.worker("intake", "suspect/a.db")
+        self.stall(intake)
+
+        # With -y, strace names the file behind each descriptor, however it was reached.
+        strace = ["strace", "-ff", "-y", "-s", "4096", "-o", "trace", "-e", "trace=%file"]
+        result = run("watch", intake.pid, "--for=3s", "--min-victims=1", under=strace)
+        self.assertIn("/suspect (", result.stdout)
+
+        calls = [line for file in Path().glob("trace.*") for line in file.read_text().splitlines()]
+        near_suspects = [call for call in calls if re.search(r"suspect|/fd/[./]*\d|/cwd", call)]
+        self.assertTrue(near_suspects)
+        for call in near_suspects:
+            if re.search(r'"/proc/self/fd/1".* = \d+<pipe:', call):
+                continue  # The runtime reopens its own output pipe.
+            self.assertRegex(call, r'^readlink(at)?\([^"]*"/proc/\d+/task/\d+/(fd/\d+|cwd)"')
+
+
+unittest.main()

@@ -1,0 +1,24 @@
+# A stand-in for an office program. It holds the files that its arguments name, and stalls once for
+# each line of input, until somebody opens the named pipe on that line.
+#
+# The stall is real, and needs no slow disk: posix_spawn waits uninterruptibly for its child to start
+# a program, and this child has to open the pipe first. It's not the main thread that waits.
+import os
+import sys
+import threading
+
+
+def stall_on_request():
+    for line in sys.stdin:
+        open_pipe = (os.POSIX_SPAWN_OPEN, 0, line.strip(), os.O_RDONLY, 0)
+        os.waitpid(os.posix_spawn("/bin/true", ["true"], {}, file_actions=[open_pipe]), 0)
+
+
+name, *paths = sys.argv[1:]
+with open("/proc/self/comm", "w") as comm:
+    comm.write(name)
+for path in paths:
+    os.makedirs(os.path.dirname(path), exist_ok=True)
+    os.open(path, os.O_CREAT | os.O_RDONLY)
+threading.Thread(target=stall_on_request).start()
+print("ready", flush=True)
