@@ -1,5 +1,6 @@
 #!/usr/bin/env python3
 # Runs the built program, $PROGRAM, against real processes in real uninterruptible waits.
+import ctypes
 import json
 import os
 import re
@@ -14,6 +15,11 @@ from subprocess import PIPE
 
 PROGRAM = os.environ["PROGRAM"]
 WORKER = Path(__file__).with_name("worker.py")
+PTRACE_SEIZE, PTRACE_DETACH, PTRACE_O_TRACEEXIT = 0x4206, 17, 0x40
+
+
+def ptrace(request, pid, data):
+    return ctypes.CDLL(None).ptrace(*map(ctypes.c_long, (request, pid, 0, data)))
 
 
 def run(*arguments, input=None, under=()):
@@ -127,6 +133,46 @@ class Office(unittest.TestCase):
                 self.assertRegex(report, "^Watched 1 program .* found 0 episodes")
             while samplers_of(mail):
                 time.sleep(0.05)
+
+    def test_the_report_comes_out_though_a_sampler_cant_be_killed(self):
+        mail = self.worker("mail", "spool/c")
+        watch = self.start(PROGRAM, "watch", mail.pid)
+        while len(stuck := samplers_of(mail)) < 2:
+            time.sleep(0.05)
+        time.sleep(1)
+
+        # A traced process that's killed lingers, with its streams open, until its tracer lets it go.
+        # To its parent, that's just like one that's stuck in the kernel.
+        for pid in stuck:
+            if ptrace(PTRACE_SEIZE, pid, PTRACE_O_TRACEEXIT) != 0:
+                self.skipTest("needs ptrace")
+            self.addCleanup(ptrace, PTRACE_DETACH, pid, 0)
+            os.kill(pid, signal.SIGSTOP)
+
+        watch.send_signal(signal.SIGINT)
+        self.assertEqual(watch.wait(timeout=4), 0)
+        self.assertRegex(watch.stdout.read(), "^Watched 1 program")
+
+    def test_goes_on_under_nohup(self):
+        mail = self.worker("mail", "spool/c")
+        recording = Recording(self.start("nohup", PROGRAM, "record", mail.pid))
+        recording.wait_for(mail, "working")
+        recording.process.send_signal(signal.SIGHUP)
+        recording.wait_for(mail, "working", times=10)
+
+    def test_many_programs_and_thousands_of_files(self):
+        archive = self.worker("archive", *(f"aid/{number}/x" for number in range(3000)))
+        intake = self.worker("intake", "aid/a.db")
+        idle = [self.start("sleep", 60) for _ in range(100)]
+        recording = self.record(archive, intake, *idle)
+        recording.wait_for(idle[-1], "same_files", times=2)
+        self.stall(archive)
+        self.stall(intake)
+        recording.wait_for(intake, "waiting", times=10)
+
+        report = recording.report()
+        self.assertRegex(report, r"location\n +100% +1 of 1 +2 of 2 +0 of 100  folder \S*/aid \(")
+        self.assertIn("and 2991 more", report)
 
     def test_watch_ends_when_its_programs_have_exited(self):
         result = run("watch", self.start("sleep", 2).pid, 4194304)

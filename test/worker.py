@@ -4,6 +4,7 @@
 # The stall is real, and needs no slow disk: posix_spawn waits uninterruptibly for its child to start
 # a program, and this child has to open the pipe first. It's not the main thread that waits.
 import os
+import resource
 import sys
 import threading
 
@@ -17,6 +18,8 @@ def stall_on_request():
 name, *paths = sys.argv[1:]
 with open("/proc/self/comm", "w") as comm:
     comm.write(name)
+_, most_files = resource.getrlimit(resource.RLIMIT_NOFILE)
+resource.setrlimit(resource.RLIMIT_NOFILE, (most_files, most_files))
 for path in paths:
     os.makedirs(os.path.dirname(path), exist_ok=True)
     os.open(path, os.O_CREAT | os.O_RDONLY)
