@@ -4,6 +4,7 @@
 - **What does "held equally" mean over several episodes?** It's judged one episode at a time, as the same share of the victims and of the healthy programs. Totals over all episodes could make a location look guilty that never once told the two apart.
 - **Does a location that mostly the healthy programs hold "separate" them?** No. Only one that a larger share of the victims holds can explain a stall.
 - **Is one program stalling alone an episode?** No, since the brief is about freezing together, and one noisy program would bury the shared cause. `--min-victims 1` says otherwise.
+- **Should a program that's stalled for good join all freezes into one episode?** It does, since their stalls overlap. So does one whose thread is waiting at every sample though it makes progress, as a backup may. Leave such a program out of the list.
 
 ## Rules that must always hold
 1. The tool never opens, or even looks up, a file that a watched program holds.
@@ -12,3 +13,20 @@
 4. Stalls that overlap are in the same episode, no stall is lost, and an episode never spans a time when nobody was stalled.
 5. A program is only said to have followed if it was seen working when another had already stalled.
 6. A program that couldn't be seen is never counted as healthy, and one whose files couldn't be listed is never counted as holding nothing.
+
+## Other rules
+- A stall is one thread in state D at every sample for `--min-stall` or longer, whatever it's waiting for. Its length runs from the first such sample to the last.
+- Stalls that only touch, with one ending as the other begins, don't overlap.
+- Samples up to 3.5 periods apart count as unbroken. A listing of files stands until the next, or for 3.5 of its own periods.
+- A program is healthy in an episode if it was seen working for most of it, and the rest is shorter than `--min-stall`.
+- A victim is judged by what it held from its first stall in the episode to its last, and a healthy program by what it held at any time in the episode.
+- Holding a file holds each folder above it on the same file system, and that file system. A folder that was opened without O_DIRECTORY counts as a file.
+- A location is the same through any bind mount or namespace. Inside a chroot the file system is right, but the folders are as that program sees them.
+- A working folder is taken to be on the deepest mount above its path, since /proc gives no mount number for it.
+- Pipes, sockets, /dev and the kernel's own file systems aren't locations.
+- A location that no victim held isn't listed, and nor is a folder with the same counts as one inside it.
+- Among equal scores, the location that more victims held comes first, and then the deeper one.
+- A process number that's reused isn't followed to its new owner, and one that's given twice counts once.
+- Sampling ends at `--for`, at SIGINT, SIGTERM or SIGHUP, or when every program has exited. Times are in UTC.
+- An unfinished last line of a recording is left out with a warning. Any other damage that's noticed is refused.
+- It exits with 0 whether or not it finds a freeze, with 1 if no process could be sampled, a recording is damaged or output fails, and with 2 for a wrong command line.
