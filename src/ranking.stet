@@ -49,6 +49,7 @@ fn Suspect.tie_break(self) -> (Int, Int) {
 }
 
 pub fn rank(evidence: [Evidence]) -> List<Suspect> {
+  claim every i in 1..result.size { result[i - 1].score >= result[i].score }
   claim result.size == evidence.size
   claim every each in evidence {
     any suspect in result { suspect.evidence == each }
