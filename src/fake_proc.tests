@@ -1,4 +1,6 @@
 // The files and links of /proc, for tests on a fake disk.
+import system { At }
+import tasks
 import ./links { LinkError, Links }
 
 // The share was mounted by an automounter, whose own mount it hides.
@@ -32,4 +34,23 @@ pub FakeLinks is Links {
   }
 
   fn folder_flag(self) -> Int { 0x10000 }
+}
+
+// Wraps the disk. Each reading gives what was there when it began, and only returns after `delay`.
+pub type SlowProc { pub delay: Duration }
+
+pub SlowProc is Fs {
+  fn read(self, at: At, max_bytes: Int) -> Fs.read {
+    answer = Fs.read(at, max_bytes)
+    _ = tasks.sleep(@delay)
+    answer
+  }
+
+  fn list(self, at: At) -> Fs.list {
+    answer = Fs.list(at)
+    _ = tasks.sleep(@delay)
+    answer
+  }
+
+  forward begin, write, list_with_stat, stat_path, prefetch, mkdir, mkdir_above, rename, remove
 }

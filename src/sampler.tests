@@ -2,7 +2,7 @@ import sim
 import system { FakeDisk, FakeStdout }
 import tasks
 import unix { FakeProcess }
-import ./fake_proc { FakeLinks, stat_text }
+import ./fake_proc { FakeLinks, SlowProc, stat_text }
 import ./links { Links }
 
 with Fs, Disk, FileInfo, FileControl = FakeDisk.new(),
@@ -28,6 +28,10 @@ fn events_of(reading: Reading, change: concurrent fn()) -> List<(Int, Sight)> {
     },
   )
 
+  printed()
+}
+
+fn printed() -> List<(Int, Sight)> {
   Stdout.out.utf8_lossy()
     .lines()
     .map(line => json.decode<Event>(line))
@@ -56,4 +60,37 @@ test "a listing is only sent in full when it has changed" {
   events = events_of(:files, () => { Links.targets["7/cwd"] = "/nas" })
   expect events is [(0, :files(_)), (100, :same_files), (200, :files(moved)), (300, :same_files)]
     and moved.paths[0].path == "/nas"
+}
+
+// The program works until `stalls_at`, and then waits until it exits at 2 s.
+fn slow_samples(stalls_at: Int, delay: Duration) -> List<(Int, Sight)> {
+  sim.set_max_delay(0ms)
+  put("stat", stat_text("S"))
+  sampler = Sampler { pid: 7, reading: :state, period: 100, stopwatch: stopwatch.start() }
+  _ = tasks.all(
+    () => with Fs = SlowProc { delay } { sampler.run() },
+    () => {
+      _ = tasks.sleep(Duration.from_ms(stalls_at))
+      put("stat", stat_text("D"))
+      _ = tasks.sleep(Duration.from_ms(2000 - stalls_at))
+      put("stat", stat_text("Z"))
+    },
+  )
+
+  printed().filter(((_, saw)) => saw is :working | :waiting(_))
+}
+
+test "work is dated from the start of a slow reading, and a wait from its end" {
+  expect slow_samples(500, 420ms)
+    == [(420, :working), (1320, :waiting([7])), (1820, :waiting([7])), (2320, :waiting([7]))]
+}
+
+test "however slow the readings, no work is dated after a wait began, and no wait before it" {
+  began = each(705, 750, 799, 1001)
+  samples = slow_samples(began, each(0ms, 7ms, 60ms, 130ms, 420ms))
+  expect samples[0].1 is :working and samples[samples.size - 1].1 is :waiting(_)
+  expect samples.all(((at, saw)) => (saw is :working) == (at < began))
+
+  // History refuses a sample that isn't later than the one before it.
+  for index in 1..samples.size { expect samples[index - 1].0 < samples[index].0 }
 }
