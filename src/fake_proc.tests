@@ -22,10 +22,11 @@ pub fn stat_text(
 }
 
 // Its keys are such as "7/fd/3" and "7/cwd".
-pub shared type FakeLinks { pub targets: Map<Text, Text> = Map() }
+pub shared type FakeLinks { pub targets: Map<Text, Text> = Map(), pub is_denied: Bool = false }
 
 pub FakeLinks is Links {
   fn descriptor(self, pid: Int, _thread: Int, number: Int) -> List<u8> fails LinkError {
+    if @is_denied { fail LinkError.other("Permission denied") }
     (@targets.get("{pid}/fd/{number}") else fail LinkError.gone).bytes
   }
 

@@ -28,8 +28,13 @@ pub fn find(pid: Pid) -> Target {
 // Returns none once the process has exited.
 pub fn Target.state(self) -> State? {
   main = try @main_thread()
+  threads = @threads(main)
+
+  // Even a dead main thread is listed, for as long as the process exists.
+  if not threads.has(@pid) { return none }
+
   var waiting = List<Int>()
-  for thread in @threads(main) {
+  for thread in threads {
     stat = if thread == @pid { main } else { read_stat(@pid, thread) else continue }
     if stat.is_waiting { waiting.push(thread) }
   }
@@ -45,7 +50,8 @@ pub fn Target.open_paths(self) -> Listing? {
     return none
   }
 
-  if @has_files(thread) { listing } else { none }
+  // A listing may block for long enough that the number is another process's by the end of it.
+  if @has_files(thread) and @main_thread() is not none { listing } else { none }
 }
 
 // A thread lets go of its files as it exits, and would then seem to hold nothing.

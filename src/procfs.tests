@@ -1,6 +1,8 @@
+import sim
 import system { FakeDisk }
+import tasks
 import unix { FakeProcess }
-import ./fake_proc { FakeLinks, stat_text }
+import ./fake_proc { FakeLinks, SlowProc, stat_text }
 
 with Fs, Disk, FileInfo, FileControl = FakeDisk.new(),
   Links = FakeLinks {},
@@ -88,4 +90,108 @@ test "a process that's exiting, or that can't be read, isn't said to hold nothin
 
   put("7/task/7/stat", stat_text("D", flags: 4))
   expect target.open_paths() is none
+}
+
+// What /proc shows of a process that's on its way out, in the order that Linux goes through them.
+type Ending = files_closed | zombie | gone | number_reused
+
+fn remove_below(folder: Str) {
+  Fs.files.retain((path, _) => not path.starts_with("/proc/{folder}/"))
+  Fs.folders.retain((path, _) => not "{path}/".starts_with("/proc/{folder}/"))
+}
+
+fn end_process(ending: Ending) {
+  Links.targets.clear()
+  remove_below("7/task/7/fd")
+  match ending {
+    :files_closed => put("7/task/7/stat", stat_text("R", flags: 4))
+    :zombie => {
+      remove_below("7")
+      put("7/task/7/stat", stat_text("Z", flags: 4))
+    }
+    :gone => remove_below("7")
+    :number_reused => put("7/task/7/stat", stat_text("S", start_time: 501))
+  }
+}
+
+const reading_time = 10ms
+
+// Ends the process once that many files and folders have been read.
+fn end_after(readings: Int, ending: Ending) {
+  _ = tasks.sleep(reading_time * readings - reading_time / 2)
+  end_process(ending)
+}
+
+test "a process that ends at any point in a listing gives none, and not a part of it" {
+  target = intake()
+  open(4, "/var/log/intake", 21)
+  whole = target.open_paths() else panic("it's running")
+
+  // The listing is complete after six readings, and two more confirm it.
+  readings = each(1, 2, 3, 4, 5, 6, 8)
+  ending = each(Ending.all)
+  sim.set_max_delay(0ms)
+  (listing, _) = tasks.all(
+    () => with Fs = SlowProc { delay: reading_time } { target.open_paths() },
+    () => end_after(readings, ending),
+  )
+
+  expect listing == if readings == 8 { whole } else { none }
+}
+
+test "a process that's gone before its threads are listed isn't said to be working" {
+  put("7/task/7/stat", stat_text("D", threads: 2))
+  put("7/task/8/stat", stat_text("D", threads: 2))
+  target = find(7)
+  sim.set_max_delay(0ms)
+  (state, _) = tasks.all(
+    () => with Fs = SlowProc { delay: reading_time } { target.state() },
+    () => end_after(1, :gone),
+  )
+
+  expect state is none
+}
+
+test "a link, a descriptor or a mount table that can't be read fails the whole listing" {
+  target = intake()
+  reason = match each(0..5) {
+    0 => {
+      Links.is_denied = true
+      "Permission denied"
+    }
+    1 => {
+      Fs.denied.push("/proc/7/task/7/fdinfo/3")
+      "access is denied"
+    }
+    2 => {
+      put("7/task/7/fdinfo/3", "pos:\t0\n")
+      "fdinfo isn't in a known format"
+    }
+    3 => {
+      put("7/task/7/mountinfo", "21 1 8:1\n")
+      "mountinfo isn't in a known format"
+    }
+    else => {
+      _ = Fs.files.swap_remove("/proc/7/task/7/mountinfo")
+      "mountinfo is missing"
+    }
+  }
+
+  _ = target.open_paths() catch e {
+    expect e.reason == reason
+    return
+  }
+
+  panic("the listing should have failed")
+}
+
+test "once the main thread has ended, the files are listed through one that hasn't" {
+  target = intake()
+  put("7/task/7/stat", stat_text("Z", threads: 2, flags: 4))
+  put("7/task/8/stat", stat_text("S", threads: 2, start_time: 600))
+  for name in ["fd/3", "fdinfo/3", "mountinfo"] {
+    Fs.files["/proc/7/task/8/{name}"] = Fs.files.swap_remove("/proc/7/task/7/{name}") else []
+  }
+
+  expect paths_of(target) == ["45 /nas/aid/a.db", "21 / folder"]
 }
