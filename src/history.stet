@@ -32,7 +32,7 @@ pub table Inconsistency | message: Str {
 pub fn max_gap(period: Period) -> Milliseconds { period * 7 / 2 }
 
 pub fn History.new(header: Header, min_stall: Milliseconds) -> History {
-  thresholds = Thresholds { min_stall, max_gap: max_gap(header.every_ms) }
+  thresholds = Thresholds { min_stall, period: header.every_ms, max_gap: max_gap(header.every_ms) }
   holdings = Holdings.new(max_gap(header.files_every_ms))
   var programs = Map<Pid, Program>()
   for pid in header.pids {

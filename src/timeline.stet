@@ -8,6 +8,8 @@ pub type Milliseconds = Int where it >= 1
 pub data Thresholds {
   // A shorter wait is ordinary input or output.
   min_stall: Milliseconds,
+  // A reading is due at each multiple of this.
+  period: Milliseconds,
   // Nothing is assumed about the time between samples that are further apart than this.
   max_gap: Milliseconds,
 }
@@ -21,6 +23,8 @@ pub type Timeline {
   pub readonly sampled: Int = 0,
   working: List<Span> = [],
   waiting_since: Map<Int, Time> = Map(),
+  // The earliest that the last reading can have begun. It's none if a gap came before it.
+  last_due: Time? = none,
 }
 
 pub fn Timeline.new(pid: Int, thresholds: Thresholds) -> Timeline { Timeline { pid, thresholds } }
@@ -31,10 +35,15 @@ pub fn Timeline.add_sample(edit self, at: Time, waiting: [Int]) {
 
   if @last_sample is some(last) and at - last <= @thresholds.max_gap {
     @sampled += at - last
-    if @have_taken_turns(last, waiting) { @mark_working(last) }
+
+    // A wait that follows a gap may have lasted all through it. One that's seen by a slow reading
+    // is dated from the end of that, which would be too late for work.
+    if @last_due is some(due) and @have_taken_turns(last, waiting) { @mark_working(due) }
     @waiting_since.retain((thread, _) => waiting.has(thread))
+    @last_due = min((last / @thresholds.period + 1) * @thresholds.period, at)
   } else {
     @waiting_since.clear()
+    @last_due = none
   }
 
   @last_sample = at
@@ -48,6 +57,7 @@ pub fn Timeline.add_sample(edit self, at: Time, waiting: [Int]) {
 // A busy database always has some thread waiting. It's working so long as the threads change.
 fn Timeline.have_taken_turns(self, last: Time, waiting: [Int]) -> Bool {
   not waiting.is_empty()
+    and not @waiting_since.is_empty()
     and @waiting_since.all((thread, since) => since == last and not waiting.has(thread))
 }
 

@@ -1,7 +1,7 @@
 // Each character is a tenth of a second: "." is working, a letter is a thread that's waiting, and "
 // " has no sample.
 fn timeline_of(samples: Str) -> Timeline {
-  var timeline = Timeline.new(1, Thresholds { min_stall: 500, max_gap: 350 })
+  var timeline = Timeline.new(1, Thresholds { min_stall: 500, period: 100, max_gap: 350 })
   for tick, sample in samples.bytes {
     if sample == '.' { timeline.add_sample(tick * 100, []) }
     if sample.is_letter() { timeline.add_sample(tick * 100, [Int(sample)]) }
@@ -50,6 +50,30 @@ test "threads that take turns at short waits are working" {
   expect stalls_of("abcabbcabcaabc") == "" and is_healthy("abcabbcabcaabc")
   expect timeline_of("abcdddddd").stalls
     == [Stall { pid: 1, from: 300, to: 800, last_working: 200 }]
+}
+
+fn Timeline.last_work(self) -> List<Time?> { @stalls.map(stall => stall.last_working) }
+
+test "the last sample of a long wait isn't work, though another thread waits next" {
+  expect timeline_of(".aaaaaabbbbbb").last_work() == [0, 0]
+  expect timeline_of(".aabbbbbb").last_work() == [0]
+}
+
+test "nor is a wait that may have been long, because it's the first sample or follows a gap" {
+  expect timeline_of("abbbbbb").last_work() == [none]
+  expect timeline_of("..      abbbbbb").last_work() == [100]
+  expect timeline_of(".aaaaaa   abbbbbb").last_work() == [0, 0]
+}
+
+test "a turn that's seen by a slow reading is dated from when that reading was due" {
+  var timeline = timeline_of(".")
+  timeline.add_sample(340, [1])
+  for at in 400..=900 by 100 { timeline.add_sample(at, [2]) }
+  expect timeline.last_work() == [100]
+}
+
+test "work that was seen late keeps its date" {
+  expect timeline_of(".  .DDDDDD").last_work() == [300]
 }
 
 test "a program that may have stalled unseen isn't healthy" {
