@@ -14,6 +14,10 @@ pub data Thresholds {
   max_gap: Milliseconds,
 }
 
+// Samples of work that are this close have no room between them for an episode, or else none was
+// missed, with half a period to spare for a late wake-up.
+fn Thresholds.max_unseen(self) -> Int { max(@min_stall, @period * 3 / 2) }
+
 pub type Timeline {
   pid: Int,
   thresholds: Thresholds,
@@ -22,6 +26,8 @@ pub type Timeline {
   // The time that the samples account for, which leaves out the gaps.
   pub readonly sampled: Int = 0,
   working: List<Span> = [],
+  // The parts of those stretches, between two samples of work, that could hide a whole episode.
+  blind_spots: List<Span> = [],
   waiting_since: Map<Int, Time> = Map(),
   // The earliest that the last reading can have begun. It's none if a gap came before it.
   last_due: Time? = none,
@@ -63,6 +69,10 @@ fn Timeline.have_taken_turns(self, last: Time, waiting: [Int]) -> Bool {
 
 fn Timeline.mark_working(edit self, at: Time) {
   if edit @working.last() is some(stretch) and at - stretch.to <= @thresholds.max_gap {
+    if at - stretch.to > @thresholds.max_unseen() {
+      @blind_spots.push(Span { from: stretch.to, to: at })
+    }
+
     stretch.to = at
   } else {
     @working.push(Span { from: at, to: at })
@@ -82,4 +92,6 @@ pub fn Timeline.kept_working(self, span: Span) -> Bool {
   seen = spans.overlapping(@working, span)
     .sum(stretch => min(stretch.to, span.to) - max(stretch.from, span.from))
   span.length() - seen < min(seen, @thresholds.min_stall)
+    and not spans.overlapping(@blind_spots, span)
+      .any(spot => spot.from < span.from and span.to < spot.to)
 }
