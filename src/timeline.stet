@@ -2,6 +2,7 @@
 // memory than a quiet second.
 import ./episodes { Stall }
 import ./spans { Span, Time }
+import ./work { Work }
 
 pub type Milliseconds = Int where it >= 1
 
@@ -25,15 +26,15 @@ pub type Timeline {
   pub readonly last_sample: Time? = none,
   // The time that the samples account for, which leaves out the gaps.
   pub readonly sampled: Int = 0,
-  working: List<Span> = [],
-  // The parts of those stretches, between two samples of work, that could hide a whole episode.
-  blind_spots: List<Span> = [],
+  pub readonly work: Work,
   waiting_since: Map<Int, Time> = Map(),
   // The earliest that the last reading can have begun. It's none if a gap came before it.
   last_due: Time? = none,
 }
 
-pub fn Timeline.new(pid: Int, thresholds: Thresholds) -> Timeline { Timeline { pid, thresholds } }
+pub fn Timeline.new(pid: Int, thresholds: Thresholds) -> Timeline {
+  Timeline { pid, thresholds, work: Work.new(thresholds.max_gap, thresholds.max_unseen()) }
+}
 
 // `waiting` has the threads that were in an uninterruptible wait.
 pub fn Timeline.add_sample(edit self, at: Time, waiting: [Int]) {
@@ -44,7 +45,7 @@ pub fn Timeline.add_sample(edit self, at: Time, waiting: [Int]) {
 
     // A wait that follows a gap may have lasted all through it. One that's seen by a slow reading
     // is dated from the end of that, which would be too late for work.
-    if @last_due is some(due) and @have_taken_turns(last, waiting) { @mark_working(due) }
+    if @last_due is some(due) and @have_taken_turns(last, waiting) { @work.add(due) }
     @waiting_since.retain((thread, _) => waiting.has(thread))
     @last_due = min((last / @thresholds.period + 1) * @thresholds.period, at)
   } else {
@@ -55,7 +56,7 @@ pub fn Timeline.add_sample(edit self, at: Time, waiting: [Int]) {
   @last_sample = at
   for thread in waiting { _ = @waiting_since.get_or_insert(thread, at) }
   match @waiting_since.values().min() {
-    none => @mark_working(at)
+    none => @work.add(at)
     some(since) => if at - since >= @thresholds.min_stall { @mark_stalled(since, at) }
   }
 }
@@ -67,31 +68,17 @@ fn Timeline.have_taken_turns(self, last: Time, waiting: [Int]) -> Bool {
     and @waiting_since.all((thread, since) => since == last and not waiting.has(thread))
 }
 
-fn Timeline.mark_working(edit self, at: Time) {
-  if edit @working.last() is some(stretch) and at - stretch.to <= @thresholds.max_gap {
-    if at - stretch.to > @thresholds.max_unseen() {
-      @blind_spots.push(Span { from: stretch.to, to: at })
-    }
-
-    stretch.to = at
-  } else {
-    @working.push(Span { from: at, to: at })
-  }
-}
-
 fn Timeline.mark_stalled(edit self, from: Time, to: Time) {
   if edit @stalls.last() is some(stall) and from <= stall.to {
     stall.to = to
   } else {
-    @stalls.push(Stall { pid: @pid, from, to, last_working: @working.last()?.to })
+    @stalls.push(Stall { pid: @pid, from, to, last_working: @work.latest() })
   }
 }
 
 // Whether it was seen working for most of the span, with too little left over to hide a stall.
 pub fn Timeline.kept_working(self, span: Span) -> Bool {
-  seen = spans.overlapping(@working, span)
-    .sum(stretch => min(stretch.to, span.to) - max(stretch.from, span.from))
-  span.length() - seen < min(seen, @thresholds.min_stall)
-    and not spans.overlapping(@blind_spots, span)
-      .any(spot => spot.from < span.from and span.to < spot.to)
+  claim if result { @work.was_seen_during(span) }
+
+  @work.fills(span, @thresholds.min_stall)
 }
