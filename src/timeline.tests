@@ -94,16 +94,16 @@ test "with a long period, a whole episode may fit between two samples of work" {
   expect timeline.kept_working(Span { from: 3001, to: 4001 })
 }
 
-table Sample | mark: Str {
-  working    | "."
-  waiting    | "D"
-  missed     | " "
+table Mark | symbol: Str {
+  working  | "."
+  waiting  | "D"
+  missed   | " "
 }
 
 type RunLength = Int where 1 <= it <= 12
 
-test "nobody is healthy who wasn't seen working for half a second" (runs: [(Sample, RunLength)]) {
-  samples = "." + runs.map(((sample, length)) => sample.mark.repeat(length)).join("") + "."
+test "nobody is healthy who wasn't seen working for half a second" (runs: [(Mark, RunLength)]) {
+  samples = "." + runs.map(((mark, length)) => mark.symbol.repeat(length)).join("") + "."
   if samples.replace("D", " ").contains("    ") { expect not is_healthy(samples) }
   if not samples.replace("D", " ").contains("   ") { expect is_healthy(samples) }
 }
