@@ -2,6 +2,7 @@
 import ./holdings { Holdings }
 import ./locations { Mount }
 import ./recording { Event, Header, Period, Pid }
+import ./samples { Sample }
 import ./spans { Time }
 import ./timeline { Milliseconds, Thresholds, Timeline }
 
@@ -20,6 +21,15 @@ pub type History {
   pub readonly mounts: Set<Mount> = Set(),
   pub readonly length: Time = 0,
 }
+  claim every pid, program in @programs { program.pid == pid and program.timeline.pid == pid }
+  claim every _, program in @programs { follows_the_header(program, @header) }
+
+// Samples and listings each last for 3.5 of their own periods.
+spec fn follows_the_header(program: Program, header: Header) -> Bool {
+  program.timeline.thresholds.period == header.every_ms
+    and program.timeline.thresholds.max_gap == header.every_ms * 35 / 10
+    and program.holdings.max_age == header.files_every_ms * 35 / 10
+}
 
 // No sampler writes such an event, but a damaged recording may have one.
 pub table Inconsistency | message: Str {
@@ -32,6 +42,14 @@ pub table Inconsistency | message: Str {
 pub fn max_gap(period: Period) -> Milliseconds { period * 7 / 2 }
 
 pub fn History.new(header: Header, min_stall: Milliseconds) -> History {
+  claim result.header == header
+  claim every pid in header.pids { result.programs.has(pid) }
+  claim every _, program in result.programs {
+    program.timeline.thresholds.min_stall == min_stall
+      and program.timeline.samples.all.is_empty()
+      and program.holdings.last_listing is none
+  }
+
   thresholds = Thresholds { min_stall, period: header.every_ms, max_gap: max_gap(header.every_ms) }
   holdings = Holdings.new(max_gap(header.files_every_ms))
   var programs = Map<Pid, Program>()
@@ -46,8 +64,39 @@ pub fn History.program(self, pid: Pid) -> read Program {
   @programs.get(pid) else panic("only a watched program is asked for")
 }
 
+spec fn has_taken_in(event: Event, before: Program, after: Program) -> Bool {
+  at = event.at
+  has_sample = match event.saw {
+    :working =>
+      after.timeline.samples.all == before.timeline.samples.all + [Sample { at, waiting: [] }]
+    :waiting(waiting) =>
+      after.timeline.samples.all == before.timeline.samples.all + [Sample { at, waiting }]
+    else => identical(after.timeline, before.timeline)
+  }
+
+  has_sample
+    and if event.saw is :files(_) | :same_files {
+      after.holdings.last_listing == at
+    } else {
+      identical(after.holdings, before.holdings)
+    }
+}
+
 // Each sampler's events come in order, but those of different samplers may be mixed in any way.
 pub fn History.add(edit self, event: Event) {
+  // Only a reading of its state adds to a program's samples, and only one of its files to its
+  // listings. So a reading that failed is never taken for work, or for an empty listing.
+  claim if succeeds {
+    every pid, before in old @programs {
+      @programs.get(pid) is some(after)
+        and if pid == event.pid {
+          has_taken_in(event, before, after)
+        } else {
+          identical(after, before)
+        }
+    }
+  }
+
   edit program = @programs.get(event.pid) else fail Inconsistency.unknown_pid
   at = event.at
   match event.saw {

@@ -1,5 +1,6 @@
 import json
 import ./recording { Sight }
+import ./spans { Span }
 
 fn new_history() -> History {
   header = Header { began: Moment.epoch(), every_ms: 100, files_every_ms: 500, pids: [7] }
@@ -38,4 +39,16 @@ test "no run of events makes it panic" (events: [(recording.ClockTime, Sight)], 
     history.add(Event { at, pid: 7, saw }) catch _ { continue }
     expect history.length >= at
   }
+}
+
+test "a listing stands for 3.5 of its own periods, and a sample for 3.5 of the samples' periods" {
+  var history = new_history()
+  history.add_line(`{"at":0,"pid":7,"saw":{"files":{"paths":[],"mounts":[]}}}`)
+  history.add_line(`{"at":500,"pid":7,"saw":{"files_unreadable":"access is denied"}}`)
+  for at in [0, 350, 701] { history.add(Event { at, pid: 7, saw: :working }) }
+
+  program = history.program(7)
+  expect program.holdings.are_known(Span { from: 1749, to: 3000 })
+  expect not program.holdings.are_known(Span { from: 1750, to: 3000 })
+  expect program.timeline.sampled == 350
 }

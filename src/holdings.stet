@@ -7,7 +7,7 @@ import ./spans { Span, Time }
 import ./timeline { Milliseconds }
 
 pub type Holdings {
-  max_age: Milliseconds,
+  pub readonly max_age: Milliseconds,
   pub readonly last_listing: Time? = none,
   listed: List<Span> = [],
   held_since: Map<Location, Time> = Map(),

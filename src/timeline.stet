@@ -79,6 +79,7 @@ pub fn Timeline.new(pid: Int, thresholds: Thresholds) -> Timeline {
 pub fn Timeline.add_sample(edit self, at: Time, waiting: [Int]) {
   require at > (@last_sample else -1)
   claim @samples.all == old @samples.all + [Sample { at, waiting }]
+  claim @pid == old @pid and @thresholds == old @thresholds
 
   spec before = self
   spec sample = Sample { at, waiting }
