@@ -22,8 +22,14 @@ spec fn is_anyone_stalled(stalls: [Stall], time: Int) -> Bool {
   any stall in stalls { stall.from <= time < stall.to }
 }
 
-spec fn has_no_lull(episode: Episode) -> Bool {
+pub spec fn has_no_lull(episode: Episode) -> Bool {
   every time in episode.span.from..episode.span.to { is_anyone_stalled(episode.stalls, time) }
+}
+
+pub spec fn is_in_order_of_onset(episode: Episode) -> Bool {
+  every later in 0..episode.stalls.size {
+    every earlier in 0..later { episode.stalls[earlier].from <= episode.stalls[later].from }
+  }
 }
 
 spec fn are_apart_and_in_order(episodes: [Episode]) -> Bool {
@@ -55,6 +61,7 @@ pub fn group(stalls: [Stall]) -> List<Episode> {
   // Episodes enclose their stalls and don't overlap, so stalls that overlap are never parted.
   claim are_apart_and_in_order(result)
   claim every episode in result { encloses_its_stalls(episode) and has_no_lull(episode) }
+  claim every episode in result { is_in_order_of_onset(episode) }
 
   in_order = stalls.sorted_by(stall => stall.from)
   var episodes = List<Episode>()
@@ -64,6 +71,11 @@ pub fn group(stalls: [Stall]) -> List<Episode> {
     invariant every episode in episodes { encloses_its_stalls(episode) and has_no_lull(episode) }
     invariant every episode in episodes {
       done > 0 and episode.span.from <= in_order[done - 1].from
+    }
+
+    invariant every episode in episodes {
+      is_in_order_of_onset(episode)
+        and every each in episode.stalls { each.from <= in_order[done - 1].from }
     }
 
     if edit episodes.last() is some(episode) and stall.from < episode.span.to {

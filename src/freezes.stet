@@ -1,5 +1,7 @@
 // Finds the episodes in a history, and what each program was doing during each of them.
-import ./episodes { Episode, Stall }
+part freezes_proofs
+
+import ./episodes { Episode, Stall, has_no_lull, is_in_order_of_onset }
 import ./history { History }
 import ./roles { Role }
 import ./spans { Span }
@@ -10,30 +12,165 @@ pub data Victim { pid: Int, role: Role, span: Span, stalled: Int }
 // An episode, by program. One that had already exited is in none of the lists.
 pub data Freeze { span: Span, victims: List<Victim>, healthy: List<Int>, unsure: List<Int> }
 
+// The program was seen working at some time from `from` until just before `to`.
+spec fn was_seen_working(history: History, pid: Int, from: Int, to: Int) -> Bool {
+  history.programs.get(pid) is some(program)
+    and any time in from..to { program.timeline.samples.was_working_at(time) }
+}
+
+spec fn was_stalled_at(history: History, pid: Int, time: Int) -> Bool {
+  history.programs.get(pid) is some(program) and program.timeline.samples.was_stalled_at(time)
+}
+
+spec fn followed(history: History, victim: Victim, other: Victim) -> Bool {
+  was_seen_working(history, victim.pid, other.span.from, victim.span.from)
+}
+
+spec fn has_fair_roles(victims: [Victim], history: History) -> Bool {
+  every victim in victims {
+    was_stalled_at(history, victim.pid, victim.span.from) and match victim.role {
+      :followed => any other in victims { followed(history, victim, other) }
+      :first => every other in victims {
+        other.pid == victim.pid or followed(history, other, victim)
+      }
+      :maybe_first => true
+    }
+  }
+}
+
+spec fn are_different_programs(victims: [Victim]) -> Bool {
+  every later in 0..victims.size {
+    every earlier in 0..later { victims[earlier].pid != victims[later].pid }
+  }
+}
+
+spec fn has_victim_for(victims: [Victim], stall: Stall) -> Bool {
+  any victim in victims { victim.pid == stall.pid and victim.span.from <= stall.from }
+}
+
+spec fn was_seen_healthy(history: History, pid: Int, freeze: Freeze) -> Bool {
+  history.programs.get(pid) is some(program)
+    and program.timeline.work.was_seen_during(freeze.span)
+    and every victim in freeze.victims { victim.pid != pid }
+}
+
+spec fn is_stalled_throughout(freeze: Freeze, history: History) -> Bool {
+  every time in freeze.span.from..freeze.span.to {
+    any victim in freeze.victims { was_stalled_at(history, victim.pid, time) }
+  }
+}
+
 pub fn find(history: History) -> List<Freeze> {
+  // Rule 4: every stall is inside a freeze that names its program, freezes don't overlap, and
+  // somebody is stalled throughout each.
+  claim every _, program in history.programs {
+    every stall in program.timeline.stalls {
+      any freeze in result {
+        freeze.span.from <= stall.from
+          and stall.to <= freeze.span.to
+          and has_victim_for(freeze.victims, stall)
+      }
+    }
+  }
+
+  claim every later in 0..result.size {
+    every earlier in 0..later { result[earlier].span.to <= result[later].span.from }
+  }
+
+  claim every freeze in result { is_stalled_throughout(freeze, history) }
+
+  // Rule 5: the samples bear out who was first and who followed.
+  claim every freeze in result { has_fair_roles(freeze.victims, history) }
+  claim every freeze in result { are_different_programs(freeze.victims) }
+
+  // Rule 6: a healthy program was seen working, and isn't a victim.
+  claim every freeze in result {
+    every pid in freeze.healthy { was_seen_healthy(history, pid, freeze) }
+  }
+
+  stalls = all_stalls(history)
+  grouped = episodes.group(stalls)
+  prove every episode in grouped {
+    every stall in episode.stalls { grouped.flat_map(each => each.stalls).has(stall) }
+  }
+
+  prove every episode in grouped {
+    every stall in episode.stalls { stalls.has(stall) }
+  }
+
+  prove every stall in stalls { grouped.flat_map(each => each.stalls).has(stall) }
+  prove every stall in stalls {
+    any episode in grouped { episode.stalls.has(stall) }
+  }
+
+  grouped.map(episode => describe(episode, history))
+}
+
+fn all_stalls(history: History) -> List<Stall> {
+  claim every stall in result { is_from(history, stall) }
+  claim every _, program in history.programs {
+    every stall in program.timeline.stalls { result.has(stall) }
+  }
+
   var stalls = List<Stall>()
   for _, program in history.programs { stalls.extend(program.timeline.stalls) }
-  episodes.group(stalls).map(episode => describe(episode, history))
+  stalls
 }
 
 fn describe(episode: Episode, history: History) -> Freeze {
+  proved require is_in_order_of_onset(episode) and has_no_lull(episode)
+  proved require every stall in episode.stalls { is_from(history, stall) }
+  claim result.span == episode.span
+  claim is_stalled_throughout(result, history)
+  claim every stall in episode.stalls { has_victim_for(result.victims, stall) }
+  claim has_fair_roles(result.victims, history) and are_different_programs(result.victims)
+  claim every pid in result.healthy { was_seen_healthy(history, pid, result) }
+
   span = episode.span
   stalled = Set.of(episode.stalls.map(stall => stall.pid))
   var healthy = List<Int>(), unsure = List<Int>()
   for pid, program in history.programs {
+    invariant every each in healthy {
+      not stalled.has(each)
+        and history.programs.get(each) is some(seen)
+        and seen.timeline.work.was_seen_during(span)
+    }
+
     if stalled.has(pid) or (program.exited is some(time) and time <= span.from) { continue }
     if program.timeline.kept_working(span) { healthy.push(pid) } else { unsure.push(pid) }
   }
 
-  Freeze { span, victims: victims_of(episode), healthy, unsure }
+  victims = victims_of(episode)
+  proof roles_are_fair(victims, episode.stalls, history)
+  proof stalls_are_real(episode.stalls, history)
+  Freeze { span, victims, healthy, unsure }
 }
 
 // Returns them in the order that they were seen to stall.
 fn victims_of(episode: Episode) -> List<Victim> {
+  proved require is_in_order_of_onset(episode)
+  claim every stall in episode.stalls { has_victim_for(result, stall) }
+  claim are_different_programs(result)
+  claim every victim in result { has_role_from(episode.stalls, victim, result) }
+
   by_program = episode.stalls.group_by(stall => stall.pid).values()
+  prove every stalls in by_program { stalls.size > 0 and episode.stalls.has(stalls[0]) }
+  prove every stall in episode.stalls {
+    any stalls in by_program { stalls[0].pid == stall.pid and stalls[0].from <= stall.from }
+  }
+
+  prove every later in 0..by_program.size {
+    every earlier in 0..later { by_program[earlier][0].pid != by_program[later][0].pid }
+  }
+
   assigned = roles.assign(by_program.map(stalls => stalls[0]))
   var victims = List<Victim>()
   for index, stalls in by_program {
+    invariant victims.size == index
+    invariant every done in 0..index {
+      is_onset(by_program[done][0], victims[done]) and victims[done].role == assigned[done]
+    }
+
     victims.push(Victim {
       pid: stalls[0].pid,
       role: assigned[index],

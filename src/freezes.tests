@@ -25,4 +25,11 @@ test "a freeze that lasts the whole recording is still found" {
   expect freeze.healthy == [3]
 }
 
+test "a program that stalls later hasn't followed, unless it was seen working in between" {
+  unseen = each("..    DDDD", "      DDDD", ".D    DDDD", "..DD    DDDD")
+  [freeze] = find(history_of([sketch("a", "..DDDDDDDDDD"), sketch("b", unseen)]))
+    else panic("expected one freeze")
+  expect freeze.victims.map(victim => victim.role) == [:maybe_first, :maybe_first]
+}
+
 expect find(history_of([sketch("calm", "..DD..")])).is_empty()
