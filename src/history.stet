@@ -47,7 +47,7 @@ pub fn History.new(header: Header, min_stall: Milliseconds) -> History {
   claim every _, program in result.programs {
     program.timeline.thresholds.min_stall == min_stall
       and program.timeline.samples.all.is_empty()
-      and program.holdings.last_listing is none
+      and program.holdings.listings.is_empty()
   }
 
   thresholds = Thresholds { min_stall, period: header.every_ms, max_gap: max_gap(header.every_ms) }
@@ -76,7 +76,7 @@ spec fn has_taken_in(event: Event, before: Program, after: Program) -> Bool {
 
   has_sample
     and if event.saw is :files(_) | :same_files {
-      after.holdings.last_listing == at
+      after.holdings.listings == before.holdings.listings + [at]
     } else {
       identical(after.holdings, before.holdings)
     }

@@ -3,21 +3,35 @@
 // A listing stands until the next one, or until it's `max_age` old. So the last listing before a
 // stall still counts if the stall blocks the next, but one from long ago doesn't.
 import ./locations { Location }
-import ./spans { Span, Time }
+import ./spans { Span, Time, are_in_order }
 import ./timeline { Milliseconds }
 
 pub type Holdings {
   pub readonly max_age: Milliseconds,
   pub readonly last_listing: Time? = none,
+  pub readonly listings: ProofOnly<List<Time>> = proof_only([]),
   listed: List<Span> = [],
   held_since: Map<Location, Time> = Map(),
   released: Map<Location, List<Span>> = Map(),
+}
+  claim are_in_order(@listed) and every span in @listed { span.from < span.to }
+  claim every time: Int {
+    (any span in @listed { span.from <= time < span.to }) == @is_listed_at(time)
+  }
+  claim if @listed.last() is some(latest) {
+    @last_listing is some(at) and latest.from <= at and latest.to == at + @max_age
+  }
+
+// A listing had been made by then, and wasn't yet too old.
+pub spec fn Holdings.is_listed_at(self, time: Int) -> Bool {
+  any at in @listings { at <= time < at + @max_age }
 }
 
 pub fn Holdings.new(max_age: Milliseconds) -> Holdings { Holdings { max_age } }
 
 pub fn Holdings.add_listing(edit self, at: Time, held: Set<Location>) {
   require at > (@last_listing else -1)
+  claim @listings == old @listings + [at] and @last_listing == at and @max_age == old @max_age
 
   @repeat_listing(at)
   for location, since in @held_since {
@@ -33,8 +47,10 @@ pub fn Holdings.add_listing(edit self, at: Time, held: Set<Location>) {
 // Adds a listing that's the same as the one before it.
 pub fn Holdings.repeat_listing(edit self, at: Time) {
   require at > (@last_listing else -1)
+  claim @listings == old @listings + [at] and @last_listing == at and @max_age == old @max_age
 
   @last_listing = at
+  @listings = proof_only(@listings + [at])
   if edit @listed.last() is some(latest) {
     if at <= latest.to {
       latest.to = at + @max_age
@@ -51,6 +67,16 @@ pub fn Holdings.repeat_listing(edit self, at: Time) {
 }
 
 pub fn Holdings.are_known(self, window: Span) -> Bool {
+  claim if window.from < window.to {
+    result == any time in window.from..window.to { @is_listed_at(time) }
+  }
+
+  prove every span in @listed {
+    if window.from < window.to and span.overlaps(window) {
+      @is_listed_at(max(span.from, window.from))
+    }
+  }
+
   not spans.overlapping(@listed, window).is_empty()
 }
 
