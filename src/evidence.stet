@@ -52,24 +52,68 @@ fn Headcount.blank_tally(self) -> Tally {
   Tally { victims: Share { of: @victims }, healthy: Share { of: @healthy } }
 }
 
+// The program was a victim for just that span, or was healthy and the span is the whole episode.
+spec fn is_window_of(pid: Int, window: Window, episodes: [Freeze]) -> Bool {
+  episodes.get(window.episode) is some(freeze) and match window.side {
+    :victim => any victim in freeze.victims { victim.pid == pid and victim.span == window.span }
+    :healthy => freeze.healthy.has(pid) and window.span == freeze.span
+  }
+}
+
+spec fn are_windows_of(windows: Map<Int, List<Window>>, episodes: [Freeze]) -> Bool {
+  every pid, of_program in windows {
+    every window in of_program { is_window_of(pid, window, episodes) }
+  }
+}
+
+spec fn were_listed(history: History, pid: Int, windows: [Window]) -> Bool {
+  every window in windows {
+    history.programs.get(pid) is some(program)
+      and if window.span.from < window.span.to {
+        any time in window.span.from..window.span.to { program.holdings.is_listed_at(time) }
+      }
+  }
+}
+
 fn windows_by_program(history: History, episodes: [Freeze]) -> Map<Int, List<Window>> {
+  // Only victims and healthy programs are compared, and only if a listing of their files stood.
+  claim are_windows_of(result, episodes)
+  claim every pid, of_program in result { were_listed(history, pid, of_program) }
+
   var windows = Map<Int, List<Window>>()
   for episode, freeze in episodes {
+    invariant are_windows_of(windows, episodes)
+
     for victim in freeze.victims {
+      invariant are_windows_of(windows, episodes)
+
       windows.get_or_insert(victim.pid, [])
         .push(Window { episode, side: :victim, span: victim.span })
     }
 
     for pid in freeze.healthy {
+      invariant are_windows_of(windows, episodes)
+
       windows.get_or_insert(pid, []).push(Window { episode, side: :healthy, span: freeze.span })
     }
   }
 
   for pid, edit of_program in windows {
-    of_program.retain(window => history.program(pid).holdings.are_known(window.span))
+    invariant are_windows_of(windows, episodes)
+    invariant every each, kept in windows { _rest.has(each) or were_listed(history, each, kept) }
+
+    keep_listed(edit of_program, history, pid)
   }
 
   windows
+}
+
+fn keep_listed(edit windows: List<Window>, history: History, pid: Int) {
+  claim were_listed(history, pid, windows)
+  claim every window in windows { (old windows).has(window) }
+
+  holdings = history.program(pid).holdings
+  windows.retain(window => holdings.are_known(window.span))
 }
 
 // Returns each window that overlaps any of the spans, once. Both lists are in order of time.

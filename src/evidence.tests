@@ -45,6 +45,30 @@ test "a victim is judged by what it held while it was stalled" {
   expect tallies_in(history) == ["/twice: 1/1 0/0", "/once: 1/1 0/0", "disk: 1/1 0/0"]
 }
 
+test "a healthy program is judged by what it held at any time in the episode" {
+  var history = history_of([sketch("a", "..DDDDDD..", none), sketch("b", "..........", none)])
+  history.open_at(0, 2, "/before/x")
+  for index, folder in ["early", "middle", "late"] {
+    history.open_at(200 + index * 249, 2, "/{folder}/x")
+  }
+
+  history.open_at(700, 2, "/after/x")
+  paths = ["before", "early", "middle", "late", "after"].map(folder => OpenPath {
+    path: "/{folder}/x",
+    mount: 1,
+  })
+
+  history.add(Event { at: 200, pid: 1, saw: :files(Listing { paths, mounts: [] }) })
+  expect tallies_in(history).sorted() == [
+    "/after: 1/1 0/1",
+    "/before: 1/1 0/1",
+    "/early: 1/1 1/1",
+    "/late: 1/1 1/1",
+    "/middle: 1/1 1/1",
+    "disk: 1/1 1/1",
+  ]
+}
+
 table File | path: Str {
   top      | "/x"
   aid      | "/aid/x"
