@@ -11,6 +11,11 @@ import ./ranking { Suspect }
 pub data Options { min_victims: Int, top: Int }
 
 pub fn write(history: History, options: Options) -> Text {
+  // A freeze that's left out has no part in the ranking.
+  claim before evidence.gather(_, compared) {
+    every freeze in compared { freeze.victims.size >= options.min_victims }
+  }
+
   all = freezes.find(history)
   episodes = all.filter(freeze => freeze.victims.size >= options.min_victims)
 

@@ -1,3 +1,5 @@
+import random
+import ./office_model { make_office }
 import ./sketches { Sketch, history_of, sketch }
 
 fn report_of(sketches: [Sketch], min_victims: Size = 2, top: Size = 10) -> Text {
@@ -53,6 +55,32 @@ test "a program that stalls alone is only ranked on request" {
   expect not report_of(sketches).contains("/nas")
   expect report_of(sketches, min_victims: 1)
     .contains("100%    1 of 1   1 of 1   0 of 1  file system /nas")
+}
+
+test "a freeze that's left out has no part in the ranking of the others" {
+  report = report_of([
+    sketch("a", "DDD.....", "/aid/x"),
+    sketch("b", "DDD.....", "/aid/y"),
+    sketch("alone", "....DDD.", "/nas/x"),
+  ])
+  expect report.contains("Left out 1 freeze") and not report.contains("/nas")
+  expect report.contains("100%    1 of 1   2 of 2   0 of 1  folder /aid")
+}
+
+test "the ranking that's printed matches a plain model, row for row" (seed: u64) {
+  var rng = random.new(seed)
+  for _ in 0..10 {
+    office = make_office(edit rng)
+    min_victims = 1 + rng.below(3)
+    printed = write(office.history, Options { min_victims, top: 10 })
+      .lines()
+      .filter(line => line.contains(", mount "))
+      .map(line => line.cut('(').0.words().list().join(" "))
+
+    expected = office.rows(min_victims)
+    expect printed.sorted() == expected.keys().sorted()
+    expect printed.map(row => -expected[row]).is_sorted()
+  }
 }
 
 test "it says so when nothing separates them, and when there's nobody to compare with" {

@@ -16,7 +16,7 @@ const mounts: List<Mount> = [
   Mount { id: 45, device: "0:52", root: "/", point: "/nas", kind: "nfs4", source: "depot:/share" },
 ]
 
-fn listing_of(paths: Str) -> Listing {
+pub fn listing_of(paths: Str) -> Listing {
   open = paths.words()
     .map(path => OpenPath { path, mount: if path.starts_with("/nas/") { 45 } else { 21 } })
   Listing { paths: open, mounts }
