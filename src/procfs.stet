@@ -46,12 +46,16 @@ pub fn Target.state(self) -> State? {
 pub fn Target.open_paths(self) -> Listing? {
   thread = try @threads(try @main_thread()).first_where(each => @has_files(each))
   listing = list_paths(@pid, thread) catch e {
-    if @has_files(thread) { fail e }
+    if @has_lasted(thread) { fail e }
     return none
   }
 
-  // A listing may block for long enough that the number is another process's by the end of it.
-  if @has_files(thread) and @main_thread() is not none { listing } else { none }
+  if @has_lasted(thread) { listing } else { none }
+}
+
+// A listing may block for long enough that the number is another process's by the end of it.
+fn Target.has_lasted(self, thread: Int) -> Bool {
+  @has_files(thread) and @main_thread() is not none
 }
 
 // A thread lets go of its files as it exits, and would then seem to hold nothing.
@@ -61,7 +65,9 @@ fn Target.has_files(self, thread: Int) -> Bool {
 
 fn list_paths(pid: Int, thread: Int) -> Listing {
   var found = Set<OpenPath>()
-  for number in numbers_in("/proc/{pid}/task/{thread}/fd") {
+  numbers = numbers_in("/proc/{pid}/task/{thread}/fd")
+    else fail Unreadable { reason: "fd is missing" }
+  for number in numbers {
     if read_descriptor(pid, thread, number) is some(path) { found.add(path) }
   }
 
@@ -120,7 +126,7 @@ fn Target.main_thread(self) -> Stat? {
 }
 
 fn Target.threads(self, main: Stat) -> List<Int> {
-  if main.threads == 1 { [@pid] } else { numbers_in("/proc/{@pid}/task") }
+  if main.threads == 1 { [@pid] } else { numbers_in("/proc/{@pid}/task") else [] }
 }
 
 fn read_stat(pid: Int, thread: Int) -> Stat? {
@@ -143,10 +149,10 @@ fn link_unless_gone(read_link: fn() -> List<u8> fails LinkError) -> List<u8>? {
   }
 }
 
-fn numbers_in(folder: Path) -> List<Int> {
+fn numbers_in(folder: Path) -> List<Int>? {
   names = io.list_names(folder) catch e {
     check_gone(folder, e)
-    return []
+    return none
   }
 
   names.filter_map(name => name.to_int())

@@ -93,7 +93,7 @@ test "a process that's exiting, or that can't be read, isn't said to hold nothin
 }
 
 // What /proc shows of a process that's on its way out, in the order that Linux goes through them.
-type Ending = files_closed | zombie | gone | number_reused
+type Ending = files_closed | zombie | gone | number_reused | reused_and_denied
 
 fn remove_below(folder: Str) {
   Fs.files.retain((path, _) => not path.starts_with("/proc/{folder}/"))
@@ -103,6 +103,7 @@ fn remove_below(folder: Str) {
 fn end_process(ending: Ending) {
   Links.targets.clear()
   remove_below("7/task/7/fd")
+  Fs.folders["/proc/7/task/7/fd"] = true
   match ending {
     :files_closed => put("7/task/7/stat", stat_text("R", flags: 4))
     :zombie => {
@@ -111,6 +112,10 @@ fn end_process(ending: Ending) {
     }
     :gone => remove_below("7")
     :number_reused => put("7/task/7/stat", stat_text("S", start_time: 501))
+    :reused_and_denied => {
+      put("7/task/7/stat", stat_text("S", start_time: 501))
+      Fs.denied.push("/proc/7/task/7/mountinfo")
+    }
   }
 }
 
@@ -154,7 +159,7 @@ test "a process that's gone before its threads are listed isn't said to be worki
 
 test "a link, a descriptor or a mount table that can't be read fails the whole listing" {
   target = intake()
-  reason = match each(0..5) {
+  reason = match each(0..6) {
     0 => {
       Links.is_denied = true
       "Permission denied"
@@ -170,6 +175,10 @@ test "a link, a descriptor or a mount table that can't be read fails the whole l
     3 => {
       put("7/task/7/mountinfo", "21 1 8:1\n")
       "mountinfo isn't in a known format"
+    }
+    4 => {
+      remove_below("7/task/7/fd")
+      "fd is missing"
     }
     else => {
       _ = Fs.files.swap_remove("/proc/7/task/7/mountinfo")

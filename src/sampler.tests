@@ -16,6 +16,7 @@ fn put(name: Str, text: Str) { Fs.files["/proc/7/task/7/{name}"] = text.bytes }
 fn events_of(reading: Reading, change: concurrent fn()) -> List<(Int, Sight)> {
   sim.set_max_delay(0ms)
   put("stat", stat_text("S"))
+  Fs.folders["/proc/7/task/7/fd"] = true
   put("mountinfo", fake_proc.mountinfo)
   sampler = Sampler { pid: 7, reading, period: 100, stopwatch: stopwatch.start() }
   _ = tasks.all(
