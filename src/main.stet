@@ -1,11 +1,13 @@
 // The command line, and the exit codes.
 import cli
+import exec
 import io
 import json
 import sockets
 import system
 import tasks
 import ./history { History }
+import ./links { Links }
 import ./recorder
 import ./recording { ClockTime, Event, Header, Period, Pid }
 import ./replay
@@ -80,6 +82,10 @@ fn record_until_signal<E>(header: Header, length: Length?, handle: fn(Event) fai
 }
 
 fn watch(pids: [Pid], sampling: Sampling, reporting: Reporting) -> u8 {
+  // Only the samplers make readings, so none can block this process. Starting them uses files.
+  claim never uses files except [exec.start]
+  claim never uses Links
+
   header = sampling.header(pids)
   var history = History.new(header, reporting.min_stall.ms())
   exit_code = record_until_signal(header, sampling.length, event => {
@@ -91,6 +97,9 @@ fn watch(pids: [Pid], sampling: Sampling, reporting: Reporting) -> u8 {
 }
 
 fn record(pids: [Pid], sampling: Sampling) -> u8 {
+  claim never uses files except [exec.start]
+  claim never uses Links
+
   header = sampling.header(pids)
   print_whole_line(json.encode(header))
   record_until_signal(header, sampling.length, event => print_whole_line(json.encode(event)))

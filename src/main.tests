@@ -74,3 +74,8 @@ test "a damaged recording gets a report or a message" (position: u16, new_byte: 
       or (result.exit_code == 1 and result.stderr.starts_with("stalls: line"))
   })
 }
+
+test "the header has each period in its own place, and each process once" {
+  header = Sampling { length: none, period: 20ms, files_period: 3s }.header([8, 7, 8])
+  expect header.every_ms == 20 and header.files_every_ms == 3000 and header.pids == [8, 7]
+}

@@ -1,4 +1,5 @@
-import exec { FakeExec, FakeStreams, Script, Scripts }
+import exec { FakeExec, FakeStreams, Script, ScriptStep, Scripts }
+import sim
 import unix { FakeProcess }
 import ./recording { Sight }
 
@@ -44,4 +45,59 @@ test "a sampler that fails is reported, and the recording ends when none is left
   events = record_for(forever)
   expect sights(events, 7) == [:state_unreadable("its sampler exited with 101"), :end_of_recording]
   expect sights(events, 8) == [:state_unreadable("its sampler didn't start"), :end_of_recording]
+}
+
+test "each sampler is given its own period, and all are given the same origin" {
+  Exec.register("/proc/self/exe", Script {})
+  _ = tasks.sleep(5s)
+  origin = stopwatch.since_boot()
+  _ = record_for(forever)
+  expect Exec.calls.map(words => words[1..].join(" ")) == [
+    "sample --pid 7 --reading state --period 100 --origin {origin}",
+    "sample --pid 7 --reading files --period 500 --origin {origin}",
+    "sample --pid 8 --reading state --period 100 --origin {origin}",
+    "sample --pid 8 --reading files --period 500 --origin {origin}",
+  ]
+}
+
+const samplers: List<Key> = [
+  Key { pid: 7, reading: :state },
+  Key { pid: 7, reading: :files },
+  Key { pid: 8, reading: :state },
+  Key { pid: 8, reading: :files },
+]
+
+fn Key.event(self, at: Int) -> Event {
+  Event { at, pid: @pid, saw: if @reading is :state { :working } else { :same_files } }
+}
+
+test "whichever sampler is stuck, the others' events come as they're written, in any order" {
+  stuck = each(samplers)
+  for key in samplers {
+    var steps = List<ScriptStep>()
+    for at in [0, 1000, 2000] {
+      line = json.encode(key.event(at)) + "\n"
+      steps.append([:stdout(line[..12]), :sleep(if key == stuck { 24h } else { 500ms })])
+      steps.append([:stdout(line[12..]), :sleep(500ms)])
+    }
+
+    Exec.register("/proc/self/exe", Script { steps, ignores_signals: true }, [
+      "{key.pid}",
+      key.reading.name,
+    ])
+  }
+
+  header = Header { began: Moment.epoch(), every_ms: 100, files_every_ms: 500, pids: [7, 8] }
+  simulate(only: [], () => {
+    sim.set_max_delay(5ms)
+    clock = stopwatch.start()
+    var arrivals = List<(Event, Int)>()
+    record(header, 4s, event => arrivals.push((event, clock.now())))
+    expect clock.now() < 4100 and arrivals.size == 3 * 3 + 2
+    for key in samplers.filter(each => each != stuck) {
+      for at in [0, 1000, 2000] {
+        expect arrivals.any(((event, time)) => event == key.event(at) and time < at + 700)
+      }
+    }
+  })
 }

@@ -63,6 +63,17 @@ test "a listing is only sent in full when it has changed" {
     and moved.paths[0].path == "/nas"
 }
 
+test "a listing that fails is reported, and isn't sent as an empty one or as the same" {
+  events = events_of(:files, () => Fs.list.answer_next(:failed(:denied)))
+  expect events[1..]
+    == [(100, :same_files), (200, :files_unreadable("access is denied")), (300, :same_files)]
+}
+
+test "nothing is sent of the files of a program that's exiting" {
+  events = events_of(:files, () => put("stat", stat_text("D", flags: 4)))
+  expect events[1..] == [(100, :same_files)]
+}
+
 // The program works until `stalls_at`, and then waits until it exits at 2 s.
 fn slow_samples(stalls_at: Int, delay: Duration) -> List<(Int, Sight)> {
   sim.set_max_delay(0ms)

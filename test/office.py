@@ -203,5 +203,11 @@ class Office(unittest.TestCase):
                 continue  # The runtime reopens its own output pipe.
             self.assertRegex(call, r'^readlink(at)?\([^"]*"/proc/\d+/task/\d+/(fd/\d+|cwd)"')
 
+        # Nor does it go by way of root, exe or map_files, or read what waits for a lock, as maps does.
+        folders = rf"(?<=[<\"])(?:/proc/)?{intake.pid}/([^\">]*)"
+        named = {re.sub(r"\d+", "N", path) for call in calls for path in re.findall(folders, call)}
+        files = ["stat", "fd", "fd/N", "fdinfo/N", "cwd", "mountinfo"]
+        self.assertEqual(named, {"task", *(f"task/N/{file}" for file in files)})
+
 
 unittest.main()
