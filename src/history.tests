@@ -1,4 +1,5 @@
 import json
+import ./locations { Listing }
 import ./recording { Sight }
 import ./spans { Span }
 
@@ -51,4 +52,14 @@ test "a listing stands for 3.5 of its own periods, and a sample for 3.5 of the s
   expect program.holdings.are_known(Span { from: 1749, to: 3000 })
   expect not program.holdings.are_known(Span { from: 1750, to: 3000 })
   expect program.timeline.sampled == 350
+}
+
+test "the mounts of every listing are kept" {
+  var history = new_history()
+  for id in [21, 45] {
+    mount = Mount { id, device: "8:{id}", root: "/", point: "/", kind: "ext4", source: "disk" }
+    history.add(Event { at: id, pid: 7, saw: :files(Listing { paths: [], mounts: [mount] }) })
+  }
+
+  expect history.mounts.map(mount => mount.id) == [21, 45]
 }

@@ -1,6 +1,11 @@
 // These tests run the real main on a simulated machine.
+import exec { Script }
 import json
+import sim
+import system { FakeDisk, FakeStdout }
+import unix { FakeProcess }
 import server/scenarios { CommandResult, run_command }
+import ./fake_proc { FakeLinks }
 import ./sketches { Sketch, events_of, header_of, sketch }
 
 fn with_tool(scene: fn()) { scenarios.run(main, autostart: false, scene) }
@@ -78,4 +83,36 @@ test "a damaged recording gets a report or a message" (position: u16, new_byte: 
 test "the header has each period in its own place, and each process once" {
   header = Sampling { length: none, period: 20ms, files_period: 3s }.header([8, 7, 8])
   expect header.every_ms == 20 and header.files_every_ms == 3000 and header.pids == [8, 7]
+}
+
+test "a sampler dates its events from the origin that it's given"
+    with Fs, Disk, FileInfo, FileControl = FakeDisk.new(),
+      Links = FakeLinks {},
+      Process = FakeProcess.new(),
+      Stdout = FakeStdout.new() {
+  sim.set_max_delay(0ms)
+  origin = stopwatch.since_boot()
+  _ = tasks.sleep(3s)
+  expect run_sampler(Sample { pid: 7, reading: :state, period: 100, origin }) == 0
+  expect json.decode<Event>(Stdout.out)
+    == Event { at: 3000, pid: 7, saw: :state_unreadable("no such process") }
+}
+
+test "watch follows --min-stall, and reports on programs that were never seen working"
+    with scenarios {
+  (min_stall, found) = each(("700ms", "found 1 episode."), ("701ms", "found 0 episodes."))
+  events = events_of([sketch("a", "DDDDDDDD"), sketch("b", "DDDDDDDD")])
+  with_tool(() => {
+    Exec.register("/proc/self/exe", Script {})
+    for pid in [1, 2] {
+      lines = events.filter(event => event.pid == pid).map(event => json.encode(event) + "\n")
+      Exec.register("/proc/self/exe", Script { steps: [:stdout(lines.join(""))] }, [
+        "{pid}",
+        "state",
+      ])
+    }
+
+    result = run_command("watch 1 2 --min-stall {min_stall}")
+    expect result.exit_code == 0 and result.stdout.contains(found)
+  })
 }

@@ -32,6 +32,24 @@ test "a reading that's refused isn't taken for an exit" {
   expect target.state() fails Unreadable { reason: "access is denied" }
 }
 
+test "a thread that has ended hides no other's wait, and one that can't be read isn't working" {
+  put("7/task/7/stat", stat_text("S", threads: 3))
+  Fs.folders["/proc/7/task/8"] = true
+  put("7/task/9/stat", stat_text("D"))
+  target = find(7)
+  expect target.state()?.waiting == [9]
+
+  put("7/task/9/stat", "")
+  expect target.state() fails Unreadable { reason: "stat isn't in a known format" }
+}
+
+test "an error of any other kind isn't taken for an exit either" {
+  put("7/task/7/stat", stat_text("S"))
+  target = find(7)
+  Fs.read.answer_next(:failed(each(system.FsError.invalid, :busy)))
+  expect target.state() fails Unreadable { .. }
+}
+
 test "only a process can be watched" {
   put("8/task/8/stat", stat_text("S", exit_signal: -1))
   expect find(7) fails Unreadable { reason: "no such process" }

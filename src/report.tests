@@ -83,6 +83,12 @@ test "the ranking that's printed matches a plain model, row for row" (seed: u64)
   }
 }
 
+test "a victim that was only seen later isn't printed as a follower" {
+  report = report_of([sketch("a", "..DDDDDDDD"), sketch("b", "..    DDDD")])
+  expect report.contains("maybe first  +0.00s  a (1)")
+    and report.contains("maybe first  +0.40s  b (2)")
+}
+
 test "it says so when nothing separates them, and when there's nobody to compare with" {
   victims: List<Sketch> = [sketch("a", "DDDD", "/nas/x"), sketch("b", "DDDD", "/nas/y")]
   expect report_of(victims + [sketch("c", "....", "/nas/z")]).contains("No location separates")

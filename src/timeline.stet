@@ -43,7 +43,7 @@ pub type Timeline {
   claim every time in @work.seen { @samples.was_working_at(time) }
   claim every stall in @stalls { stall.last_working is not some(time) or @work.seen.has(time) }
 
-  claim @samples.thresholds == @thresholds
+  claim @samples.thresholds == @thresholds and @work.max_gap == @thresholds.max_gap
   claim @work.max_unseen == max(@thresholds.min_stall, @thresholds.period * 3 / 2)
 
   // The rest say what the fields hold.

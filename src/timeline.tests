@@ -84,6 +84,21 @@ test "a program that may have stalled unseen isn't healthy" {
   expect not is_healthy("..DDD.")
 }
 
+test "several threads may wait at each turn, but none may wait at two" {
+  carries_over = each(false, true)
+  var timeline = timeline_of(".")
+  timeline.add_sample(100, [1, 2])
+  timeline.add_sample(200, [3, if carries_over { 2 } else { 4 }])
+  for at in 300..=700 by 100 { timeline.add_sample(at, [3]) }
+  expect timeline.last_work() == [if carries_over { 0 } else { 100 }]
+}
+
+test "what's left over of a span has to be shorter than a stall" {
+  timeline = timeline_of("...........")
+  expect timeline.kept_working(Span { from: 0, to: 1499 })
+  expect not timeline.kept_working(Span { from: 0, to: 1500 })
+}
+
 test "with a long period, a whole episode may fit between two samples of work" {
   var timeline = Timeline.new(1, Thresholds { min_stall: 500, period: 1000, max_gap: 3500 })
   for at in [0, 3000, 4003, 5000] { timeline.add_sample(at, []) }
