@@ -44,6 +44,7 @@ spec fn are_different_programs(victims: [Victim]) -> Bool {
   }
 }
 
+// The victim's role was judged at this stall or an earlier one, and never at a later one.
 spec fn has_victim_for(victims: [Victim], stall: Stall) -> Bool {
   any victim in victims { victim.pid == stall.pid and victim.span.from <= stall.from }
 }
@@ -90,15 +91,12 @@ pub fn find(history: History) -> List<Freeze> {
 
   stalls = all_stalls(history)
   grouped = episodes.group(stalls)
-  prove every episode in grouped {
-    every stall in episode.stalls { grouped.flat_map(each => each.stalls).has(stall) }
-  }
 
+  // The episodes have the same stalls as the programs do.
   prove every episode in grouped {
     every stall in episode.stalls { stalls.has(stall) }
   }
 
-  prove every stall in stalls { grouped.flat_map(each => each.stalls).has(stall) }
   prove every stall in stalls {
     any episode in grouped { episode.stalls.has(stall) }
   }

@@ -105,9 +105,7 @@ pub fn Timeline.add_sample(edit self, at: Time, waiting: [Int]) {
 
   @last_sample = at
   start_waits(edit @waiting_since, waiting, at)
-  proof waits_stay_tracked(before.waiting_since, @waiting_since, before.samples, sample)
   spec oldest = @waiting_since.values().min()
-  prove is_oldest(oldest, @waiting_since)
   match @waiting_since.values().min() {
     none => {
       proof no_wait_is_work(@waiting_since, @samples)

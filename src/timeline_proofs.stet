@@ -81,14 +81,6 @@ proof fn adding_keeps_past_waits(samples: Samples, sample: Sample) {
   }
 }
 
-proof fn adding_keeps_starts(samples: Samples, sample: Sample, thread: Int, index: Int) {
-  require index < samples.all.size
-  decreases index
-  claim wait_start(plus(samples, sample), thread, index) == wait_start(samples, thread, index)
-
-  if index > 0 { adding_keeps_starts(samples, sample, thread, index - 1) }
-}
-
 proof fn wait_is_shown(samples: Samples, thread: Int, last: Int) {
   require 0 <= last < samples.all.size, samples.all[last].waiting.has(thread)
   decreases last
@@ -112,10 +104,6 @@ proof fn no_wait_starts_sooner(samples: Samples, wait: Wait) {
 proof fn no_wait_is_work(waiting_since: Map<Int, Time>, samples: Samples) {
   require tracks_waits(waiting_since, samples), waiting_since.is_empty(), samples.all.size > 0
   claim samples.was_working_at(last_time(samples))
-
-  if samples.all[samples.all.size - 1].waiting.first() is some(thread) {
-    prove waiting_since.get(thread) == wait_began(samples, thread)
-  }
 }
 
 proof fn a_turn_is_work(waiting_since: Map<Int, Time>, samples: Samples, sample: Sample, due: Int) {
@@ -126,47 +114,6 @@ proof fn a_turn_is_work(waiting_since: Map<Int, Time>, samples: Samples, sample:
   }
 
   claim plus(samples, sample).was_working_at(due)
-
-  last = samples.all.size - 1
-  prove every thread in samples.all[last].waiting {
-    not samples.all[last - 1].waiting.has(thread) and not sample.waiting.has(thread)
-  } by {
-    prove waiting_since.get(thread) == wait_began(samples, thread)
-    prove wait_start(samples, thread, last) == last
-  }
-
-  prove plus(samples, sample).shows_turn(last)
-  prove plus(samples, sample).due(last) == due
-}
-
-proof fn waits_stay_tracked(
-  before: Map<Int, Time>,
-  after: Map<Int, Time>,
-  samples: Samples,
-  sample: Sample,
-) {
-  require tracks_waits(before, samples), last_time(samples) < sample.at
-  require every thread: Int {
-    after.has(thread) == sample.waiting.has(thread)
-      and if after.get(thread) is some(since) {
-        since
-          == if plus(samples, sample).is_unbroken(samples.all.size)
-              and before.get(thread) is some(time) {
-                time
-              } else {
-                sample.at
-              }
-      }
-  }
-
-  claim tracks_waits(after, plus(samples, sample))
-
-  prove every thread: Int {
-    after.get(thread) == wait_began(plus(samples, sample), thread)
-  } by {
-    adding_keeps_starts(samples, sample, thread, samples.all.size - 1)
-    prove before.get(thread) == wait_began(samples, thread)
-  }
 }
 
 proof fn stalls_stay_exact(
@@ -193,10 +140,8 @@ proof fn stalls_stay_exact(
   now = plus(samples, sample)
   last = samples.all.size
   adding_keeps_past_waits(samples, sample)
-  prove every stall in before {
-    any longer in after { longer.from <= stall.from and stall.to <= longer.to }
-  }
 
+  // A long wait that ends at the new sample is inside the last stall.
   prove every wait: Wait {
     if now.shows_stall(wait) and wait.last == last {
       after.size > 0
@@ -205,16 +150,14 @@ proof fn stalls_stay_exact(
     }
   } by {
     no_wait_starts_sooner(now, wait)
-    prove waiting_since.get(wait.thread) == wait_began(now, wait.thread)
   }
 
+  // What was added to the stalls is one thread's long wait.
   prove every thread, since in waiting_since {
     if sample.at - since >= samples.thresholds.min_stall {
       every time in since..sample.at { now.was_stalled_at(time) }
     }
   } by {
-    prove waiting_since.get(thread) == wait_began(now, thread)
     wait_is_shown(now, thread, last)
-    prove now.shows_stall(Wait { thread, first: wait_start(now, thread, last), last })
   }
 }

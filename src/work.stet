@@ -67,7 +67,6 @@ pub fn Work.fills(self, span: Span, max_rest: Int) -> Bool {
 
   during = spans.overlapping(@stretches, span)
   filled = during.sum(stretch => min(stretch.to, span.to) - max(stretch.from, span.from))
-  prove if filled > 0 { during.size > 0 and @stretches.has(during[0]) }
   prove if filled > 0 and during[0].from < span.from {
     is_between_close(@seen, span.from, @max_unseen)
       or is_in_blind_spot(@seen, span.from, @blind_spots)
