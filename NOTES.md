@@ -5,6 +5,7 @@
 - **Does a location that mostly the healthy programs hold "separate" them?** No. Only one that a larger share of the victims holds can explain a stall.
 - **Is one program stalling alone an episode?** No, since the brief is about freezing together, and one noisy program would bury the shared cause. `--min-victims 1` says otherwise.
 - **Should a program that's stalled for good join all freezes into one episode?** It does, since their stalls overlap. So does one whose thread is waiting at every sample though it makes progress, as a backup may. Leave such a program out of the list.
+- **Is a program "seen" in an episode that falls between two of its samples?** Only if they're at most `--min-stall` or 1.5 periods apart, so that it missed none. Samples otherwise count as unbroken up to 3.5 periods, but with a long `--every` that would call a program healthy that nobody saw.
 
 ## Rules that must always hold
 1. The tool never opens, or even looks up, a file that a watched program holds.
@@ -27,6 +28,7 @@
 - Pipes, sockets, /dev and the kernel's own file systems aren't locations.
 - A location that no victim held isn't listed, and nor is a folder with the same counts as one inside it.
 - Among equal scores, the location that more victims held comes first, and then the deeper one.
+- A listing is dropped if its process ends while it's being made, and fails as a whole if any part can't be read.
 - A process number that's reused isn't followed to its new owner, and one that's given twice counts once.
 - Sampling ends at `--for`, at SIGINT, SIGTERM or SIGHUP, or when every program has exited. Times are in UTC.
 - An unfinished last line of a recording is left out with a warning. Any other damage that's noticed is refused.

@@ -50,21 +50,41 @@ memory, a raw device, and a path that a program is stuck trying to open.
 
 ## What's proved, and what's only tested
 
-Proved, for every input:
+Proved, for any samples and listings that are accepted, whether watched or read from a recording:
 
-- Given the counts of who held what, a location that's held equally in every episode never outranks
-  one that separates victims from healthy programs in any. The ranking drops no location that it's
-  given. Making those counts, and printing the ranking, are only tested, the first against a plain model.
-- Each stall that was found is in exactly one episode, stalls that overlap share one, and somebody
-  is stalled throughout each. Finding stalls in the samples is only tested.
-- Given when each victim was last seen working and first seen stalled, it "followed" exactly if it
-  was working once another had stalled, and is "first" only if all the others followed it.
+- **Stalls and episodes.** Every wait that the samples show lasting `--min-stall` is inside an episode
+  that names its program as a victim. Episodes don't overlap, so stalls that overlap share one, and
+  the samples show a victim stalled throughout each.
+- **Order.** A victim "followed" only if a sample shows it working once another had stalled, and before
+  its own first stall in the episode. It's "first" only if all the others followed it. That a real
+  follower isn't left as "maybe first" is proved only from the time that it last worked, and finding
+  the latest such time is only tested.
+- **Health.** A program that "kept working" isn't a victim, and was seen working during the episode, or
+  else just before and just after it: at most `--min-stall` apart, or 1.5 periods if that's longer.
+  That it worked for most of the episode, and that one which did is counted, are only tested.
+- **Who is compared.** Only an episode's victims and healthy programs are picked, a healthy one for the
+  whole episode, and only if a listing of its files stood at some time in the span that it's judged by.
+  A reading that a sampler reports as failed never counts as work or as a listing. A freeze that
+  `--min-victims` leaves out isn't compared.
+- **Ranking.** Given the counts of who held what, a location that's held equally in every episode never
+  outranks one that separates victims from healthy programs in any. The ranking drops no location
+  that it's given.
+
+The proofs don't rule out a crash, and they stop short in three places, which are only tested:
+
+- **Before the events.** That covers parsing /proc, dating a slow reading, dropping the listing of a
+  process that ends as it's read, and reading options and recordings.
+- **Between picking the programs and ranking.** That covers which locations a path holds, when each was
+  held, the span that a victim is judged by, that nobody is left out, and making the counts. All but
+  the victim's span are compared with plain models.
+- **Printing.** The ranking's rows and their order are compared with a plain model, and the rest with examples.
 
 Checked by the compiler and at run time: the Stet code can read only /proc, and can't follow a link
-out of it. Links are read by src/links.c, which calls `readlink` and is outside those checks. A test
-under strace shows that a suspect file is never opened or looked up.
+out of it. Links are read by src/links.c, which calls `readlink` and is outside those checks. The
+compiler also checks that `watch` and `record` read no file or link themselves, and leave that to the
+samplers. Where strace is installed, a test shows that a suspect file is never opened or looked up,
+and lists all that's read of a watched process.
 
-Only tested: that a blocked reading holds up nothing else, since each program has two sampler
-processes of its own; that a program which wasn't seen isn't counted as healthy; and the parsing of
-/proc. test/office.py uses real uninterruptible waits, and samplers that are stopped or can't be
+That a blocked reading holds up nothing else is only tested. Each program has two sampler processes of
+its own. test/office.py uses real uninterruptible waits, and samplers that are stopped or can't be
 killed. No test has a really hung disk, and bind mounts and namespaces are only tried as made-up tables.
