@@ -32,4 +32,10 @@ test "a program that stalls later hasn't followed, unless it was seen working in
   expect freeze.victims.map(victim => victim.role) == [:maybe_first, :maybe_first]
 }
 
+test "work in the same millisecond as another's first wait may have come before that wait" {
+  [freeze] =
+    find(history_of([sketch("a", ".DDDD"), sketch("b", "..DDD")])) else panic("expected one freeze")
+  expect freeze.victims.map(victim => victim.role) == [:maybe_first, :maybe_first]
+}
+
 expect find(history_of([sketch("calm", "..DD..")])).is_empty()
