@@ -22,8 +22,9 @@ spec fn was_stalled_at(history: History, pid: Int, time: Int) -> Bool {
   history.programs.get(pid) is some(program) and program.timeline.samples.was_stalled_at(time)
 }
 
+// Times are rounded down, so the other is only sure to have stalled by the next millisecond.
 spec fn followed(history: History, victim: Victim, other: Victim) -> Bool {
-  was_seen_working(history, victim.pid, other.span.from, victim.span.from)
+  was_seen_working(history, victim.pid, other.span.from + 1, victim.span.from)
 }
 
 spec fn has_fair_roles(victims: [Victim], history: History) -> Bool {

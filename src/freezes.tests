@@ -1,4 +1,5 @@
-import ./sketches { history_of, sketch }
+import ./recording { Event }
+import ./sketches { header_of, history_of, sketch }
 
 test "each program is a victim, healthy, unsure or gone" {
   history = history_of([
@@ -36,6 +37,34 @@ test "work in the same millisecond as another's first wait may have come before 
   [freeze] =
     find(history_of([sketch("a", ".DDDD"), sketch("b", "..DDD")])) else panic("expected one freeze")
   expect freeze.victims.map(victim => victim.role) == [:maybe_first, :maybe_first]
+}
+
+// What really happened to a program, in microseconds. Its sampler reads `lag` after each tick.
+data Truth { onset: Int, lag: Int }
+
+fn roles_for(truths: [Truth]) -> Map<Int, Role> {
+  var history = History.new(header_of(truths.map(_ => sketch("p", ""))), min_stall: 200)
+  for index, truth in truths {
+    pid = index + 1
+    for time in truth.lag..1_000_000 by 100_000 {
+      saw: recording.Sight = if time < truth.onset { :working } else { :waiting([pid]) }
+      history.add(Event { at: time / 1000, pid, saw })
+    }
+  }
+
+  Map.of(find(history)[0].victims, victim => (victim.pid, victim.role))
+}
+
+test "the order is never the reverse of what happened, and is given if they're two periods apart" {
+  onset = 100_000 + each(-500, 0, 300, 700, 1200, 50_000)
+  delay = each(1, 300, 1000, 99_500, 100_000, 202_000)
+  lags = [100, 500, 900, 1500]
+  roles =
+    roles_for([Truth { onset, lag: each(lags) }, Truth { onset: onset + delay, lag: each(lags) }])
+
+  is_ordered = roles[1] is :first and roles[2] is :followed
+  is_unordered = roles[1] is :maybe_first and roles[2] is :maybe_first
+  expect is_ordered or (is_unordered and delay < 202_000)
 }
 
 expect find(history_of([sketch("calm", "..DD..")])).is_empty()
