@@ -20,6 +20,7 @@
 - Stalls that only touch, with one ending as the other begins, don't overlap.
 - Samples up to 3.5 periods apart count as unbroken. A listing of files stands until the next, or for 3.5 of its own periods.
 - A program is seen working at a sample in which no thread waits. So is one whose threads take turns: each that waits is in neither the sample before nor the one after, there's no gap on either side, and another waits next. That work is dated from when the reading was due.
+- Work counts as after another's stall only from the next millisecond on. So victims that stall less than two periods apart may both be "maybe first".
 - A program is healthy in an episode if it was seen working for most of it, and the rest is shorter than `--min-stall`. If it missed a sample of work, and the whole episode fits in that hole, it isn't.
 - A victim is judged by what it held from its first stall in the episode to its last, and a healthy program by what it held at any time in the episode.
 - Holding a file holds each folder above it on the same file system, and that file system. A folder that was opened without O_DIRECTORY counts as a file.

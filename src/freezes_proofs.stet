@@ -11,7 +11,7 @@ spec fn is_onset(stall: Stall, victim: Victim) -> Bool {
 
 spec fn worked_after(stalls: [Stall], victim: Victim, other: Victim) -> Bool {
   any stall in stalls {
-    is_onset(stall, victim) and (stall.last_working else -1) >= other.span.from
+    is_onset(stall, victim) and (stall.last_working else -1) > other.span.from
   }
 }
 

@@ -10,12 +10,13 @@ pub table Role | label: Str {
   followed     | "followed"
 }
 
+// Within one millisecond, either reading may have come first.
 fn began_after(stall: Stall, other: Stall) -> Bool {
-  stall.last_working is some(time) and other.from <= time
+  stall.last_working is some(time) and other.from < time
 }
 
 spec fn was_working_once_stalled(stall: Stall, other: Stall) -> Bool {
-  (stall.last_working else -1) >= other.from
+  (stall.last_working else -1) > other.from
 }
 
 // `onsets` has each victim's first stall in the episode, in the order that they were seen.

@@ -5,7 +5,7 @@ fn onset(last_working: Time?, from: Time) -> Stall {
 }
 
 test "a program that worked on after another had stalled is a follower" {
-  expect assign([onset(0, 100), onset(100, 200), onset(700, 800)]) == [:first, :followed, :followed]
+  expect assign([onset(0, 100), onset(101, 200), onset(700, 800)]) == [:first, :followed, :followed]
 }
 
 test "programs that stall between the same two samples can't be told apart" {
