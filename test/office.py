@@ -119,6 +119,27 @@ class Office(unittest.TestCase):
         self.assertRegex(report, r"\n  first +\+0.00s  intake .*\n  followed .* payroll ")
         self.assertIn(f"kept working: mail ({mail.pid})\n  couldn't tell: unseen", report)
 
+    def paths_of(self, code):
+        """Runs the code in a process of its own, and returns what's recorded of its open paths."""
+        holder = self.start(sys.executable, "-c", f"import os\n{code}\nprint(flush=True)\ninput()")
+        self.assertEqual(holder.stdout.readline(), "\n")
+        recording = self.record(holder)
+        recording.wait_for(holder, "files")
+        listing = json.loads(recording.lines[-1])["saw"]["files"]
+        mounts = {mount["id"]: mount for mount in listing["mounts"]}
+        return [{**each, "mount": mounts[each["mount"]]} for each in listing["paths"]]
+
+    def test_a_chroot_changes_nothing_about_what_is_held(self):
+        if subprocess.run([sys.executable, "-c", "import os; os.chroot('/')"], stderr=PIPE).returncode:
+            self.skipTest("needs chroot")
+
+        # The first root is a plain folder, and the second is a mount point.
+        os.makedirs("jail/aid", exist_ok=True)
+        for root, folder in [(os.path.abspath("jail"), "aid"), ("/proc", "sys")]:
+            hold = f"os.chdir({root!r}); os.open('.', os.O_DIRECTORY); os.chdir({folder!r})"
+            with self.subTest(root):
+                self.assertEqual(self.paths_of(f"{hold}; os.chroot({root!r})"), self.paths_of(hold))
+
     def test_watch_reports_at_a_signal_and_leaves_no_sampler_behind(self):
         mail = self.worker("mail", "spool/c")
         for how in (signal.SIGINT, signal.SIGTERM, signal.SIGKILL):
