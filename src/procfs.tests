@@ -101,6 +101,48 @@ test "a mount that the process can't see is looked up in this program's table" {
   expect target.open_paths()?.mounts.map(mount => mount.id) == [21, 45, 90]
 }
 
+data Mounted { id: Int, point: Text, kind: Text }
+
+const machine: List<Mounted> = [
+  Mounted { id: 21, point: "/", kind: "ext4" },
+  Mounted { id: 45, point: "/nas", kind: "xfs" },
+  Mounted { id: 46, point: "/nas/aid/nas", kind: "xfs" },
+  Mounted { id: 47, point: "/nas/aid/dev", kind: "tmpfs" },
+]
+
+// Linux only shows a process the mounts inside its root, and names them from there.
+fn table_inside(root: Str) -> Text {
+  machine
+    .filter_map(mount => {
+      below = try path_within(root, mount.point)
+      point = if below.is_empty() { "/" } else { below }
+      "{mount.id} 1 8:{mount.id} / {point} rw - {mount.kind} disk rw\n"
+    })
+    .join("")
+}
+
+fn held_from(root: Str, target: Target) -> Set<locations.Location> {
+  Links.targets["7/root"] = root
+  put("7/task/7/mountinfo", table_inside(root))
+  (target.open_paths() else panic("it's running")).locations()
+}
+
+test "a file or a working folder is in the same locations, wherever its holder's root is" {
+  target = intake()
+  put("{Process.pid()}/task/{Process.pid()}/mountinfo", table_inside("/"))
+  (folder, mount) = each(
+    ("/var/jail/aid", 21),
+    ("/nas", 45),
+    ("/nas/aid", 45),
+    ("/nas/aid/nas/old", 46),
+    ("/nas/aid/dev", 47),
+  )
+
+  if each(true, false) { Links.targets["7/cwd"] = folder } else { open(4, "{folder}/x", mount) }
+  root = each("/var/jail", "/nas", "/nas/aid", "/nas/aid/nas")
+  expect held_from(root, target) == held_from("/", target)
+}
+
 test "a process that's exiting, or that can't be read, isn't said to hold nothing" {
   target = intake()
   Fs.list.answer_next(:failed(:denied))
