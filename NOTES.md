@@ -24,7 +24,7 @@
 - A program is healthy in an episode if it was seen working for most of it, and the rest is shorter than `--min-stall`. If it missed a sample of work, and the whole episode fits in that hole, it isn't.
 - A victim is judged by what it held from its first stall in the episode to its last, and a healthy program by what it held at any time in the episode.
 - Holding a file holds each folder above it on the same file system, and that file system. A folder that was opened without O_DIRECTORY counts as a file.
-- A location is the same through any bind mount or namespace. Inside a chroot the file system is right, but the folders are as that program sees them.
+- A location is the same through any bind mount, namespace or chroot. But a chroot in another namespace hides the mount around it, so its files are on an "unlisted mount", and its working folder is placed by this tool's own mounts.
 - A working folder is taken to be on the deepest mount above its path, since /proc gives no mount number for it.
 - Pipes, sockets, /dev and the kernel's own file systems aren't locations.
 - A location that no victim held isn't listed, and nor is a folder with the same counts as one inside it.

@@ -34,6 +34,10 @@ pub FakeLinks is Links {
     (@targets.get("{pid}/cwd") else "/").bytes
   }
 
+  fn root_folder(self, pid: Int, _thread: Int) -> List<u8> fails LinkError {
+    (@targets.get("{pid}/root") else "/").bytes
+  }
+
   fn folder_flag(self) -> Int { 0x10000 }
 }
 

@@ -44,4 +44,10 @@ static StetOutcome links_working_folder(int64_t pid, int64_t thread, StetOutcome
   return read_link(name, ok);
 }
 
+static StetOutcome links_root_folder(int64_t pid, int64_t thread, StetOutcome ok(Bytes result)) {
+  char name[LINK_NAME_SIZE];
+  snprintf(name, sizeof name, THREAD_FOLDER "/root", pid, thread);
+  return read_link(name, ok);
+}
+
 static int64_t links_folder_flag(void) { return O_DIRECTORY; }

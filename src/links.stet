@@ -6,6 +6,7 @@ pub type LinkError = gone | other(message: Text)
 pub port Links {
   descriptor(pid: Int, thread: Int, number: Int) readonly -> List<u8> fails LinkError
   working_folder(pid: Int, thread: Int) readonly -> List<u8> fails LinkError
+  root_folder(pid: Int, thread: Int) readonly -> List<u8> fails LinkError
 
   // O_DIRECTORY, which differs between processors.
   folder_flag() readonly -> Int

@@ -23,8 +23,11 @@ const kernel_file_systems: List<Text> = [
   "mqueue", "nsfs", "proc", "securityfs", "selinuxfs", "sysfs", "tracefs",
 ]
 
-// A container's /dev is a plain tmpfs.
-fn Mount.is_storage(self) -> Bool { not kernel_file_systems.has(@kind) and @point != "/dev" }
+fn Mount.is_storage(self) -> Bool {
+  // A container's or a chroot's /dev is a plain tmpfs.
+  is_dev = @point == "/dev" or (@kind == "tmpfs" and @point.ends_with("/dev"))
+  not is_dev and not kernel_file_systems.has(@kind)
+}
 
 // Returns "" for the folder itself, a text such as "/a/b" for a path below it, and otherwise none.
 pub fn path_within(folder: Str, path: Str) -> Str? {
@@ -46,7 +49,7 @@ fn Listing.innermost(self, open: OpenPath) -> Location? {
     if not mount.is_storage() { return none }
     file_system = :device(mount.device)
 
-    // A path that a program in a chroot sees may say nothing about where on the mount it is.
+    // If the mount has just been moved, the path says nothing about where on it the file is.
     below = path_within(mount.point, open.path) else return Location { file_system }
     path = mount.root.trim_suffix("/") + below
   }

@@ -8,6 +8,8 @@ const table_of_mounts: List<Mount> = [
   mount(3, "8:2", "/aid/forms", "/home/ann/forms"),
   mount(4, "0:5", "/", "/proc", "proc"),
   mount(5, "0:6", "/", "/dev", "tmpfs"),
+  mount(6, "0:7", "/", "/jail/dev", "tmpfs"),
+  mount(7, "8:3", "/", "/home/dev"),
 ]
 
 fn held(path: Str, mount_id: Int, is_folder: Bool = false) -> Text {
@@ -37,6 +39,7 @@ test "a folder is the same location through a bind mount" {
 
 test "the kernel's own file systems aren't storage" {
   expect held("/proc/meminfo", 4) == "" and held("/dev/null", 5) == ""
+  expect held("/jail/dev/null", 6) == "" and held("/home/dev/x", 7) == `device("8:3")`
 }
 
 test "a path that can't be placed still holds what's known of it" {

@@ -71,7 +71,7 @@ fn list_paths(pid: Int, thread: Int) -> Listing {
     if read_descriptor(pid, thread, number) is some(path) { found.add(path) }
   }
 
-  mounts = read_mounts(pid, thread)
+  mounts = their_mounts(pid, thread)
   if working_folder(pid, thread, mounts) is some(folder) { found.add(folder) }
   paths = found.keys()
   Listing { paths, mounts: mounts_of(paths, mounts) }
@@ -92,11 +92,14 @@ fn read_descriptor(pid: Int, thread: Int, number: Int) -> OpenPath? {
 // /proc gives no mount number for it, so it's taken to be on the deepest mount above it.
 fn working_folder(pid: Int, thread: Int, mounts: [Mount]) -> OpenPath? {
   path = try proc_text.linked_path(try link_unless_gone(() => Links.working_folder(pid, thread)))
-  above = mounts.filter(mount => path_within(mount.point, path) is not none)
-
-  // Of two mounts at one point, the later hides the earlier.
-  mount = try above.sorted_by(each => each.point.size).last()?.id
+  mount = try (mount_above(path, mounts) else mount_above(path, own_mounts()))
   OpenPath { path, mount, is_folder: true }
+}
+
+// Of two mounts at one point, the later hides the earlier.
+fn mount_above(path: Str, mounts: [Mount]) -> Int? {
+  above = mounts.filter(mount => path_within(mount.point, path) is not none)
+  above.sorted_by(each => each.point.size).last()?.id
 }
 
 // A process's own table leaves out the mount around its chroot, and that of a file which it was
@@ -106,11 +109,24 @@ fn mounts_of(paths: [OpenPath], theirs: [Mount]) -> List<Mount> {
   var mounts = theirs.filter(mount => used.has(mount.id))
   missing = used.difference(Set.of(mounts.map(mount => mount.id)))
   if not missing.is_empty() {
-    mounts.append(read_mounts(Process.pid(), Process.pid()).filter(mount => missing.has(mount.id)))
+    mounts.append(own_mounts().filter(mount => missing.has(mount.id)))
   }
 
   mounts
 }
+
+// A process's table names each mount from that process's root, but its links name each path from
+// this program's. They differ in a chroot.
+fn their_mounts(pid: Int, thread: Int) -> List<Mount> {
+  link = link_unless_gone(() => Links.root_folder(pid, thread))
+    else fail Unreadable { reason: "root is missing" }
+  root = proc_text.linked_path(link) else fail Unreadable { reason: "root isn't a path" }
+  mounts = read_mounts(pid, thread)
+  if root == "/" { return mounts }
+  mounts.map(mount => Mount { ..mount, point: root + mount.point.trim_suffix("/") })
+}
+
+fn own_mounts() -> List<Mount> { read_mounts(Process.pid(), Process.pid()) }
 
 fn read_mounts(pid: Int, thread: Int) -> List<Mount> {
   text = read_unless_gone("/proc/{pid}/task/{thread}/mountinfo")

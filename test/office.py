@@ -217,17 +217,17 @@ class Office(unittest.TestCase):
         self.assertIn("/suspect (", result.stdout)
 
         calls = [line for file in Path().glob("trace.*") for line in file.read_text().splitlines()]
-        near_suspects = [call for call in calls if re.search(r"suspect|/fd/[./]*\d|/cwd", call)]
+        near_suspects = [call for call in calls if re.search(r"suspect|/fd/[./]*\d|/cwd|\d/root", call)]
         self.assertTrue(near_suspects)
         for call in near_suspects:
             if re.search(r'"/proc/self/fd/1".* = \d+<pipe:', call):
                 continue  # The runtime reopens its own output pipe.
-            self.assertRegex(call, r'^readlink(at)?\([^"]*"/proc/\d+/task/\d+/(fd/\d+|cwd)"')
+            self.assertRegex(call, r'^readlink(at)?\([^"]*"/proc/\d+/task/\d+/(fd/\d+|cwd|root)"')
 
-        # Nor does it go by way of root, exe or map_files, or read what waits for a lock, as maps does.
+        # Nor does it go by way of exe or map_files, or read what waits for a lock, as maps does.
         folders = rf"(?<=[<\"])(?:/proc/)?{intake.pid}/([^\">]*)"
         named = {re.sub(r"\d+", "N", path) for call in calls for path in re.findall(folders, call)}
-        files = ["stat", "fd", "fd/N", "fdinfo/N", "cwd", "mountinfo"]
+        files = ["stat", "fd", "fd/N", "fdinfo/N", "cwd", "root", "mountinfo"]
         self.assertEqual(named, {"task", *(f"task/N/{file}" for file in files)})
 
 
