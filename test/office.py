@@ -140,6 +140,10 @@ class Office(unittest.TestCase):
             with self.subTest(root):
                 self.assertEqual(self.paths_of(f"{hold}; os.chroot({root!r})"), self.paths_of(hold))
 
+    def test_a_temporary_file_isnt_a_folder(self):
+        paths = self.paths_of("os.open('.', os.O_TMPFILE | os.O_RDWR)")
+        self.assertEqual([each["path"] for each in paths if each["is_folder"]], [os.getcwd()])
+
     def test_watch_reports_at_a_signal_and_leaves_no_sampler_behind(self):
         mail = self.worker("mail", "spool/c")
         for how in (signal.SIGINT, signal.SIGTERM, signal.SIGKILL):
