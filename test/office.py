@@ -8,6 +8,7 @@ import shutil
 import signal
 import subprocess
 import sys
+import textwrap
 import time
 import unittest
 from pathlib import Path
@@ -143,6 +144,23 @@ class Office(unittest.TestCase):
     def test_a_temporary_file_isnt_a_folder(self):
         paths = self.paths_of("os.open('.', os.O_TMPFILE | os.O_RDWR)")
         self.assertEqual([each["path"] for each in paths if each["is_folder"]], [os.getcwd()])
+
+    def test_however_a_file_is_opened_only_a_folder_is_called_one(self):
+        # It tries every pair of flags on a file and on a folder, and keeps each that Linux allows.
+        paths = self.paths_of(textwrap.dedent("""
+            flags = {getattr(os, name) for name in dir(os) if name.startswith("O_")}
+            for both in {one | other for one in flags for other in flags}:
+                os.makedirs(f"ways/{both}/folder")
+                open(f"ways/{both}/file", "w").close()
+                for name in ("file", "folder"):
+                    try:
+                        os.open(f"ways/{both}/{name}", both)
+                    except OSError:
+                        pass
+        """))
+        folders = {each["path"] for each in paths if each["is_folder"]}
+        self.assertIn(os.path.abspath(f"ways/{os.O_DIRECTORY | os.O_CLOEXEC}/folder"), folders)
+        self.assertEqual([path for path in folders if not os.path.isdir(path)], [])
 
     def test_watch_reports_at_a_signal_and_leaves_no_sampler_behind(self):
         mail = self.worker("mail", "spool/c")
