@@ -38,7 +38,7 @@ pub FakeLinks is Links {
     (@targets.get("{pid}/root") else "/").bytes
   }
 
-  fn folder_flag(self) -> Int { 0x10000 }
+  fn is_folder(self, flags: Int) -> Bool { (flags & 0x10000) != 0 }
 }
 
 // Wraps the disk. Each reading gives what was there when it began, and only returns after `delay`.

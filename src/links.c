@@ -50,4 +50,5 @@ static StetOutcome links_root_folder(int64_t pid, int64_t thread, StetOutcome ok
   return read_link(name, ok);
 }
 
-static int64_t links_folder_flag(void) { return O_DIRECTORY; }
+// O_TMPFILE, which makes a file, is O_DIRECTORY and one bit more.
+static bool links_is_folder(int64_t flags) { return (flags & O_TMPFILE) == O_DIRECTORY; }

@@ -8,6 +8,6 @@ pub port Links {
   working_folder(pid: Int, thread: Int) readonly -> List<u8> fails LinkError
   root_folder(pid: Int, thread: Int) readonly -> List<u8> fails LinkError
 
-  // O_DIRECTORY, which differs between processors.
-  folder_flag() readonly -> Int
+  // Whether a descriptor's flags say that it's a folder. Their values differ between processors.
+  is_folder(flags: Int) readonly -> Bool
 }

@@ -86,7 +86,7 @@ fn read_descriptor(pid: Int, thread: Int, number: Int) -> OpenPath? {
 
   // If the number has just been reused, the path is one file's and the mount may be another's.
   if link_unless_gone(() => Links.descriptor(pid, thread, number)) != target { return none }
-  OpenPath { path, mount: info.mount, is_folder: (info.flags & Links.folder_flag()) != 0 }
+  OpenPath { path, mount: info.mount, is_folder: Links.is_folder(info.flags) }
 }
 
 // /proc gives no mount number for it, so it's taken to be on the deepest mount above it.
