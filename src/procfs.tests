@@ -143,6 +143,23 @@ test "a file or a working folder is in the same locations, wherever its holder's
   expect held_from(root, target) == held_from("/", target)
 }
 
+// Linux gives every NFS mount the root "/", and puts the mounted folder in its source. Mounts of
+// one export share a device.
+fn nfs_mount(id: Int, folder: Str, point: Str, kind: Str = "nfs4", server: Str = "depot") -> Text {
+  "{id} 21 0:52 / {point} rw - {kind} {server}:{folder} rw\n"
+}
+
+test "a folder on one NFS mount isn't named as if it were on another" {
+  target = intake()
+  table_text = nfs_mount(45, "/share/web", "/web") + nfs_mount(46, "/share/pay", "/pay")
+  put("7/task/7/mountinfo", "21 1 8:1 / / rw - ext4 /dev/sda1 rw\n" + table_text)
+  open(3, "/web/html/index", 45)
+  open(4, "/pay/db/x", 46)
+  listing = target.open_paths() else panic("it's running")
+  names = listing.locations().filter_map(each => each.visible_path(listing.mounts))
+  expect names.has("/pay/db") and not names.has("/web/db")
+}
+
 test "a process that's exiting, or that can't be read, isn't said to hold nothing" {
   target = intake()
   Fs.list.answer_next(:failed(:denied))
