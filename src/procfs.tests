@@ -160,6 +160,24 @@ test "a folder on one NFS mount isn't named as if it were on another" {
   expect names.has("/pay/db") and not names.has("/web/db")
 }
 
+test "a file is in the same folders, whichever of them is mounted and however" {
+  target = intake()
+  (mounted, below) = each(("/", "/share/a:/b"), ("/share", "/a:/b"), ("/share/a:/b", ""))
+  line = each(
+    "45 21 0:52 {mounted} /nas rw - btrfs /dev/sdb1 rw\n",
+    "45 21 0:52 {mounted} /nas rw - fuse.sshfs ann@depot:/home rw\n",
+    nfs_mount(45, mounted, "/nas"),
+    nfs_mount(45, mounted, "/nas", kind: "nfs", server: "[fd00::5]"),
+    nfs_mount(45, mounted.trim_suffix("/") + "/", "/nas", server: ""),
+  )
+
+  put("7/task/7/mountinfo", line)
+  Links.targets["7/cwd"] = "/nas"
+  open(3, "/nas{below}/x", 45)
+  held = (target.open_paths() else panic("it's running")).locations()
+  expect held.map(each => each.folder else "all") == ["/share/a:/b", "/share/a:", "/share", "all"]
+}
+
 test "a process that's exiting, or that can't be read, isn't said to hold nothing" {
   target = intake()
   Fs.list.answer_next(:failed(:denied))
