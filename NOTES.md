@@ -25,6 +25,7 @@
 - A victim is judged by what it held from its first stall in the episode to its last, and a healthy program by what it held at any time in the episode.
 - Holding a file holds each folder above it on the same file system, and that file system. A folder that was opened without O_DIRECTORY counts as a file.
 - A location is the same through any bind mount, namespace or chroot. But a chroot in another namespace hides the mount around it, so its files are on an "unlisted mount", and its working folder is placed by this tool's own mounts.
+- An NFS mount is a folder of the file system that its server exports, and may be listed as both.
 - A working folder is taken to be on the deepest mount above its path, since /proc gives no mount number for it.
 - Pipes, sockets, /dev and the kernel's own file systems aren't locations.
 - A location that no victim held isn't listed, and nor is a folder with the same counts as one inside it.

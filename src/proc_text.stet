@@ -71,11 +71,18 @@ fn parse_mount(line: [u8]) -> Mount? {
   Mount {
     id: try id.to_int(),
     device: unescape(device),
-    root: unescape(root),
+    root: nfs_folder(kind, root, source) else unescape(root),
     point: unescape(point),
     kind: unescape(kind),
     source: unescape(source),
   }
+}
+
+// NFS gives "/" as the root of every mount, though mounts of one export share a device. The folder
+// is in the source, as in depot:/share/aid.
+fn nfs_folder(kind: [u8], root: [u8], source: [u8]) -> Text? {
+  if (kind != "nfs" and kind != "nfs4") or root != "/" { return none }
+  "/" + unescape(try source.cut_bytes(":/").1)
 }
 
 // The backslash has to come last, or what it leaves could be taken for another escape.
