@@ -1,5 +1,7 @@
 import random
 import ./office_model { make_office }
+import ./locations { Listing, OpenPath }
+import ./recording { Event }
 import ./sketches { Sketch, history_of, sketch }
 
 fn report_of(sketches: [Sketch], min_victims: Size = 2, top: Size = 10) -> Text {
@@ -97,6 +99,33 @@ test "it says so when nothing separates them, and when there's nobody to compare
   expect blind.contains("No episode had both")
     and blind.contains("2 of 2   0 of 0  file system /nas")
   expect blind.contains("c (3)  0 stalls; couldn't list its files: access is denied")
+}
+
+// Linux gives a share the lowest device number that's free, so an automounter's shares reuse them.
+fn share(name: Str) -> Mount {
+  Mount {
+    id: 45,
+    device: "0:52",
+    root: "/",
+    point: "/{name}",
+    kind: "cifs",
+    source: "//nas/{name}",
+  }
+}
+
+fn History.hold(edit self, at: Int, pid: Int, mounts: List<Mount>) {
+  paths = mounts.map(mount => OpenPath { path: "{mount.point}/db/x", mount: mount.id })
+  @add(Event { at, pid, saw: :files(Listing { paths, mounts }) })
+}
+
+test "a share isn't blamed because another was later given its device number" {
+  var history = history_of([sketch("a", "....DDD.", none), sketch("b", "........", none)])
+  history.hold(0, 2, [share("aid")])
+  history.hold(100, 2, [])
+  history.hold(400, 1, [share("pay")])
+  history.hold(400, 2, [])
+  report = write(history, Options { min_victims: 1, top: 10 })
+  expect report.contains("folder /pay/db (cifs //nas/pay") and not report.contains("aid")
 }
 
 test "a long list is cut short, and says so" {
