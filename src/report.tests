@@ -128,6 +128,23 @@ test "a share isn't blamed because another was later given its device number" {
   expect report.contains("folder /pay/db (cifs //nas/pay") and not report.contains("aid")
 }
 
+test "a location is named as the victim held it, whatever had its number before or after" {
+  var history = history_of([sketch("a", "....DDD.....", none), sketch("b", "............", none)])
+  history.hold(0, each(1, 2), [Mount { ..share(each("aid", "pay")), id: each(44, 45, 46) }])
+  for pid in [1, 2] { history.hold(100, pid, []) }
+  history.hold(300, 1, [share("pay")])
+  history.hold(400, 2, [])
+  for pid in [1, 2] { history.hold(700, pid, []) }
+  history.hold(900, each(1, 2), [Mount { ..share(each("aid", "pay")), id: each(44, 45, 46) }])
+
+  rows = write(history, Options { min_victims: 1, top: 10 })
+    .lines()
+    .filter(line => line.contains("100%"))
+  expect rows.size == 2
+  expect rows[0].contains("folder /pay/db (cifs //nas/pay,")
+  expect rows[1].contains("file system /pay (cifs //nas/pay,")
+}
+
 test "a long list is cut short, and says so" {
   sketches = [
     sketch("a", "DDDD", "/a/x /b/x /c/x"),
