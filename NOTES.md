@@ -29,6 +29,7 @@
 - A working folder is taken to be on the deepest mount above its path, since /proc gives no mount number for it.
 - Pipes, sockets, /dev and the kernel's own file systems aren't locations.
 - A location that no victim held isn't listed, and nor is a folder with the same counts as one inside it.
+- A location is named by the widest mount of a source that a victim held while it was stalled.
 - Among equal scores, the location that more victims held comes first, and then the deeper one.
 - A listing is dropped if its process ends while it's being made, and fails as a whole if any part can't be read.
 - A process number that's reused isn't followed to its new owner, and one that's given twice counts once.

@@ -1,7 +1,7 @@
 // Counts the victims and the healthy programs that held each location in each episode.
 import ./freezes { Freeze }
 import ./history { History }
-import ./locations { Location }
+import ./locations { Location, Mount }
 import ./ranking { Evidence, Share, Tally }
 import ./spans { Span }
 
@@ -11,8 +11,8 @@ type Side = victim | healthy
 pub data Headcount { victims: Size = 0, healthy: Size = 0 }
 
 // `evidence` has the locations that a victim held, with a tally for each episode in which any of
-// the compared programs did.
-pub data Comparison { headcounts: List<Headcount>, evidence: List<Evidence> }
+// the compared programs did. `mounts` are those to name the locations by.
+pub data Comparison { headcounts: List<Headcount>, evidence: List<Evidence>, mounts: List<Mount> }
 
 // The time at which a program's open paths count toward an episode. A victim is judged by what it
 // held while it was stalled, since what it opens after it recovers can't be the cause.
@@ -32,7 +32,7 @@ pub fn gather(history: History, episodes: [Freeze]) -> Comparison {
 
   var tallies = Map<Location, Map<Int, Tally>>()
   for pid, of_program in windows {
-    for location, held in history.program(pid).holdings.by_location() {
+    for location, held in history.program(pid).holdings.by_item() {
       for window in windows_during(of_program, held) {
         edit by_episode = tallies.get_or_insert(location, Map())
         edit tally =
@@ -45,7 +45,26 @@ pub fn gather(history: History, episodes: [Freeze]) -> Comparison {
     }
   }
 
-  Comparison { headcounts, evidence: worth_ranking(tallies) }
+  Comparison {
+    headcounts,
+    evidence: worth_ranking(tallies),
+    mounts: victims_mounts(history, windows),
+  }
+}
+
+// Returns every known mount of the sources that victims held while they were stalled. At other
+// times, their device numbers may have been other file systems'.
+fn victims_mounts(history: History, windows: Map<Int, List<Window>>) -> List<Mount> {
+  var sources = Set<(Text, Text)>()
+  for pid, of_program in windows {
+    for mount, held in history.program(pid).mounts.by_item() {
+      if windows_during(of_program, held).any(window => window.side is :victim) {
+        sources.add((mount.device, mount.source))
+      }
+    }
+  }
+
+  history.mounts.keys().filter(mount => sources.has((mount.device, mount.source)))
 }
 
 fn Headcount.blank_tally(self) -> Tally {

@@ -1,6 +1,6 @@
 // All that's known of the watched programs, built up one event at a time.
 import ./holdings { Holdings }
-import ./locations { Mount }
+import ./locations { Location, Mount }
 import ./recording { Event, Header, Period, Pid }
 import ./samples { Sample }
 import ./spans { Time }
@@ -9,7 +9,8 @@ import ./timeline { Milliseconds, Thresholds, Timeline }
 pub data Program {
   pid: Pid,
   timeline: Timeline,
-  holdings: Holdings,
+  holdings: Holdings<Location>,
+  mounts: Holdings<Mount>,
   name: Text = "?",
   exited: Time? = none,
   problems: List<Text> = [],
@@ -51,10 +52,11 @@ pub fn History.new(header: Header, min_stall: Milliseconds) -> History {
   }
 
   thresholds = Thresholds { min_stall, period: header.every_ms, max_gap: max_gap(header.every_ms) }
-  holdings = Holdings.new(max_gap(header.files_every_ms))
+  holdings = Holdings<Location>.new(max_gap(header.files_every_ms))
+  mounts = Holdings<Mount>.new(holdings.max_age)
   var programs = Map<Pid, Program>()
   for pid in header.pids {
-    programs[pid] = Program { pid, timeline: Timeline.new(pid, thresholds), holdings }
+    programs[pid] = Program { pid, timeline: Timeline.new(pid, thresholds), holdings, mounts }
   }
 
   History { header, programs }
@@ -112,12 +114,14 @@ pub fn History.add(edit self, event: Event) {
     :files(listing) => {
       check_order(program.holdings.last_listing, at)
       program.holdings.add_listing(at, listing.locations())
+      program.mounts.add_listing(at, Set.of(listing.mounts))
       @mounts.extend(listing.mounts)
     }
     :same_files => {
       if program.holdings.last_listing is none { fail Inconsistency.nothing_to_repeat }
       check_order(program.holdings.last_listing, at)
       program.holdings.repeat_listing(at)
+      program.mounts.repeat_listing(at)
     }
     :exit => program.exited = at
     :state_unreadable(_) | :files_unreadable(_) | :end_of_recording => {}

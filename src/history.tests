@@ -20,7 +20,7 @@ test "a listing may arrive after later samples" {
 
   program = history.programs.get(7) else panic("it's in the header")
   expect program.name == "mail" and program.timeline.stalls.size == 1
-  expect program.holdings.by_location().size == 2 and history.length == 200
+  expect program.holdings.by_item().size == 2 and history.length == 200
 }
 
 test "events that no sampler would write are refused" {

@@ -1,18 +1,18 @@
-// Folds the listings of one program's open paths into the times at which it held each location.
+// Folds the listings of one program's open paths into the times at which it held each item, which
+// is a location or a mount.
 //
 // A listing stands until the next one, or until it's `max_age` old. So the last listing before a
 // stall still counts if the stall blocks the next, but one from long ago doesn't.
-import ./locations { Location }
 import ./spans { Span, Time, are_in_order }
 import ./timeline { Milliseconds }
 
-pub type Holdings {
+pub type Holdings<T: Key + Copy + Owned> {
   pub readonly max_age: Milliseconds,
   pub readonly last_listing: Time? = none,
   pub readonly listings: ProofOnly<List<Time>> = proof_only([]),
   listed: List<Span> = [],
-  held_since: Map<Location, Time> = Map(),
-  released: Map<Location, List<Span>> = Map(),
+  held_since: Map<T, Time> = Map(),
+  released: Map<T, List<Span>> = Map(),
 }
   claim are_in_order(@listed) and every span in @listed { span.from < span.to }
   claim every time: Int {
@@ -27,21 +27,23 @@ pub spec fn Holdings.is_listed_at(self, time: Int) -> Bool {
   any at in @listings { at <= time < at + @max_age }
 }
 
-pub fn Holdings.new(max_age: Milliseconds) -> Holdings { Holdings { max_age } }
+pub fn Holdings.new<T: Key + Copy + Owned>(max_age: Milliseconds) -> Holdings<T> {
+  Holdings { max_age }
+}
 
-pub fn Holdings.add_listing(edit self, at: Time, held: Set<Location>) {
+pub fn Holdings.add_listing(edit self, at: Time, held: Set<T>) {
   require at > (@last_listing else -1)
   claim @listings == old @listings + [at] and @last_listing == at and @max_age == old @max_age
 
   @repeat_listing(at)
-  for location, since in @held_since {
-    if not held.has(location) and since < at {
-      @released.get_or_insert(location, []).push(Span { from: since, to: at })
+  for item, since in @held_since {
+    if not held.has(item) and since < at {
+      @released.get_or_insert(item, []).push(Span { from: since, to: at })
     }
   }
 
-  @held_since.retain((location, _) => held.has(location))
-  for location in held { _ = @held_since.get_or_insert(location, at) }
+  @held_since.retain((item, _) => held.has(item))
+  for item in held { _ = @held_since.get_or_insert(item, at) }
 }
 
 // Adds a listing that's the same as the one before it.
@@ -57,8 +59,8 @@ pub fn Holdings.repeat_listing(edit self, at: Time) {
       return
     }
 
-    for location, edit since in @held_since {
-      @released.get_or_insert(location, []).push(Span { from: since, to: latest.to })
+    for item, edit since in @held_since {
+      @released.get_or_insert(item, []).push(Span { from: since, to: latest.to })
       since = at
     }
   }
@@ -80,12 +82,12 @@ pub fn Holdings.are_known(self, window: Span) -> Bool {
   not spans.overlapping(@listed, window).is_empty()
 }
 
-// Returns the spans in which each location was held, in order.
-pub fn Holdings.by_location(self) -> Map<Location, List<Span>> {
+// Returns the spans in which each item was held, in order.
+pub fn Holdings.by_item(self) -> Map<T, List<Span>> {
   latest = @listed.last() else return Map()
   var all = @released
-  for location, since in @held_since {
-    all.get_or_insert(location, []).push(Span { from: since, to: latest.to })
+  for item, since in @held_since {
+    all.get_or_insert(item, []).push(Span { from: since, to: latest.to })
   }
 
   all

@@ -1,32 +1,34 @@
+import ./locations { Location }
+
 fn disks(names: Str) -> Set<Location> {
   Set.of(names.words().map(name => Location { file_system: :device(name) }))
 }
 
-fn Holdings.times(self, name: Str) -> Text {
-  all = @by_location()
+fn times(holdings: Holdings<Location>, name: Str) -> Text {
+  all = holdings.by_item()
   held = all.get(Location { file_system: :device(name) }) else return "never"
   held.map(span => "{span.from}-{span.to}").join(" ")
 }
 
 test "a location is held from the listing that has it to the first that doesn't" {
-  var holdings = Holdings.new(30)
+  var holdings = Holdings<Location>.new(30)
   holdings.add_listing(0, disks("a b"))
   holdings.repeat_listing(10)
   holdings.add_listing(20, disks("b"))
   holdings.add_listing(30, disks("a b"))
-  expect holdings.times("a") == "0-20 30-60"
-  expect holdings.times("b") == "0-60"
-  expect holdings.times("c") == "never"
+  expect times(holdings, "a") == "0-20 30-60"
+  expect times(holdings, "b") == "0-60"
+  expect times(holdings, "c") == "never"
 }
 
 test "nothing is known once the last listing is too old" {
-  var holdings = Holdings.new(30)
+  var holdings = Holdings<Location>.new(30)
   expect not holdings.are_known(Span { from: 0, to: 1000 })
 
   holdings.add_listing(0, disks("a b"))
   holdings.add_listing(500, disks("b"))
-  expect holdings.times("a") == "0-30"
-  expect holdings.times("b") == "0-30 500-530"
+  expect times(holdings, "a") == "0-30"
+  expect times(holdings, "b") == "0-30 500-530"
   expect holdings.are_known(Span { from: 20, to: 400 })
   expect not holdings.are_known(Span { from: 30, to: 400 })
 }
@@ -38,7 +40,7 @@ test "at each moment, a location is held if the latest listing has it and isn't 
   max_age = each(1, 2, 3)
   disk = Location { file_system: :device("a") }
   for pattern in 0..4.pow(6) {
-    var holdings = Holdings.new(max_age), has_disk = false, age = max_age
+    var holdings = Holdings<Location>.new(max_age), has_disk = false, age = max_age
     var expected = List<(Bool, Bool)>()
     for time in 0..10 {
       tick = Tick.all[pattern / 4.pow(time) % 4]
@@ -52,7 +54,7 @@ test "at each moment, a location is held if the latest listing has it and isn't 
       expected.push((age < max_age, age < max_age and has_disk))
     }
 
-    all = holdings.by_location()
+    all = holdings.by_item()
     held = copy all.get(disk) else []
     for index in 1..held.size { expect held[index - 1].to <= held[index].from }
     expect held.all(span => span.length() > 0)

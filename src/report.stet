@@ -42,7 +42,7 @@ fn location_sections(history: History, episodes: [Freeze], top: Int) -> List<Tex
   suspects = ranking.rank(comparison.evidence)
   separating = suspects.count(suspect => suspect.score > 0)
   pairs = headcounts.sum(count => count.victims * count.healthy)
-  mounts = history.mounts.keys()
+  mounts = comparison.mounts
 
   var sections = List<Text>()
   if separating > 0 {
