@@ -69,6 +69,15 @@ test "a healthy program is judged by what it held at any time in the episode" {
   ]
 }
 
+test "a healthy program isn't said to lack a location because of a listing that was running out" {
+  var history = history_of([
+    sketch("victim", "...DDDDDDDDDD", "/nas/x"),
+    sketch("healthy", ".............", none),
+  ])
+  history.open_at(0, 2, "/before/x")
+  expect tallies_in(history) == ["disk: 1/1 0/0"]
+}
+
 table File | path: Str {
   top      | "/x"
   aid      | "/aid/x"
