@@ -55,17 +55,13 @@ pub fn make_office(edit rng: Rng) -> Office {
   Office { history, listings }
 }
 
-// It's none if no listing of the program's files stood at any time in the span.
-fn Office.holds(self, pid: Int, place: Place, span: Span) -> Bool? {
-  var answer: Bool? = none
-  for time in span.from..span.to by 50 {
-    latest = @listings.last_where(each => each.pid == pid and each.at <= time) else continue
-    if time - latest.at >= 350 { continue }
-    if latest.files.any(file => place.files.has(file)) { return true }
-    answer = false
-  }
-
-  answer
+// Whether the program held the place at each 50 ms of the span, or none where no listing stood.
+fn Office.holds(self, pid: Int, place: Place, span: Span) -> List<Bool?> {
+  List.filled_by(span.length() / 50, step => {
+    time = span.from + step * 50
+    latest = try @listings.last_where(each => each.pid == pid and each.at <= time)
+    if time - latest.at >= 350 { none } else { latest.files.any(file => place.files.has(file)) }
+  })
 }
 
 // Whether each of those that can be compared in one episode held one place.
@@ -73,8 +69,14 @@ data Sides { victims: List<Bool>, healthy: List<Bool> }
 
 fn Office.sides(self, place: Place, freeze: Freeze) -> Sides {
   Sides {
-    victims: freeze.victims.filter_map(victim => @holds(victim.pid, place, victim.span)),
-    healthy: freeze.healthy.filter_map(pid => @holds(pid, place, freeze.span)),
+    victims: freeze.victims
+      .map(victim => @holds(victim.pid, place, victim.span))
+      .filter(times => times.any(held => held is not none))
+      .map(times => times.has(true)),
+    healthy: freeze.healthy
+      .map(pid => @holds(pid, place, freeze.span))
+      .filter(times => times.count(held => held is not none) > times.count(held => held is none))
+      .map(times => times.has(true)),
   }
 }
 
