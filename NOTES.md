@@ -22,7 +22,7 @@
 - A program is seen working at a sample in which no thread waits. So is one whose threads take turns: each that waits is in neither the sample before nor the one after, there's no gap on either side, and another waits next. That work is dated from when the reading was due.
 - Work counts as after another's stall only from the next millisecond on. So victims that stall less than two periods apart may both be "maybe first".
 - A program is healthy in an episode if it was seen working for most of it, and the rest is shorter than `--min-stall`. If it missed a sample of work, and the whole episode fits in that hole, it isn't.
-- A victim is judged by what it held from its first stall in the episode to its last, and a healthy program by what it held at any time in the episode.
+- A victim is judged by what it held from its first stall in the episode to its last, and a healthy program by what it held at any time in the episode. A victim is compared if a listing stood at any time in that span, and a healthy program only if listings stood for most of it.
 - Holding a file holds each folder above it on the same file system, and that file system. A folder that was opened without O_DIRECTORY counts as a file.
 - A location is the same through any bind mount, namespace or chroot. But a chroot in another namespace hides the mount around it, so its files are on an "unlisted mount", and its working folder is placed by this tool's own mounts.
 - An NFS mount is a folder of the file system that its server exports, and may be listed as both.

@@ -132,7 +132,11 @@ fn keep_listed(edit windows: List<Window>, history: History, pid: Int) {
   claim every window in windows { (old windows).has(window) }
 
   holdings = history.program(pid).holdings
-  windows.retain(window => holdings.are_known(window.span))
+  windows.retain(window => match window.side {
+    // Its stall may be what blocks the next listing, so the one before it has to do.
+    :victim => holdings.are_known(window.span)
+    :healthy => holdings.are_mostly_known(window.span)
+  })
 }
 
 // Returns each window that overlaps any of the spans, once. Both lists are in order of time.

@@ -82,6 +82,14 @@ pub fn Holdings.are_known(self, window: Span) -> Bool {
   not spans.overlapping(@listed, window).is_empty()
 }
 
+pub fn Holdings.are_mostly_known(self, window: Span) -> Bool {
+  claim if result { @are_known(window) }
+
+  known = spans.overlapping(@listed, window)
+    .sum(span => min(span.to, window.to) - max(span.from, window.from))
+  known > window.length() - known
+}
+
 // Returns the spans in which each item was held, in order.
 pub fn Holdings.by_item(self) -> Map<T, List<Span>> {
   latest = @listed.last() else return Map()
