@@ -217,6 +217,22 @@ class Office(unittest.TestCase):
         self.assertRegex(report, r"location\n +100% +1 of 1 +2 of 2 +0 of 100  folder \S*/aid \(")
         self.assertIn("and 2991 more", report)
 
+    def test_nothing_is_lost_if_the_recording_is_held_up_until_its_end(self):
+        idle = self.start("sleep", 60)
+        recorder = self.start(PROGRAM, "record", "--for=2s", idle.pid)
+
+        # With the pipe full, the recorder is stuck as it would be on a disk that has frozen.
+        while len(samplers_of(idle)) < 2:
+            time.sleep(0.05)
+        with open(f"/proc/{recorder.pid}/fd/1", "wb", buffering=0) as pipe:
+            os.set_blocking(pipe.fileno(), False)
+            while pipe.write(b"\n"):
+                pass
+
+        time.sleep(3)
+        events = [json.loads(line) for line in recorder.stdout if line.strip()][1:]
+        self.assertGreater(max(event["at"] for event in events if event["saw"] == "working"), 1500)
+
     def test_watch_ends_when_its_programs_have_exited(self):
         result = run("watch", self.start("sleep", 2).pid, 4194304)
         self.assertEqual(result.returncode, 0)
