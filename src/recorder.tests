@@ -60,6 +60,24 @@ test "each sampler is given its own period, and all are given the same origin" {
   ]
 }
 
+test "all that was written before the end is passed on, however slowly it's taken" {
+  Exec.register("/proc/self/exe", Script {})
+  written = [0, 500, 1000, 1500].map(at => Event { at, pid: 7, saw: :working })
+  steps = written.flat_map(event => [ScriptStep.stdout(json.encode(event) + "\n"), :sleep(500ms)])
+  script(7, Script { steps: steps + [:sleep(24h)] })
+
+  header = Header { began: Moment.epoch(), every_ms: 500, files_every_ms: 500, pids: [7] }
+  (length, canceled_after) = each((2s, forever), (forever, 2s))
+  (slow, pause) = (each(written), each(0s, 700ms, 5s))
+  var events = List<Event>()
+  tasks.limit_waits(canceled_after, () => record(header, length, event => {
+    if event == slow { _ = tasks.uncanceled(forever, () => tasks.sleep(pause)) }
+    events.push(event)
+  }))
+
+  expect events[..events.size - 1] == written and events.last()?.saw == :end_of_recording
+}
+
 const samplers: List<Key> = [
   Key { pid: 7, reading: :state },
   Key { pid: 7, reading: :files },
