@@ -17,6 +17,9 @@ data Key { pid: Pid, reading: Reading }
 
 type Recorder { stopwatch: Stopwatch, samplers: Children<Key>, lines: Map<Key, LineReader> = Map() }
 
+// It's only spent in full if there's nothing left to read.
+const last_round = 50ms
+
 // Records for that long, or until every program has exited or the task is canceled.
 pub fn record<E>(header: Header, length: Duration, handle: fn(Event) fails E) {
   // The recorder makes no reading itself. Starting a program counts as using files.
@@ -32,11 +35,13 @@ pub fn record<E>(header: Header, length: Duration, handle: fn(Event) fails E) {
   while not recorder.samplers.is_empty() and not tasks.is_canceled() {
     left = length - Duration.from_ms(recorder.stopwatch.now())
     if left <= 0s { break }
-    tasks.limit_waits(left, () => recorder.samplers.wait())
-    for event in recorder.take_events() { handle(event) }
+    for event in tasks.limit_waits(left, () => recorder.next_events()) { handle(event) }
   }
 
   at = recorder.stopwatch.now()
+
+  // The samplers went on while `handle` was busy, and one more round of reads empties their pipes.
+  for event in tasks.uncanceled(last_round, () => recorder.next_events()) { handle(event) }
   for pid in header.pids { handle(Event { at, pid, saw: :end_of_recording }) }
 
   // Dropping the samplers kills them. Unlike `stop_all`, it doesn't wait for one that's stuck.
@@ -54,7 +59,8 @@ fn Recorder.start(edit self, key: Key, period: Period) {
   if not @samplers.add(key, started) { panic("no process is listed twice") }
 }
 
-fn Recorder.take_events(edit self) -> List<Event> {
+fn Recorder.next_events(edit self) -> List<Event> {
+  @samplers.wait()
   var events = List<Event>()
   while @samplers.next() is some(news) {
     match take news {
