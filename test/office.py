@@ -239,6 +239,10 @@ class Office(unittest.TestCase):
         self.assertRegex(result.stdout, r"sleep \(\d+\) .*exited after")
         self.assertIn("process 4194304: couldn't read its state: no such process", result.stderr)
 
+    def test_watch_doesnt_wait_for_a_listing_once_its_programs_have_exited(self):
+        watch = self.start(PROGRAM, "watch", self.start("sleep", 1).pid, "--files-every=1h")
+        self.assertEqual(watch.wait(timeout=10), 0)
+
     def test_fails_if_nothing_can_be_sampled(self):
         result = run("watch", 4194304)
         self.assertEqual((result.returncode, result.stdout), (1, ""))
