@@ -78,6 +78,19 @@ test "all that was written before the end is passed on, however slowly it's take
   expect events[..events.size - 1] == written and events.last()?.saw == :end_of_recording
 }
 
+test "it ends just when the last program has exited, whatever the files' samplers are doing" {
+  lives = [each(1s, 3s), each(1s, 2s)]
+  for index, life in lives {
+    script(7 + index, Script { steps: [:sleep(life)] })
+    lister = Script { steps: [:sleep(each(0s, 4s, 24h))], ignores_signals: true }
+    Exec.register("/proc/self/exe", lister, ["{7 + index}", "files"])
+  }
+
+  began = Clock.monotonic()
+  _ = record_for(forever)
+  expect 0s <= Clock.monotonic() - began - max(lives[0], lives[1]) < 200ms
+}
+
 const samplers: List<Key> = [
   Key { pid: 7, reading: :state },
   Key { pid: 7, reading: :files },
