@@ -33,6 +33,6 @@
 - Among equal scores, the location that more victims held comes first, and then the deeper one.
 - A listing is dropped if its process ends while it's being made, and fails as a whole if any part can't be read.
 - A process number that's reused isn't followed to its new owner, and one that's given twice counts once.
-- Sampling ends at `--for`, at SIGINT, SIGTERM or SIGHUP, or when every program has exited. If the output is held up past that, what was sampled meanwhile is kept too. Times are in UTC.
+- Sampling ends at `--for`, at SIGINT, SIGTERM or SIGHUP, or when every program's state shows that it has exited. If the output is held up past that, what was sampled meanwhile is kept too. Times are in UTC.
 - An unfinished last line of a recording is left out with a warning. Any other damage that's noticed is refused.
 - It exits with 0 whether or not it finds a freeze, with 1 if no process could be sampled, a recording is damaged or output fails, and with 2 for a wrong command line.

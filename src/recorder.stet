@@ -32,7 +32,7 @@ pub fn record<E>(header: Header, length: Duration, handle: fn(Event) fails E) {
     recorder.start(Key { pid, reading: :files }, header.files_every_ms)
   }
 
-  while not recorder.samplers.is_empty() and not tasks.is_canceled() {
+  while recorder.is_sampling_any(header.pids) and not tasks.is_canceled() {
     left = length - Duration.from_ms(recorder.stopwatch.now())
     if left <= 0s { break }
     for event in tasks.limit_waits(left, () => recorder.next_events()) { handle(event) }
@@ -57,6 +57,11 @@ fn Recorder.start(edit self, key: Key, period: Period) {
     exec.Start { output: :pipe, error: :pipe, group: :new_group },
   )
   if not @samplers.add(key, started) { panic("no process is listed twice") }
+}
+
+// The other sampler of a program may be blocked, or not due again for a long time.
+fn Recorder.is_sampling_any(self, pids: [Pid]) -> Bool {
+  pids.any(pid => @samplers.has(Key { pid, reading: :state }))
 }
 
 fn Recorder.next_events(edit self) -> List<Event> {
