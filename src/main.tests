@@ -62,6 +62,17 @@ test "what isn't a recording is refused" with scenarios {
   })
 }
 
+test "a recording in which nothing was sampled isn't reported as free of freezes" with scenarios {
+  header = json.encode(header_of([sketch("a", "")]))
+  failure = `{"at":0,"pid":1,"saw":{"state_unreadable":"no such process"}}`
+  with_tool(() => {
+    expect run_command("report", input: "{header}\n{failure}\n") == CommandResult {
+      exit_code: 1,
+      stderr: "stalls: line 2: the recording ends with no process sampled\n",
+    }
+  })
+}
+
 test "an option that's out of range exits with 2" with scenarios {
   with_tool(() => {
     expect run_command(each("report --min-stall 0s", "report --top 0")).exit_code == 2
