@@ -109,6 +109,19 @@ test "a sampler dates its events from the origin that it's given"
     == Event { at: 3000, pid: 7, saw: :state_unreadable("no such process") }
 }
 
+test "watch and report agree on what they make of the same events" with scenarios {
+  program = sketch("a", each("", "x", ".", "D", ".DDDDDDx"), each(some("/x"), none))
+  lines = events_of([program]).map(event => json.encode(event) + "\n").join("")
+  with_tool(() => {
+    Exec.register("/proc/self/exe", Script {})
+    Exec.register("/proc/self/exe", Script { steps: [:stdout(lines)] }, ["1", "state"])
+    watched = run_command("watch 1")
+    replayed = run_command("report", input: json.encode(header_of([program])) + "\n" + lines)
+    expect watched.exit_code == replayed.exit_code
+    expect watched.stdout.cut_text(", and found").1 == replayed.stdout.cut_text(", and found").1
+  })
+}
+
 test "watch follows --min-stall, and reports on programs that were never seen working"
     with scenarios {
   (min_stall, found) = each(("700ms", "found 1 episode."), ("701ms", "found 0 episodes."))
