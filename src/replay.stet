@@ -28,6 +28,10 @@ pub fn read(min_stall: Milliseconds) -> Replayed {
   })
 
   whole = so_far else fail Damaged { line_number: 1, reason: "the recording is empty" }
+  if whole.programs.all((_, program) => program.timeline.last_sample is none) {
+    fail Damaged { line_number, reason: "the recording ends with no process sampled" }
+  }
+
   Replayed { history: whole, is_cut_short: unfinished is not none }
 }
 
