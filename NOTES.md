@@ -5,7 +5,10 @@
 - **Does a location that mostly the healthy programs hold "separate" them?** No. Only one that a larger share of the victims holds can explain a stall.
 - **Is one program stalling alone an episode?** No, since the brief is about freezing together, and one noisy program would bury the shared cause. `--min-victims 1` says otherwise.
 - **Should a program that's stalled for good join all freezes into one episode?** It does, since their stalls overlap. So does one whose thread is waiting at every sample though it makes progress, as a backup may. Leave such a program out of the list.
-- **Is a program "seen" in an episode that falls between two of its samples?** Only if they're at most `--min-stall` or 1.5 periods apart, so that it missed none. Samples otherwise count as unbroken up to 3.5 periods, but with a long `--every` that would call a program healthy that nobody saw.
+- **Is a program "seen" in an episode that falls between two of its samples?** Only if they're at most `--min-stall` or 1.5 periods apart, so that it missed none. Samples otherwise count as unbroken up to 3.5 periods, but with a long `--every` that would call a program healthy that nobody saw. A longer episode is still bridged: with `--every 1s`, a program that's only seen every 3 s "kept working", though it had time to stall unseen.
+- **Should two shares that had one device number at different times be told apart?** They aren't, if victims held each in some episode: they're added up under one's name, with no warning. It takes a long recording and an automounter. Telling them apart by source would instead split one share that's mounted under two names.
+- **Is a program that's idle, or stopped by a signal, healthy?** Yes, since it isn't in state D. But it isn't using what it holds, so it can clear a guilty location. Counting it on neither side would leave few programs to compare with.
+- **Should a folder that was opened without O_DIRECTORY count as one?** It counts as a file, so the folder above it is blamed. Telling them apart would mean looking it up, against rule 1.
 
 ## Rules that must always hold
 1. The tool never opens, or even looks up, a file that a watched program holds.
@@ -23,10 +26,10 @@
 - Work counts as after another's stall only from the next millisecond on. So victims that stall less than two periods apart may both be "maybe first".
 - A program is healthy in an episode if it was seen working for most of it, and the rest is shorter than `--min-stall`. If it missed a sample of work, and the whole episode fits in that hole, it isn't.
 - A victim is judged by what it held from its first stall in the episode to its last, and a healthy program by what it held at any time in the episode. A victim is compared if a listing stood at any time in that span, and a healthy program only if listings stood for most of it.
-- Holding a file holds each folder above it on the same file system, and that file system. A folder that was opened without O_DIRECTORY counts as a file.
+- Holding a file holds each folder above it on the same file system, and that file system.
 - A location is the same through any bind mount, namespace or chroot. But a chroot in another namespace hides the mount around it, so its files are on an "unlisted mount", and its working folder is placed by this tool's own mounts.
 - An NFS mount is a folder of the file system that its server exports, and may be listed as both.
-- A working folder is taken to be on the deepest mount above its path, since /proc gives no mount number for it.
+- A working folder is taken to be on the deepest mount above its path, since /proc gives no mount number for it. After `umount -l`, that's the wrong one.
 - Pipes, sockets, /dev and the kernel's own file systems aren't locations.
 - A location that no victim held isn't listed, and nor is a folder with the same counts as one inside it.
 - A location is named by the widest mount of a source that a victim held while it was stalled.

@@ -42,7 +42,7 @@ hour, and more if the program's files keep changing. `out/stalls watch --help` l
   the healthy programs that did, and at least 0. Episodes are weighted by their victims times their
   healthy programs. So 100% means that every victim held it, and no healthy program.
 - **episodes** says how many it separated. The two counts beside that cover just those episodes.
-- **maybe first** marks victims that the samples can't put in order.
+- **maybe first** marks victims that the samples can't put in order. A shorter `--every` may help.
 - **couldn't tell** names programs that weren't seen to stall or to keep working. They count on neither side.
 
 It only sees open files, open folders and working folders. It misses a file that's only mapped into
@@ -53,12 +53,12 @@ memory, a raw device, and a path that a program is stuck trying to open.
 Proved, for any samples and listings that are accepted, whether watched or read from a recording:
 
 - **Stalls and episodes.** Every wait that the samples show lasting `--min-stall` is inside an episode
-  that names its program as a victim. Episodes don't overlap, so stalls that overlap share one, and
-  the samples show a victim stalled throughout each.
-- **Order.** A victim "followed" only if a sample shows it working once another had stalled, and before
-  its own first stall in the episode. It's "first" only if all the others followed it. That a real
-  follower isn't left as "maybe first" is proved only from the time that it last worked, and finding
-  the latest such time is only tested.
+  that names its program as a victim, though `--min-victims` may leave that out of the report. Episodes
+  don't overlap, so stalls that overlap share one, and the samples show a victim stalled throughout each.
+- **Order.** A victim "followed" only if a sample shows it working after another had stalled, in a later
+  millisecond, and before its own first stall in the episode. It's "first" only if all the other victims
+  followed it. That a real follower isn't left as "maybe first" is proved only from the time that it
+  last worked, and finding the latest such time is only tested.
 - **Health.** A program that "kept working" isn't a victim, and was seen working during the episode, or
   else just before and just after it: at most `--min-stall` apart, or 1.5 periods if that's longer.
   That it worked for most of the episode, and that one which did is counted, are only tested.
@@ -75,9 +75,11 @@ The proofs don't rule out a crash, and they stop short in three places, which ar
 - **Before the events.** That covers parsing /proc, dating a slow reading, dropping the listing of a
   process that ends as it's read, and reading options and recordings.
 - **Between picking the programs and ranking.** That covers which locations a path holds, when each was
-  held, the span that a victim is judged by, that nobody is left out, and making the counts. All but
-  the victim's span are compared with plain models.
-- **Printing.** The ranking's rows and their order are compared with a plain model, and the rest with examples.
+  held, the span that a victim is judged by, that a healthy program was listed for most of the episode,
+  that nobody else is left out, and making the counts. All but the victim's span are compared with
+  plain models.
+- **Printing.** The ranking's rows and their order are compared with a plain model. The mount that names
+  a location, and the rest, are tried on examples.
 
 Checked by the compiler and at run time: the Stet code can read only /proc, and can't follow a link
 out of it. Links are read by src/links.c, which calls `readlink` and is outside those checks. The
@@ -87,4 +89,5 @@ and lists all that's read of a watched process.
 
 That a blocked reading holds up nothing else is only tested. Each program has two sampler processes of
 its own. test/office.py uses real uninterruptible waits, and samplers that are stopped or can't be
-killed. No test has a really hung disk, and bind mounts and namespaces are only tried as made-up tables.
+killed. No test has a really hung disk, and NFS, bind mounts and namespaces are only tried as made-up
+tables. A real chroot is tried where that's allowed.

@@ -21,7 +21,7 @@ pub fn stat_text(
   "1 ({name}) {state} 1 1 1 0 -1 {flags}{" 0".repeat(10)} {threads} 0 {start_time}{" 0".repeat(15)} {exit_signal} 0\n"
 }
 
-// Its keys are such as "7/fd/3" and "7/cwd".
+// Its keys are such as "7/fd/3", "7/cwd" and "7/root".
 pub shared type FakeLinks { pub targets: Map<Text, Text> = Map(), pub is_denied: Bool = false }
 
 pub FakeLinks is Links {
