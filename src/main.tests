@@ -6,6 +6,8 @@ import system { FakeDisk, FakeStdout }
 import unix { FakeProcess }
 import server/scenarios { CommandResult, run_command }
 import ./fake_proc { FakeLinks }
+import ./locations { Listing, Mount, OpenPath }
+import ./recording { Sight }
 import ./sketches { Sketch, events_of, header_of, sketch }
 
 fn with_tool(scene: fn()) { scenarios.run(main, autostart: false, scene) }
@@ -138,5 +140,68 @@ test "watch follows --min-stall, and reports on programs that were never seen wo
 
     result = run_command("watch 1 2 --min-stall {min_stall}")
     expect result.exit_code == 0 and result.stdout.contains(found)
+  })
+}
+
+const local_disk = Mount {
+  id: 21,
+  device: "8:1",
+  root: "/",
+  point: "/",
+  kind: "ext4",
+  source: "/dev/sda1",
+}
+
+fn nfs(id: Int, point: Str, server: Str, root: Str) -> Mount {
+  Mount { id, device: "0:52", root, point, kind: "nfs4", source: "{server}:{root}" }
+}
+
+fn holding(mount: Mount, file: Str = "f") -> Sight {
+  path = "{mount.point.trim_suffix("/")}/{file}"
+  :files(Listing { paths: [OpenPath { path, mount: mount.id }], mounts: [mount] })
+}
+
+fn recording_of(every_ms: Period, files_every_ms: Period, names: [Str], events: [Event]) -> Text {
+  header = Header { ..header_of(names.map(name => sketch(name, ""))), every_ms, files_every_ms }
+  named = header.pids.map(pid => Event { at: 0, pid, saw: :name(names[pid - 1]) })
+  "{json.encode(header)}\n" + (named + events).map(event => json.encode(event) + "\n").join("")
+}
+
+// Intake and payroll freeze every two seconds, with each pair of listings in turn. Mail works on.
+fn freezes_holding(listings: [(Sight, Sight)], mail: Sight) -> Text {
+  var events: List<Event> = [Event { at: 0, pid: 3, saw: mail }]
+  for round, (intake, payroll) in listings {
+    events.push(Event { at: round * 2000, pid: 1, saw: intake })
+    events.push(Event { at: round * 2000, pid: 2, saw: payroll })
+    for tick in 0..4 {
+      for pid in 1..=3 {
+        saw: Sight = if pid < 3 and tick is 1 | 2 { :waiting([pid]) } else { :working }
+        events.push(Event { at: round * 2000 + tick * 500, pid, saw })
+      }
+    }
+  }
+
+  recording_of(500, 2000, ["intake", "payroll", "mail"], events)
+}
+
+// Returns what the report has between its first line and its first episode.
+fn ranking_in(recording: Str) -> Text {
+  result = run_command("report", input: recording)
+  expect result.exit_code == 0 and result.stderr == ""
+  result.stdout.cut_text("\nEpisode 1").0.lines()[2..].join("\n")
+}
+
+test "an NFS location that no mount shows all of is named as it is on the server" with scenarios {
+  pay = holding(nfs(45, "/pay", "depot", "/export/pay"), "db/2027/f")
+  web = holding(nfs(46, "/web", "depot", "/export/web"), "site/f")
+  with_tool(() => {
+    expect ranking_in(freezes_holding([(pay, web)], holding(local_disk, "var/mail/m"))) == """
+      Locations that separate the victims from the healthy programs
+        score  episodes  victims  healthy  location
+         100%    1 of 1   2 of 2   0 of 1  folder depot:/export (nfs4, device 0:52)
+         100%    1 of 1   2 of 2   0 of 1  file system on depot (nfs4, device 0:52)
+          50%    1 of 1   1 of 2   0 of 1  folder /pay/db/2027 (nfs4 depot:/export/pay, mount 45)
+          50%    1 of 1   1 of 2   0 of 1  folder /web/site (nfs4 depot:/export/web, mount 46)
+      """
   })
 }
