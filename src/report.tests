@@ -145,6 +145,47 @@ test "a location is named as the victim held it, whatever had its number before 
   expect rows[1].contains("file system /pay (cifs //nas/pay,")
 }
 
+// Follows a row's name as its reader would, to a path on the server.
+fn path_on_depot(name: Str, mounts: [Mount]) -> Text? {
+  if name == "file system on depot" { return "/" }
+  if name.strip_prefix("folder depot:") is some(path) { return path }
+
+  local = name.trim_prefix("file system ").trim_prefix("folder ")
+  mount = try mounts.first_where(each => local.starts_with(each.point))
+  (mount.root + local.trim_prefix(mount.point)).replace("//", "/")
+}
+
+fn is_inside(path: Str, folder: Str) -> Bool { folder == "/" or "{path}/".starts_with("{folder}/") }
+
+test "however NFS is mounted, a row's name leads to what its victims held, and names the server" {
+  roots = ["/", "/export", "/export/pay", "/export/pay/db", "/export/web", "/exports"]
+  kind = each("nfs", "nfs4")
+  var history = history_of([sketch("a", "DDD.", none), sketch("b", "DDD.", none)])
+  var mounts = List<Mount>()
+  for pid in [1, 2] {
+    root = each(roots)
+    mount = Mount { id: pid, device: "0:52", root, point: "/m{pid}", kind, source: "depot:{root}" }
+    history.hold(0, pid, [mount])
+    mounts.push(mount)
+  }
+
+  files = mounts.map(mount => "{mount.root.trim_suffix("/")}/db/x")
+  rows = write(history, Options { min_victims: 2, top: 10 })
+    .lines()
+    .filter(line => line.contains(" of 2 "))
+  expect rows.count(row => row.contains("file system")) == 1
+  for row in rows {
+    (holders, some(described)) = row.cut_text(" of 2   0 of 0  ") else panic("it's a row")
+    expect described.contains("depot")
+
+    name = described.cut_text(" ({kind}").0
+    path = path_on_depot(name, mounts) else panic("{name} leads nowhere")
+    expect holders.trim().to_int() == files.count(file => is_inside(file, path))
+    expect name.starts_with("file system") == (path == "/")
+    expect name.contains(" /m") == mounts.any(mount => is_inside(path, mount.root))
+  }
+}
+
 test "a long list is cut short, and says so" {
   sketches = [
     sketch("a", "DDDD", "/a/x /b/x /c/x"),
