@@ -33,6 +33,8 @@
 - Pipes, sockets, /dev and the kernel's own file systems aren't locations.
 - A location that no victim held isn't listed, and nor is a folder with the same counts as one inside it.
 - A location is named by the widest mount of a source that a victim held while it was stalled.
+- A mount's server is its source up to `:/` if its kind is `nfs` or `nfs4`, and otherwise its whole source.
+- If none of the mounts that may name a location shows all of it, and the widest of them is NFS, it's named as it is on that one's server. Only a mount whose root is `/` shows all of a file system.
 - Among equal scores, the location that more victims held comes first, and then the deeper one.
 - A listing is dropped if its process ends while it's being made, and fails as a whole if any part can't be read.
 - A process number that's reused isn't followed to its new owner, and one that's given twice counts once.

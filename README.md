@@ -42,6 +42,8 @@ hour, and more if the program's files keep changing. `out/stalls watch --help` l
   the healthy programs that did, and at least 0. Episodes are weighted by their victims times their
   healthy programs. So 100% means that every victim held it, and no healthy program.
 - **episodes** says how many it separated. The two counts beside that cover just those episodes.
+- A **location** on NFS that none of the victims' mounts shows all of is named as it is on the server, as
+  in `folder depot:/export (nfs4, device 0:52)` or `file system on depot (nfs4, device 0:52)`.
 - **maybe first** marks victims that the samples can't put in order. A shorter `--every` may help.
 - **couldn't tell** names programs that weren't seen to stall or to keep working. They count on neither side.
 

@@ -29,6 +29,13 @@ fn Mount.is_storage(self) -> Bool {
   not is_dev and not kernel_file_systems.has(@kind)
 }
 
+pub fn Mount.is_nfs(self) -> Bool { @kind == "nfs" or @kind == "nfs4" }
+
+// An NFS source such as depot:/export also names a folder, which differs between a share's mounts.
+pub fn Mount.server(self) -> Str {
+  if @is_nfs() { @source.cut_text(":/").0 } else { @source }
+}
+
 // Returns "" for the folder itself, a text such as "/a/b" for a path below it, and otherwise none.
 pub fn path_within(folder: Str, path: Str) -> Str? {
   rest = try path.trim_suffix("/").strip_prefix(folder.trim_suffix("/"))
@@ -76,6 +83,11 @@ pub fn Location.widest_mount(self, mounts: [Mount]) -> Mount? {
     .filter(mount => @file_system == :device(mount.device))
     .filter(mount => @folder is not some(folder) or path_within(mount.root, folder) is not none)
     .min_by(mount => (mount.root.size, mount.id))
+}
+
+// Only a mount whose root is "/" shows all of a file system.
+pub fn Location.is_all_shown(self, mounts: [Mount]) -> Bool {
+  @widest_mount(mounts) is some(mount) and (@folder is not none or mount.root == "/")
 }
 
 // The path that a person would use for the location, if any of these mounts shows it.

@@ -57,3 +57,16 @@ test "a location is shown through the widest mount that reaches it" {
   expect shown("/aid/forms/old", table_of_mounts[2..]) == "/home/ann/forms/old"
   expect shown("/aid", table_of_mounts[2..]) is none
 }
+
+fn server_of(kind: Str, source: Str) -> Text {
+  Mount { ..mount(1, "0:52", "/", "/nas", kind), source }.server()
+}
+
+test server_of {
+  "nfs", "depot:/"             => "depot"
+  "nfs4", "depot:/share/a:/b"  => "depot"
+  "nfs4", "[fe80::1]:/share"   => "[fe80::1]"
+  "nfs4", "depot"              => "depot"
+  "fuse.sshfs", "depot:/share" => "depot:/share"
+  "cifs", "//depot/share"      => "//depot/share"
+}

@@ -205,3 +205,15 @@ test "an NFS location that no mount shows all of is named as it is on the server
       """
   })
 }
+
+test "an old recording, in which every NFS mount's root is /, keeps its names" with scenarios {
+  listing = json.decode<Event>(
+    `{"at":0,"pid":1,"saw":{"files":{"paths":[{"path":"/nas/f","mount":45,"is_folder":false}],`
+      + `"mounts":[{"id":45,"device":"0:52","root":"/","point":"/nas","kind":"nfs4",`
+      + `"source":"depot:/share"}]}}}`
+  ).saw
+  with_tool(() => {
+    expect ranking_in(freezes_holding([(listing, listing)], holding(local_disk)))
+      .ends_with("0 of 1  file system /nas (nfs4 depot:/share, mount 45)")
+  })
+}

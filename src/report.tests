@@ -208,3 +208,16 @@ test "a location that no known mount shows is named by its device or its mount" 
   expect location_name(Location { file_system: :unlisted_mount(9) }, [])
     == "file system of unlisted mount 9"
 }
+
+test "the widest mount gives the server and the kind, and only NFS is named by its server" {
+  disk = Location { file_system: :device("0:52") }
+  folder = Location { ..disk, folder: "/a" }
+  deep = Mount { ..share("deep"), id: 1, root: "/a/b/c", kind: "nfs4", source: "depot:/a/b/c" }
+  wide = Mount { ..share("wide"), id: 2, root: "/a/b", kind: "nfs", source: "nas:/a/b" }
+  expect location_name(disk, [deep, wide]) == "file system on nas (nfs, device 0:52)"
+  expect location_name(folder, [deep, wide]) == "folder nas:/a (nfs, device 0:52)"
+
+  bound = Mount { ..share("aid"), root: "/a/b" }
+  expect location_name(disk, [bound]) == "file system /aid (cifs //nas/aid, mount 45)"
+  expect location_name(folder, [bound]) == "folder /a of device 0:52"
+}
