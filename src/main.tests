@@ -143,15 +143,6 @@ test "watch follows --min-stall, and reports on programs that were never seen wo
   })
 }
 
-const local_disk = Mount {
-  id: 21,
-  device: "8:1",
-  root: "/",
-  point: "/",
-  kind: "ext4",
-  source: "/dev/sda1",
-}
-
 fn nfs(id: Int, point: Str, server: Str, root: Str) -> Mount {
   Mount { id, device: "0:52", root, point, kind: "nfs4", source: "{server}:{root}" }
 }
@@ -159,6 +150,11 @@ fn nfs(id: Int, point: Str, server: Str, root: Str) -> Mount {
 fn holding(mount: Mount, file: Str = "f") -> Sight {
   path = "{mount.point.trim_suffix("/")}/{file}"
   :files(Listing { paths: [OpenPath { path, mount: mount.id }], mounts: [mount] })
+}
+
+fn mail_spool() -> Sight {
+  disk = Mount { id: 21, device: "8:1", root: "/", point: "/", kind: "ext4", source: "/dev/sda1" }
+  holding(disk, "var/mail/m")
 }
 
 fn recording_of(every_ms: Period, files_every_ms: Period, names: [Str], events: [Event]) -> Text {
@@ -195,7 +191,7 @@ test "an NFS location that no mount shows all of is named as it is on the server
   pay = holding(nfs(45, "/pay", "depot", "/export/pay"), "db/2027/f")
   web = holding(nfs(46, "/web", "depot", "/export/web"), "site/f")
   with_tool(() => {
-    expect ranking_in(freezes_holding([(pay, web)], holding(local_disk, "var/mail/m"))) == """
+    expect ranking_in(freezes_holding([(pay, web)], mail_spool())) == """
       Locations that separate the victims from the healthy programs
         score  episodes  victims  healthy  location
          100%    1 of 1   2 of 2   0 of 1  folder depot:/export (nfs4, device 0:52)
@@ -213,7 +209,71 @@ test "an old recording, in which every NFS mount's root is /, keeps its names" w
       + `"source":"depot:/share"}]}}}`
   ).saw
   with_tool(() => {
-    expect ranking_in(freezes_holding([(listing, listing)], holding(local_disk)))
+    expect ranking_in(freezes_holding([(listing, listing)], mail_spool()))
       .ends_with("0 of 1  file system /nas (nfs4 depot:/share, mount 45)")
+  })
+}
+
+test "two servers that had one device number in turn are each blamed for their own freezes"
+    with scenarios {
+  alpha = holding(nfs(45, "/net/a", "alpha", "/data"))
+  beta = holding(nfs(45, "/net/b", "beta", "/data"))
+  recording = freezes_holding([(alpha, alpha), (beta, beta), (beta, beta)], mail_spool())
+  with_tool(() => {
+    expect ranking_in(recording) == """
+      Locations that separate the victims from the healthy programs
+        score  episodes  victims  healthy  location
+          66%    2 of 3   4 of 4   0 of 2  folder /net/b (nfs4 beta:/data, mount 45)
+          66%    2 of 3   4 of 4   0 of 2  file system on beta (nfs4, device 0:52)
+          33%    1 of 3   2 of 2   0 of 1  folder /net/a (nfs4 alpha:/data, mount 45)
+          33%    1 of 3   2 of 2   0 of 1  file system on alpha (nfs4, device 0:52)
+      """
+  })
+}
+
+fn cifs(id: Int, point: Str, source: Str) -> Mount {
+  Mount { id, device: "0:52", root: "/", point, kind: "cifs", source }
+}
+
+test "a share's freezes are added up though another had its number in between" with scenarios {
+  alpha = holding(cifs(45, "/net/a", "//alpha/docs"))
+  beta = holding(cifs(48, "/net/b", "//beta/docs"))
+  recording = freezes_holding([(alpha, alpha), (beta, beta), (alpha, alpha)], mail_spool())
+  with_tool(() => {
+    expect ranking_in(recording) == """
+      Locations that separate the victims from the healthy programs
+        score  episodes  victims  healthy  location
+          66%    2 of 3   4 of 4   0 of 2  file system /net/a (cifs //alpha/docs, mount 45)
+          33%    1 of 3   2 of 2   0 of 1  file system /net/b (cifs //beta/docs, mount 48)
+      """
+  })
+}
+
+test "a share's two names are added up once an episode has both" with scenarios {
+  depot = holding(nfs(45, "/nas", "depot", "/data"))
+  nas = holding(nfs(46, "/mnt/nas", "nas", "/data"))
+  recording = freezes_holding([(depot, depot), (nas, nas), (depot, nas)], mail_spool())
+  with_tool(() => {
+    expect ranking_in(recording) == """
+      Locations that separate the victims from the healthy programs
+        score  episodes  victims  healthy  location
+         100%    3 of 3   6 of 6   0 of 3  folder /nas (nfs4 depot:/data, mount 45)
+         100%    3 of 3   6 of 6   0 of 3  file system on depot (nfs4, device 0:52)
+      """
+  })
+}
+
+test "a share that a healthy program holds under another name doesn't separate" with scenarios {
+  depot = holding(nfs(45, "/nas", "depot", "/data"))
+  recording = freezes_holding([(depot, depot)], holding(nfs(46, "/mnt/nas", "nas", "/data")))
+  with_tool(() => {
+    expect ranking_in(recording) == """
+      No location separates the victims from the healthy programs.
+
+      Locations that victims held, but that don't set them apart
+        victims  healthy  location
+         2 of 2   1 of 1  folder /nas (nfs4 depot:/data, mount 45)
+         2 of 2   1 of 1  file system on depot (nfs4, device 0:52)
+      """
   })
 }
