@@ -74,7 +74,7 @@ test "the ranking that's printed matches a plain model, row for row" (seed: u64)
   for _ in 0..10 {
     office = make_office(edit rng)
     min_victims = 1 + rng.below(3)
-    printed = write(office.history, Options { min_victims, top: 10 })
+    printed = write(office.history, Options { min_victims, top: 20 })
       .lines()
       .filter(line => line.contains(", mount "))
       .map(line => line.cut('(').0.words().list().join(" "))
@@ -144,6 +144,25 @@ test "a location is named as the victim held it, whatever had its number before 
   expect rows[0].contains("folder /pay/db (cifs //nas/pay,")
   expect rows[1].contains("file system /pay (cifs //nas/pay,")
 }
+
+// Each program holds /db on the same device under any of three names, which may change between two
+// freezes. Only the victim holds the other disk, and only in the first.
+test "a share that everyone holds, under whatever names, never outranks what separates" {
+  var history = history_of([sketch("a", "DDD.DDD.", none), sketch("b", "........", none)])
+  disk = Mount { ..share("disk"), id: 21, device: "8:1" }
+  for at in [0, 400] {
+    history.hold(at, 1, if at == 0 { [any_name(), disk] } else { [any_name()] })
+    history.hold(at, 2, [any_name()])
+  }
+
+  (above, some(below)) = write(history, Options { min_victims: 1, top: 10 })
+      .cut_text("don't set them apart")
+    else panic("the share is listed")
+  expect above.contains("50%    1 of 2   1 of 1   0 of 1  folder /disk/db")
+  expect not above.contains("mount 45") and below.contains("mount 45")
+}
+
+fn any_name() -> Mount { share(each("aid", "pay", "web")) }
 
 // Follows a row's name as its reader would, to a path on the server.
 fn path_on_depot(name: Str, mounts: [Mount]) -> Text? {
