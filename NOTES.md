@@ -6,17 +6,18 @@
 - **Is one program stalling alone an episode?** No, since the brief is about freezing together, and one noisy program would bury the shared cause. `--min-victims 1` says otherwise.
 - **Should a program that's stalled for good join all freezes into one episode?** It does, since their stalls overlap. So does one whose thread is waiting at every sample though it makes progress, as a backup may. Leave such a program out of the list.
 - **Is a program "seen" in an episode that falls between two of its samples?** Only if they're at most `--min-stall` or 1.5 periods apart, so that it missed none. Samples otherwise count as unbroken up to 3.5 periods, but with a long `--every` that would call a program healthy that nobody saw. A longer episode is still bridged: with `--every 1s`, a program that's only seen every 3 s "kept working", though it had time to stall unseen.
-- **Should two shares that had one device number at different times be told apart?** They aren't, if victims held each in some episode: they're added up under one's name, with no warning. It takes a long recording and an automounter. Telling them apart by source would instead split one share that's mounted under two names.
+- **Which are a folder's "own episodes", whose victims' sources may name it?** All those that are linked for its device, even one in which nobody held that folder. So a folder has the same name as ever if there's one server, but once two are linked, it may be named by either.
 - **Is a program that's idle, or stopped by a signal, healthy?** Yes, since it isn't in state D. But it isn't using what it holds, so it can clear a guilty location. Counting it on neither side would leave few programs to compare with.
 - **Should a folder that was opened without O_DIRECTORY count as one?** It counts as a file, so the folder above it is blamed. Telling them apart would mean looking it up, against rule 1.
 
 ## Rules that must always hold
 1. The tool never opens, or even looks up, a file that a watched program holds.
 2. One blocked reading doesn't stop the other programs from being sampled, or the report from coming out.
-3. A location held equally by victims and healthy programs never outranks one that separates them.
+3. A location held equally by victims and healthy programs, under whatever names, never outranks one that separates them.
 4. Stalls that overlap are in the same episode, no stall is lost, and an episode never spans a time when nobody was stalled.
 5. A program is only said to have followed if it was seen working when another had already stalled.
 6. A program that couldn't be seen is never counted as healthy, and one whose files couldn't be listed is never counted as holding nothing.
+7. Freezes on two servers are never added up under one's name, unless some episode links them.
 
 ## Other rules
 - A stall is one thread in state D at every sample for `--min-stall` or longer, whatever it's waiting for. Its length runs from the first such sample to the last.
@@ -31,9 +32,11 @@
 - An NFS mount is a folder of the file system that its server exports, and may be listed as both.
 - A working folder is taken to be on the deepest mount above its path, since /proc gives no mount number for it. After `umount -l`, that's the wrong one.
 - Pipes, sockets, /dev and the kernel's own file systems aren't locations.
-- A location that no victim held isn't listed, and nor is a folder with the same counts as one inside it.
-- A location is named by the widest mount of a source that a victim held while it was stalled.
 - A mount's server is its source up to `:/` if its kind is `nfs` or `nfs4`, and otherwise its whole source.
+- Within one episode, a device number is one file system. The episode's servers for it are those of its mounts that the compared programs held, victims or healthy, in the spans that they're judged by.
+- Episodes are added up in one row only if they have such a server in common, directly or through other episodes. Otherwise the file system and its folders get separate rows. Scores and totals are out of all the episodes. An unlisted mount has no server, and isn't split.
+- A location that no victim held isn't listed, and nor is a folder with the same counts as one inside it.
+- A row is named by the widest mount of a source that a victim held while it was stalled, in that row's own episodes.
 - If none of the mounts that may name a location shows all of it, and the widest of them is NFS, it's named as it is on that one's server. Only a mount whose root is `/` shows all of a file system.
 - Among equal scores, the location that more victims held comes first, and then the deeper one.
 - A listing is dropped if its process ends while it's being made, and fails as a whole if any part can't be read.

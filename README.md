@@ -50,6 +50,13 @@ hour, and more if the program's files keep changing. `out/stalls watch --help` l
 It only sees open files, open folders and working folders. It misses a file that's only mapped into
 memory, a raw device, and a path that a program is stuck trying to open.
 
+An automounter may give one share the device number that another has just had. So episodes are only
+added up in one row if their programs held that device from a server in common, directly or through
+other episodes. A server is an NFS source up to `:/`, or the whole of any other source. This has limits:
+
+- One share with two names may be split into two sets of rows, if no episode has both names.
+- Two shares that had one device number are added up if they have one server name, or meet in one episode.
+
 ## What's proved, and what's only tested
 
 Proved, for any samples and listings that are accepted, whether watched or read from a recording:
@@ -68,6 +75,8 @@ Proved, for any samples and listings that are accepted, whether watched or read 
   whole episode, and only if a listing of its files stood at some time in the span that it's judged by.
   A reading that a sampler reports as failed never counts as work or as a listing. A freeze that
   `--min-victims` leaves out isn't compared.
+- **Servers.** Given the servers that each episode had for a device, two episodes are put in one group
+  if a server links them, directly or through other episodes, and never otherwise.
 - **Ranking.** Given the counts of who held what, a location that's held equally in every episode never
   outranks one that separates victims from healthy programs in any. The ranking drops no location
   that it's given.
@@ -78,8 +87,8 @@ The proofs don't rule out a crash, and they stop short in three places, which ar
   process that ends as it's read, and reading options and recordings.
 - **Between picking the programs and ranking.** That covers which locations a path holds, when each was
   held, the span that a victim is judged by, that a healthy program was listed for most of the episode,
-  that nobody else is left out, and making the counts. All but the victim's span are compared with
-  plain models.
+  that nobody else is left out, finding each episode's servers, and making each group's counts. All
+  but the victim's span are compared with plain models.
 - **Printing.** The ranking's rows and their order are compared with a plain model. The mount that names
   a location, and the rest, are tried on examples.
 

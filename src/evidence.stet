@@ -1,8 +1,9 @@
 // Counts the victims and the healthy programs that held each location in each episode.
 import ./freezes { Freeze }
 import ./history { History }
-import ./locations { Location, Mount }
+import ./locations { FileSystem, Location, Mount }
 import ./ranking { Evidence, Share, Tally }
+import ./servers { Contact }
 import ./spans { Span }
 
 type Side = victim | healthy
@@ -10,9 +11,20 @@ type Side = victim | healthy
 // The programs that an episode compares, which are those whose open paths are known.
 pub data Headcount { victims: Size = 0, healthy: Size = 0 }
 
-// `evidence` has the locations that a victim held, with a tally for each episode in which any of
-// the compared programs did. `mounts` are those to name the locations by.
-pub data Comparison { headcounts: List<Headcount>, evidence: List<Evidence>, mounts: List<Mount> }
+// `evidence` has the locations that a victim held in each group of episodes, with a tally for each
+// episode in which any of the compared programs did. `mounts` has, for each group, those to name
+// its locations by.
+pub data Comparison {
+  headcounts: List<Headcount>,
+  evidence: List<Evidence>,
+  mounts: Map<Size, List<Mount>>,
+}
+
+// For each mount, the episodes in which a compared program held it, and on which side.
+type MountHolders = Map<Mount, Set<(Int, Side)>>
+
+// For each device, the group that each episode is in.
+type Groups = Map<FileSystem, List<Size>>
 
 // The time at which a program's open paths count toward an episode. A victim is judged by what it
 // held while it was stalled, since what it opens after it recovers can't be the cause.
@@ -30,16 +42,23 @@ pub fn gather(history: History, episodes: [Freeze]) -> Comparison {
     }
   }
 
-  var tallies = Map<Location, Map<Int, Tally>>()
+  holders = mount_holders(history, windows)
+  groups = groups_by_device(holders, episodes.size)
+  one_group = List.filled(episodes.size, Size(0))  // An unlisted mount has no server to go by.
+
+  var tallies = Map<(Location, Size), Map<Int, Tally>>()
   for pid, of_program in windows {
     for location, held in history.program(pid).holdings.by_item() {
-      for window in windows_during(of_program, held) {
-        edit by_episode = tallies.get_or_insert(location, Map())
-        edit tally =
-          by_episode.get_or_insert(window.episode, headcounts[window.episode].blank_tally())
-        match window.side {
-          :victim => tally.victims.holding += 1
-          :healthy => tally.healthy.holding += 1
+      group_of = groups.get(location.file_system) else one_group
+      for run in windows_during(of_program, held).chunks_by(window => group_of[window.episode]) {
+        edit by_episode = tallies.get_or_insert((location, group_of[run[0].episode]), Map())
+        for window in run {
+          edit tally =
+            by_episode.get_or_insert(window.episode, headcounts[window.episode].blank_tally())
+          match window.side {
+            :victim => tally.victims.holding += 1
+            :healthy => tally.healthy.holding += 1
+          }
         }
       }
     }
@@ -48,23 +67,62 @@ pub fn gather(history: History, episodes: [Freeze]) -> Comparison {
   Comparison {
     headcounts,
     evidence: worth_ranking(tallies),
-    mounts: victims_mounts(history, windows),
+    mounts: victims_mounts(history, holders, groups),
   }
 }
 
-// Returns every known mount of the sources that victims held while they were stalled. At other
-// times, their device numbers may have been other file systems'.
-fn victims_mounts(history: History, windows: Map<Int, List<Window>>) -> List<Mount> {
-  var sources = Set<(Text, Text)>()
+fn mount_holders(history: History, windows: Map<Int, List<Window>>) -> MountHolders {
+  var holders = MountHolders()
   for pid, of_program in windows {
     for mount, held in history.program(pid).mounts.by_item() {
-      if windows_during(of_program, held).any(window => window.side is :victim) {
-        sources.add((mount.device, mount.source))
-      }
+      edit of_mount = holders.get_or_insert(mount, Set())
+      for window in windows_during(of_program, held) { of_mount.add((window.episode, window.side)) }
     }
   }
 
-  history.mounts.keys().filter(mount => sources.has((mount.device, mount.source)))
+  holders
+}
+
+fn groups_by_device(holders: MountHolders, episodes: Size) -> Groups {
+  var contacts = Map<FileSystem, List<Contact>>()
+  for mount, of_mount in holders {
+    edit of_device = contacts.get_or_insert(:device(mount.device), [])
+    for (episode, _) in of_mount { of_device.push(Contact { episode, server: mount.server() }) }
+  }
+
+  var groups = Groups()
+  for device, of_device in contacts { groups[device] = servers.group_episodes(episodes, of_device) }
+  groups
+}
+
+// Returns, for each group, every known mount of the sources that victims held while they were
+// stalled in its episodes. At other times, their device numbers may have been other file systems'.
+fn victims_mounts(
+  history: History,
+  holders: MountHolders,
+  groups: Groups,
+) -> Map<Size, List<Mount>> {
+  var groups_by_source = Map<(Text, Text), Set<Size>>()
+  for mount, of_mount in holders {
+    group_of = groups.get(:device(mount.device)) else panic("each held device has its groups")
+    edit of_source = groups_by_source.get_or_insert((mount.device, mount.source), Set())
+    for (episode, side) in of_mount {
+      if side is :victim { of_source.add(group_of[episode]) }
+    }
+  }
+
+  var mounts = Map<Size, List<Mount>>()
+  for mount in history.mounts {
+    of_source = groups_by_source.get((mount.device, mount.source)) else continue
+    for group in of_source { mounts.get_or_insert(group, []).push(mount) }
+  }
+
+  mounts
+}
+
+// Its group has none if the victims held only unlisted mounts.
+pub fn Comparison.mounts_to_name(self, evidence: Evidence) -> [Mount] {
+  @mounts.get(evidence.group) else []
 }
 
 fn Headcount.blank_tally(self) -> Tally {
@@ -154,17 +212,20 @@ fn windows_during(windows: [Window], held: [Span]) -> List<Window> {
 }
 
 // Leaves out what no victim held, and each folder that only repeats the tallies of one inside it.
-fn worth_ranking(tallies: Map<Location, Map<Int, Tally>>) -> List<Evidence> {
-  var repeats = Set<Location>()
-  for location, by_episode in tallies {
+fn worth_ranking(tallies: Map<(Location, Size), Map<Int, Tally>>) -> List<Evidence> {
+  var repeats = Set<(Location, Size)>()
+  for (location, group), by_episode in tallies {
     parent = location.parent() else continue
-    if parent.folder is not none and tallies.get(parent) == by_episode { repeats.add(parent) }
+    if parent.folder is not none and tallies.get((parent, group)) == by_episode {
+      repeats.add((parent, group))
+    }
   }
 
   var kept = List<Evidence>()
-  for location, by_episode in tallies {
-    if not repeats.has(location) and by_episode.any((_, tally) => tally.victims.holding > 0) {
-      kept.push(Evidence { location, tallies: by_episode.values() })
+  for (location, group), by_episode in tallies {
+    if not repeats.has((location, group))
+        and by_episode.any((_, tally) => tally.victims.holding > 0) {
+      kept.push(Evidence { location, group, tallies: by_episode.values() })
     }
   }
 

@@ -277,3 +277,23 @@ test "a share that a healthy program holds under another name doesn't separate" 
       """
   })
 }
+
+test "a folder is named by the widest mount of any linked episode, and of no other" with scenarios {
+  (server, name) = each(("depot", "/all/pay (nfs4 depot:/,"), ("beta", "/pay (nfs4 depot:/pay,"))
+  pay = holding(nfs(45, "/pay", "depot", "/pay"))
+  whole = holding(nfs(46, "/all", server, "/"))
+  with_tool(() => {
+    expect ranking_in(freezes_holding([(pay, pay), (whole, whole)], mail_spool()))
+      .contains("50%    1 of 2   2 of 2   0 of 1  folder {name}")
+  })
+}
+
+test "a folder is only left out for repeating one inside it on its own server" with scenarios {
+  deep = holding(nfs(45, "/a", "alpha", "/"), "db/old/f")
+  shallow = holding(nfs(45, "/b", "beta", "/"), "db/f")
+  with_tool(() => {
+    ranking = ranking_in(freezes_holding([(deep, deep), (shallow, shallow)], mail_spool()))
+    expect ranking.contains("folder /a/db/old (") and ranking.contains("folder /b/db (")
+    expect not ranking.contains("folder /a/db (")
+  })
+}

@@ -10,7 +10,8 @@ pub data Share { holding: Size = 0, of: Size = 0 } where holding <= of
 // Who held one location in one episode.
 pub data Tally { victims: Share, healthy: Share }
 
-pub data Evidence { location: Location, tallies: List<Tally> }
+// A location's tallies in one group of episodes. In another, its device may be another share.
+pub data Evidence { location: Location, group: Size, tallies: List<Tally> }
 
 pub type Suspect { pub readonly evidence: Evidence, pub readonly score: Int }
   claim @score >= 0

@@ -6,7 +6,7 @@ fn tally(victims: (Size, Size), healthy: (Size, Size)) -> Tally {
 }
 
 fn folder(name: Str, tallies: List<Tally>) -> Evidence {
-  Evidence { location: Location { file_system: :device("8:1"), folder: name }, tallies }
+  Evidence { location: Location { file_system: :device("8:1"), folder: name }, group: 0, tallies }
 }
 
 fn order(evidence: [Evidence]) -> Text {

@@ -2,7 +2,7 @@
 import printf
 import time
 import unicode
-import ./evidence { Headcount }
+import ./evidence { Comparison }
 import ./freezes { Freeze }
 import ./history { History, Program, max_gap }
 import ./locations { Location, Mount }
@@ -42,7 +42,6 @@ fn location_sections(history: History, episodes: [Freeze], top: Int) -> List<Tex
   suspects = ranking.rank(comparison.evidence)
   separating = suspects.count(suspect => suspect.score > 0)
   pairs = headcounts.sum(count => count.victims * count.healthy)
-  mounts = comparison.mounts
 
   var sections = List<Text>()
   if separating > 0 {
@@ -52,7 +51,7 @@ fn location_sections(history: History, episodes: [Freeze], top: Int) -> List<Tex
         ["score", "episodes", "victims", "healthy"],
         suspects[..separating],
         top,
-        suspect => separating_row(suspect, pairs, episodes.size, mounts),
+        suspect => separating_row(suspect, pairs, comparison),
       )
     )
   } else if pairs > 0 {
@@ -70,7 +69,7 @@ fn location_sections(history: History, episodes: [Freeze], top: Int) -> List<Tex
         ["victims", "healthy"],
         suspects[separating..],
         top,
-        suspect => other_row(suspect, headcounts, mounts),
+        suspect => other_row(suspect, comparison),
       )
     )
   }
@@ -79,24 +78,25 @@ fn location_sections(history: History, episodes: [Freeze], top: Int) -> List<Tex
 }
 
 // Its counts cover only the episodes that the location separates.
-fn separating_row(suspect: Suspect, pairs: Int, episodes: Int, mounts: [Mount]) -> List<Text> {
+fn separating_row(suspect: Suspect, pairs: Int, comparison: Comparison) -> List<Text> {
   tallies = suspect.evidence.tallies.filter(tally => tally.pairs_separated() > 0)
   percent = suspect.score * 100 / pairs
   [
     if percent == 0 { "<1%" } else { "{percent}%" },
-    "{tallies.size} of {episodes}",
+    "{tallies.size} of {comparison.headcounts.size}",
     "{tallies.sum(each => each.victims.holding)} of {tallies.sum(each => each.victims.of)}",
     "{tallies.sum(each => each.healthy.holding)} of {tallies.sum(each => each.healthy.of)}",
-    location_name(suspect.evidence.location, mounts),
+    location_name(suspect.evidence.location, comparison.mounts_to_name(suspect.evidence)),
   ]
 }
 
-fn other_row(suspect: Suspect, headcounts: [Headcount], mounts: [Mount]) -> List<Text> {
+fn other_row(suspect: Suspect, comparison: Comparison) -> List<Text> {
+  headcounts = comparison.headcounts
   tallies = suspect.evidence.tallies
   [
     "{tallies.sum(each => each.victims.holding)} of {headcounts.sum(count => count.victims)}",
     "{tallies.sum(each => each.healthy.holding)} of {headcounts.sum(count => count.healthy)}",
-    location_name(suspect.evidence.location, mounts),
+    location_name(suspect.evidence.location, comparison.mounts_to_name(suspect.evidence)),
   ]
 }
 
