@@ -53,6 +53,7 @@ spec fn has_victim_for(victims: [Victim], stall: Stall) -> Bool {
 spec fn was_seen_healthy(history: History, pid: Int, freeze: Freeze) -> Bool {
   history.programs.get(pid) is some(program)
     and program.timeline.work.was_seen_during(freeze.span)
+    and program.timeline.was_seen_through(freeze.span)
     and every victim in freeze.victims { victim.pid != pid }
 }
 
@@ -85,7 +86,7 @@ pub fn find(history: History) -> List<Freeze> {
   claim every freeze in result { has_fair_roles(freeze.victims, history) }
   claim every freeze in result { are_different_programs(freeze.victims) }
 
-  // Rule 6: a healthy program was seen working, and isn't a victim.
+  // Rule 6: a healthy program was seen working for most of the freeze, and isn't a victim.
   claim every freeze in result {
     every pid in freeze.healthy { was_seen_healthy(history, pid, freeze) }
   }
@@ -133,6 +134,7 @@ fn describe(episode: Episode, history: History) -> Freeze {
       not stalled.has(each)
         and history.programs.get(each) is some(seen)
         and seen.timeline.work.was_seen_during(span)
+        and seen.timeline.was_seen_through(span)
     }
 
     if stalled.has(pid) or (program.exited is some(time) and time <= span.from) { continue }

@@ -154,9 +154,18 @@ fn mark_stalled(edit stalls: List<Stall>, pid: Int, from: Time, to: Time, last_w
   }
 }
 
-// Whether it was seen working for most of the span, with too little left over to hide a stall.
+// It was seen working for most of the span, with too little left over to hide a stall. No part of a
+// gap counts if that's over both `min_stall` and 1.5 periods, or over `max_gap`.
+pub spec fn Timeline.was_seen_through(self, span: Span) -> Bool {
+  limit = min(max(@thresholds.min_stall, @thresholds.period * 15 / 10), @thresholds.max_gap)
+  worked = work.time_worked(@work.seen, span.from, span.to, limit)
+  rest = span.to - span.from - worked
+  rest < worked and rest < @thresholds.min_stall
+}
+
 pub fn Timeline.kept_working(self, span: Span) -> Bool {
   claim if result { @work.was_seen_during(span) }
+  claim if result { @was_seen_through(span) }
 
   @work.fills(span, @thresholds.min_stall)
 }

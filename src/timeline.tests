@@ -109,6 +109,21 @@ test "with a long period, a whole episode may fit between two samples of work" {
   expect timeline.kept_working(Span { from: 3001, to: 4001 })
 }
 
+test "a gap is work only if it's within the limit, whatever the options and the episode's length" {
+  period = each(100, 101, 1000)
+  min_stall = each(1, 150, 200, 500, 3000, 5000)
+  limit = min(max(min_stall, period + period / 2), period * 3 + period / 2)
+  gap = limit + each(0, 1)
+
+  var timeline = Timeline.new(1, Thresholds { min_stall, period, max_gap: period * 7 / 2 })
+  for sighting in 0..=10 { timeline.add_sample(sighting * gap, []) }
+  for from in [0, 1, gap - 1] {
+    for length in [1, gap - 2, gap, 9 * gap] {
+      expect timeline.kept_working(Span { from, to: from + length }) == (gap <= limit)
+    }
+  }
+}
+
 table Mark | symbol: Str {
   working  | "."
   waiting  | "D"

@@ -31,6 +31,11 @@ spec fn is_in_blind_spot(seen: [Time], time: Int, spots: [Span]) -> Bool {
   }
 }
 
+// How much of the time from `from` until `to` is between sightings that are at most `limit` apart.
+pub spec fn time_worked(seen: [Time], from: Int, to: Int, limit: Int) -> Int {
+  range_list(from, to).count(time => is_between_close(seen, time, limit))
+}
+
 // It was seen working during the span, or else just before it and just after.
 pub spec fn Work.was_seen_during(self, span: Span) -> Bool {
   (any time in @seen { span.from <= time <= span.to }) or any before in @seen {
