@@ -5,7 +5,6 @@
 - **Does a location that mostly the healthy programs hold "separate" them?** No. Only one that a larger share of the victims holds can explain a stall.
 - **Is one program stalling alone an episode?** No, since the brief is about freezing together, and one noisy program would bury the shared cause. `--min-victims 1` says otherwise.
 - **Should a program that's stalled for good join all freezes into one episode?** It does, since their stalls overlap. So does one whose thread is waiting at every sample though it makes progress, as a backup may. Leave such a program out of the list.
-- **Is a program "seen" in an episode that falls between two of its samples?** Only if they're at most `--min-stall` or 1.5 periods apart, so that it missed none. Samples otherwise count as unbroken up to 3.5 periods, but with a long `--every` that would call a program healthy that nobody saw. A longer episode is still bridged: with `--every 1s`, a program that's only seen every 3 s "kept working", though it had time to stall unseen.
 - **Which are a folder's "own episodes", whose victims' sources may name it?** All those that are linked for its device, even one in which nobody held that folder. So a folder has the same name as ever if there's one server, but once two are linked, it may be named by either.
 - **Is a program that's idle, or stopped by a signal, healthy?** Yes, since it isn't in state D. But it isn't using what it holds, so it can clear a guilty location. Counting it on neither side would leave few programs to compare with.
 - **Should a folder that was opened without O_DIRECTORY count as one?** It counts as a file, so the folder above it is blamed. Telling them apart would mean looking it up, against rule 1.
@@ -18,14 +17,15 @@
 5. A program is only said to have followed if it was seen working when another had already stalled.
 6. A program that couldn't be seen is never counted as healthy, and one whose files couldn't be listed is never counted as holding nothing.
 7. Freezes on two servers are never added up under one's name, unless some episode links them.
+8. A gap between two sightings of work never counts as work if it's over both `--min-stall` and 1.5 periods, or over 3.5 periods.
 
 ## Other rules
 - A stall is one thread in state D at every sample for `--min-stall` or longer, whatever it's waiting for. Its length runs from the first such sample to the last.
 - Stalls that only touch, with one ending as the other begins, don't overlap.
-- Samples up to 3.5 periods apart count as unbroken. A listing of files stands until the next, or for 3.5 of its own periods.
+- For stalls, roles and the time that a program was sampled, samples up to 3.5 periods apart count as unbroken. A listing of files stands until the next, or for 3.5 of its own periods.
 - A program is seen working at a sample in which no thread waits. So is one whose threads take turns: each that waits is in neither the sample before nor the one after, there's no gap on either side, and another waits next. That work is dated from when the reading was due.
 - Work counts as after another's stall only from the next millisecond on. So victims that stall less than two periods apart may both be "maybe first".
-- A program is healthy in an episode if it was seen working for most of it, and the rest is shorter than `--min-stall`. If it missed a sample of work, and the whole episode fits in that hole, it isn't.
+- A program is healthy in an episode if it was seen working for most of it, and the rest is shorter than `--min-stall`. The time between two consecutive sightings counts as work if it's within rule 8's limit, however long the episode is.
 - A victim is judged by what it held from its first stall in the episode to its last, and a healthy program by what it held at any time in the episode. A victim is compared if a listing stood at any time in that span, and a healthy program only if listings stood for most of it.
 - Holding a file holds each folder above it on the same file system, and that file system.
 - A location is the same through any bind mount, namespace or chroot. But a chroot in another namespace hides the mount around it, so its files are on an "unlisted mount", and its working folder is placed by this tool's own mounts.

@@ -46,6 +46,8 @@ hour, and more if the program's files keep changing. `out/stalls watch --help` l
   in `folder depot:/export (nfs4, device 0:52)` or `file system on depot (nfs4, device 0:52)`.
 - **maybe first** marks victims that the samples can't put in order. A shorter `--every` may help.
 - **couldn't tell** names programs that weren't seen to stall or to keep working. They count on neither side.
+  The time between two sightings of work only counts if it's at most `--min-stall` or 1.5 times `--every`,
+  whichever is longer, and at most 3.5 times `--every`.
 
 It only sees open files, open folders and working folders. It misses a file that's only mapped into
 memory, a raw device, and a path that a program is stuck trying to open.
@@ -68,9 +70,10 @@ Proved, for any samples and listings that are accepted, whether watched or read 
   millisecond, and before its own first stall in the episode. It's "first" only if all the other victims
   followed it. That a real follower isn't left as "maybe first" is proved only from the time that it
   last worked, and finding the latest such time is only tested.
-- **Health.** A program that "kept working" isn't a victim, and was seen working during the episode, or
-  else just before and just after it: at most `--min-stall` apart, or 1.5 periods if that's longer.
-  That it worked for most of the episode, and that one which did is counted, are only tested.
+- **Health.** A program that "kept working" isn't a victim, and was seen working for most of the episode,
+  with less than `--min-stall` left over. No part of a gap between two sightings counts toward that if
+  it's over both `--min-stall` and 1.5 periods, or over 3.5 periods. That a program which was seen well
+  enough is counted is only tested.
 - **Who is compared.** Only an episode's victims and healthy programs are picked, a healthy one for the
   whole episode, and only if a listing of its files stood at some time in the span that it's judged by.
   A reading that a sampler reports as failed never counts as work or as a listing. A freeze that

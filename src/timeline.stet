@@ -18,9 +18,9 @@ pub data Thresholds {
   max_gap: Milliseconds,
 }
 
-// Samples of work that are this close have no room between them for an episode, or else none was
+// Samples of work that are this close have no room between them for a stall, or else none was
 // missed, with half a period to spare for a late wake-up.
-fn Thresholds.max_unseen(self) -> Int { max(@min_stall, @period * 3 / 2) }
+fn Thresholds.max_unseen(self) -> Int { min(max(@min_stall, @period * 3 / 2), @max_gap) }
 
 pub type Timeline {
   pub readonly pid: Int,
@@ -43,14 +43,19 @@ pub type Timeline {
   claim every time in @work.seen { @samples.was_working_at(time) }
   claim every stall in @stalls { stall.last_working is not some(time) or @work.seen.has(time) }
 
-  claim @samples.thresholds == @thresholds and @work.max_gap == @thresholds.max_gap
-  claim @work.max_unseen == max(@thresholds.min_stall, @thresholds.period * 3 / 2)
+  claim @samples.thresholds == @thresholds
+  claim @work.max_gap == work_limit(@thresholds)
 
   // The rest say what the fields hold.
   claim (@last_sample else -1) == last_time(@samples) and are_in_order(@samples)
   claim tracks_waits(@waiting_since, @samples)
   claim @last_due is not some(due) or is_last_due(due, @samples)
   claim every stall in @stalls { is_behind(stall, @waiting_since, @samples) }
+
+// No part of a longer gap between two sightings counts as work.
+spec fn work_limit(thresholds: Thresholds) -> Int {
+  min(max(thresholds.min_stall, thresholds.period * 15 / 10), thresholds.max_gap)
+}
 
 pub spec fn has_every_long_wait(stalls: [Stall], samples: Samples) -> Bool {
   every wait: Wait {
@@ -71,7 +76,7 @@ pub fn Timeline.new(pid: Int, thresholds: Thresholds) -> Timeline {
     pid,
     thresholds,
     samples: proof_only(Samples { all: [], thresholds }),
-    work: Work.new(thresholds.max_gap, thresholds.max_unseen()),
+    work: Work.new(thresholds.max_unseen()),
   }
 }
 
@@ -154,11 +159,9 @@ fn mark_stalled(edit stalls: List<Stall>, pid: Int, from: Time, to: Time, last_w
   }
 }
 
-// It was seen working for most of the span, with too little left over to hide a stall. No part of a
-// gap counts if that's over both `min_stall` and 1.5 periods, or over `max_gap`.
+// It was seen working for most of the span, with too little left over to hide a stall.
 pub spec fn Timeline.was_seen_through(self, span: Span) -> Bool {
-  limit = min(max(@thresholds.min_stall, @thresholds.period * 15 / 10), @thresholds.max_gap)
-  worked = work.time_worked(@work.seen, span.from, span.to, limit)
+  worked = work.time_worked(@work.seen, span.from, span.to, work_limit(@thresholds))
   rest = span.to - span.from - worked
   rest < worked and rest < @thresholds.min_stall
 }

@@ -103,7 +103,7 @@ test "with a long period, a whole episode may fit between two samples of work" {
   var timeline = Timeline.new(1, Thresholds { min_stall: 500, period: 1000, max_gap: 3500 })
   for at in [0, 3000, 4003, 5000] { timeline.add_sample(at, []) }
   expect not timeline.kept_working(Span { from: 1000, to: 2000 })
-  expect timeline.kept_working(Span { from: 1000, to: 3000 })
+  expect not timeline.kept_working(Span { from: 1000, to: 3000 })
 
   // This program missed no sample. Its sampler only woke a little later than the victims' did.
   expect timeline.kept_working(Span { from: 3001, to: 4001 })

@@ -4,20 +4,12 @@ import ./spans { Span, Time, are_in_order }
 pub type Work {
   // Work is taken to go on between two times that are this close.
   pub readonly max_gap: Int,
-  // But if they're further apart than this, a whole episode could hide between them.
-  pub readonly max_unseen: Int,
   pub readonly seen: ProofOnly<List<Time>> = proof_only([]),
   stretches: List<Span> = [],
-  blind_spots: List<Span> = [],
 }
-  claim are_in_order(@stretches) and are_in_order(@blind_spots)
+  claim are_in_order(@stretches)
   claim every stretch in @stretches { @seen.has(stretch.from) and @seen.has(stretch.to) }
-  claim every spot in @blind_spots { @stretches.last() is some(last) and spot.to <= last.to }
-  claim every stretch in @stretches {
-    every time in stretch.from..stretch.to {
-      is_between_close(@seen, time, @max_unseen) or is_in_blind_spot(@seen, time, @blind_spots)
-    }
-  }
+  claim every stretch in @stretches { is_unbroken(stretch, @seen, @max_gap) }
 
 spec fn is_between_close(seen: [Time], time: Int, limit: Int) -> Bool {
   any before in seen {
@@ -25,10 +17,8 @@ spec fn is_between_close(seen: [Time], time: Int, limit: Int) -> Bool {
   }
 }
 
-spec fn is_in_blind_spot(seen: [Time], time: Int, spots: [Span]) -> Bool {
-  any spot in spots {
-    spot.from <= time < spot.to and seen.has(spot.from) and seen.has(spot.to)
-  }
+spec fn is_unbroken(stretch: Span, seen: [Time], limit: Int) -> Bool {
+  every time in stretch.from..stretch.to { is_between_close(seen, time, limit) }
 }
 
 // How much of the time from `from` until `to` is between sightings that are at most `limit` apart.
@@ -40,12 +30,12 @@ pub spec fn time_worked(seen: [Time], from: Int, to: Int, limit: Int) -> Int {
 pub spec fn Work.was_seen_during(self, span: Span) -> Bool {
   (any time in @seen { span.from <= time <= span.to }) or any before in @seen {
     any after in @seen {
-      before < span.from and span.to < after and after - before <= @max_unseen
+      before < span.from and span.to < after and after - before <= @max_gap
     }
   }
 }
 
-pub fn Work.new(max_gap: Int, max_unseen: Int) -> Work { Work { max_gap, max_unseen } }
+pub fn Work.new(max_gap: Int) -> Work { Work { max_gap } }
 
 pub fn Work.latest(self) -> Time? {
   claim if result is some(time) { @seen.has(time) }
@@ -59,7 +49,6 @@ pub fn Work.add(edit self, at: Time) {
 
   @seen = proof_only(@seen + [at])
   if edit @stretches.last() is some(stretch) and at - stretch.to <= @max_gap {
-    if at - stretch.to > @max_unseen { @blind_spots.push(Span { from: stretch.to, to: at }) }
     stretch.to = at
   } else {
     @stretches.push(Span { from: at, to: at })
@@ -69,15 +58,44 @@ pub fn Work.add(edit self, at: Time) {
 // Whether it fills most of the span, with less than `max_rest` left over.
 pub fn Work.fills(self, span: Span, max_rest: Int) -> Bool {
   claim if result { @was_seen_during(span) }
+  claim if result {
+    worked = time_worked(@seen, span.from, span.to, @max_gap)
+    span.to - span.from - worked < min(worked, max_rest)
+  }
 
   during = spans.overlapping(@stretches, span)
   filled = during.sum(stretch => min(stretch.to, span.to) - max(stretch.from, span.from))
-  prove if filled > 0 and during[0].from < span.from {
-    is_between_close(@seen, span.from, @max_unseen)
-      or is_in_blind_spot(@seen, span.from, @blind_spots)
+  proof stretches_are_work(during, @seen, span.from, span.to, @max_gap)
+  span.length() - filled < min(filled, max_rest)
+}
+
+proof fn time_worked_adds_up(seen: [Time], from: Int, middle: Int, to: Int, limit: Int) {
+  require from <= middle <= to
+  claim time_worked(seen, from, to, limit)
+    == time_worked(seen, from, middle, limit) + time_worked(seen, middle, to, limit)
+
+  range_list_join(from, middle, to)
+}
+
+proof fn stretches_are_work(stretches: [Span], seen: [Time], from: Int, to: Int, limit: Int) {
+  require from <= to, are_in_order(stretches)
+  require every stretch in stretches {
+    is_unbroken(stretch, seen, limit) and stretch.from <= to and from <= stretch.to
   }
 
-  span.length() - filled < min(filled, max_rest)
-    and not spans.overlapping(@blind_spots, span)
-      .any(spot => spot.from < span.from and span.to < spot.to)
+  decreases stretches.size
+  claim stretches.sum(stretch => min(stretch.to, to) - max(stretch.from, from))
+    <= time_worked(seen, from, to, limit)
+
+  if stretches.last() is some(last) {
+    start = max(last.from, from)
+    end = min(last.to, to)
+    earlier = stretches[..stretches.size - 1]
+    stretches_are_work(earlier, seen, from, start, limit)
+    time_worked_adds_up(seen, from, start, to, limit)
+    time_worked_adds_up(seen, start, end, to, limit)
+    prove time_worked(seen, start, end, limit) == end - start
+    prove earlier.sum(stretch => min(stretch.to, to) - max(stretch.from, from))
+      == earlier.sum(stretch => min(stretch.to, start) - max(stretch.from, from))
+  }
 }

@@ -1,5 +1,4 @@
 const max_gap = 4
-const max_unseen = 3
 
 // Looks at each millisecond of the span in turn.
 fn model_fills(times: [Int], span: Span, max_rest: Int) -> Bool {
@@ -8,7 +7,6 @@ fn model_fills(times: [Int], span: Span, max_rest: Int) -> Bool {
     if times.last_where(each => each <= time) is some(before)
         and times.first_where(each => each > time) is some(after)
         and after - before <= max_gap {
-      if before < span.from and after > span.to and after - before > max_unseen { return false }
       filled += 1
     } else {
       rest += 1
@@ -20,7 +18,7 @@ fn model_fills(times: [Int], span: Span, max_rest: Int) -> Bool {
 
 test "it matches a plain model, for any work and any span in ten milliseconds" {
   for pattern in 0..(1 << 10) {
-    var work = Work.new(max_gap, max_unseen), times = List<Int>()
+    var work = Work.new(max_gap), times = List<Int>()
     for time in 0..10 {
       if (pattern >> time) % 2 == 1 {
         work.add(time)
