@@ -1,13 +1,7 @@
 # Notes
 
 ## Open questions
-- **What does "held equally" mean over several episodes?** It's judged one episode at a time, as the same share of the victims and of the healthy programs. Totals over all episodes could make a location look guilty that never once told the two apart.
-- **Does a location that mostly the healthy programs hold "separate" them?** No. Only one that a larger share of the victims holds can explain a stall.
-- **Is one program stalling alone an episode?** No, since the brief is about freezing together, and one noisy program would bury the shared cause. `--min-victims 1` says otherwise.
-- **Should a program that's stalled for good join all freezes into one episode?** It does, since their stalls overlap. So does one whose thread is waiting at every sample though it makes progress, as a backup may. Leave such a program out of the list.
 - **Which are a folder's "own episodes", whose victims' sources may name it?** All those that are linked for its device, even one in which nobody held that folder. So a folder has the same name as ever if there's one server, but once two are linked, it may be named by either.
-- **Is a program that's idle, or stopped by a signal, healthy?** Yes, since it isn't in state D. But it isn't using what it holds, so it can clear a guilty location. Counting it on neither side would leave few programs to compare with.
-- **Should a folder that was opened without O_DIRECTORY count as one?** It counts as a file, so the folder above it is blamed. Telling them apart would mean looking it up, against rule 1.
 
 ## Rules that must always hold
 1. The tool never opens, or even looks up, a file that a watched program holds.
@@ -22,12 +16,16 @@
 ## Other rules
 - A stall is one thread in state D at every sample for `--min-stall` or longer, whatever it's waiting for. Its length runs from the first such sample to the last.
 - Stalls that only touch, with one ending as the other begins, don't overlap.
+- One program stalling alone isn't an episode, unless `--min-victims 1` says so.
+- A program that's stalled for good joins the freezes that it overlaps into one episode. So does one whose thread is waiting at every sample though it makes progress.
 - For stalls, roles and the time that a program was sampled, samples up to 3.5 periods apart count as unbroken. A listing of files stands until the next, or for 3.5 of its own periods.
 - A program is seen working at a sample in which no thread waits. So is one whose threads take turns: each that waits is in neither the sample before nor the one after, there's no gap on either side, and another waits next. That work is dated from when the reading was due.
 - Work counts as after another's stall only from the next millisecond on. So victims that stall less than two periods apart may both be "maybe first".
 - A program is healthy in an episode if it was seen working for most of it, and the rest is shorter than `--min-stall`. The time between two consecutive sightings counts as work if it's within rule 8's limit, however long the episode is.
+- A program that's idle, or stopped by a signal, is healthy, since it isn't in state D.
 - A victim is judged by what it held from its first stall in the episode to its last, and a healthy program by what it held at any time in the episode. A victim is compared if a listing stood at any time in that span, and a healthy program only if listings stood for most of it.
 - Holding a file holds each folder above it on the same file system, and that file system.
+- A folder that's opened without O_DIRECTORY counts as a file, since telling them apart would break rule 1.
 - A location is the same through any bind mount, namespace or chroot. But a chroot in another namespace hides the mount around it, so its files are on an "unlisted mount", and its working folder is placed by this tool's own mounts.
 - An NFS mount is a folder of the file system that its server exports, and may be listed as both.
 - A working folder is taken to be on the deepest mount above its path, since /proc gives no mount number for it. After `umount -l`, that's the wrong one.
@@ -35,6 +33,8 @@
 - A mount's server is its source up to `:/` if its kind is `nfs` or `nfs4`, and otherwise its whole source.
 - Within one episode, a device number is one file system. The episode's servers for it are those of its mounts that the compared programs held, victims or healthy, in the spans that they're judged by.
 - Episodes are added up in one row only if they have such a server in common, directly or through other episodes. Otherwise the file system and its folders get separate rows. Scores and totals are out of all the episodes. An unlisted mount has no server, and isn't split.
+- "Held equally" is judged one episode at a time, as the same share of the victims and of the healthy programs.
+- A location separates only if a larger share of the victims holds it. One that mostly healthy programs hold doesn't.
 - A location that no victim held isn't listed, and nor is a folder with the same counts as one inside it.
 - A row is named by the widest mount of a source that a victim held while it was stalled, in that row's own episodes.
 - If none of the mounts that may name a location shows all of it, and the widest of them is NFS, it's named as it is on that one's server. Only a mount whose root is `/` shows all of a file system.

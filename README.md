@@ -50,7 +50,13 @@ hour, and more if the program's files keep changing. `out/stalls watch --help` l
   whichever is longer, and at most 3.5 times `--every`.
 
 It only sees open files, open folders and working folders. It misses a file that's only mapped into
-memory, a raw device, and a path that a program is stuck trying to open.
+memory, a raw device, and a path that a program is stuck trying to open. Beware of these too:
+
+- **A program that's stalled for good joins all the freezes that it overlaps into one episode.** So does
+  one that's waiting at every sample though it makes progress, as a backup may. Leave it out of the list.
+- **An idle or stopped program counts as healthy.** It isn't using what it holds, so it can clear a
+  guilty location. Compare with programs that are busy.
+- **A folder that's opened without O_DIRECTORY counts as a file,** so the folder above it is blamed.
 
 An automounter may give one share the device number that another has just had. So episodes are only
 added up in one row if their programs held that device from a server in common, directly or through
