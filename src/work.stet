@@ -73,8 +73,6 @@ proof fn time_worked_adds_up(seen: [Time], from: Int, middle: Int, to: Int, limi
   require from <= middle <= to
   claim time_worked(seen, from, to, limit)
     == time_worked(seen, from, middle, limit) + time_worked(seen, middle, to, limit)
-
-  range_list_join(from, middle, to)
 }
 
 proof fn stretches_are_work(stretches: [Span], seen: [Time], from: Int, to: Int, limit: Int) {
@@ -93,9 +91,6 @@ proof fn stretches_are_work(stretches: [Span], seen: [Time], from: Int, to: Int,
     earlier = stretches[..stretches.size - 1]
     stretches_are_work(earlier, seen, from, start, limit)
     time_worked_adds_up(seen, from, start, to, limit)
-    time_worked_adds_up(seen, start, end, to, limit)
     prove time_worked(seen, start, end, limit) == end - start
-    prove earlier.sum(stretch => min(stretch.to, to) - max(stretch.from, from))
-      == earlier.sum(stretch => min(stretch.to, start) - max(stretch.from, from))
   }
 }
