@@ -1,7 +1,7 @@
 # Notes
 
 ## Open questions
-- **Which are a folder's "own episodes", whose victims' sources may name it?** All those that are linked for its device, even one in which nobody held that folder. So a folder has the same name as ever if there's one server, but once two are linked, it may be named by either.
+- **Does a NAME "match nothing" if its only matches can't join?** It's warned of if they're zombies or this run's own processes. It isn't if one was given by number or joins under an earlier NAME, since that one is watched.
 
 ## Rules that must always hold
 1. The tool never opens, or even looks up, a file that a watched program holds.
@@ -12,6 +12,9 @@
 6. A program that couldn't be seen is never counted as healthy, and one whose files couldn't be listed is never counted as holding nothing.
 7. Freezes on two servers are never added up under one's name, unless some episode links them.
 8. A gap between two sightings of work never counts as work if it's over both `--min-stall` and 1.5 periods, or over 3.5 periods.
+9. Two processes that had one number are never taken for one: neither's stalls, work or files count for the other.
+10. A search that blocks holds up neither the sampling of those already watched nor the report.
+11. No program is counted as having worked, stalled or held anything before it joined.
 
 ## Other rules
 - A stall is one thread in state D at every sample for `--min-stall` or longer, whatever it's waiting for. Its length runs from the first such sample to the last.
@@ -36,11 +39,21 @@
 - "Held equally" is judged one episode at a time, as the same share of the victims and of the healthy programs.
 - A location separates only if a larger share of the victims holds it. One that mostly healthy programs hold doesn't.
 - A location that no victim held isn't listed, and nor is a folder with the same counts as one inside it.
-- A row is named by the widest mount of a source that a victim held while it was stalled, in that row's own episodes.
+- A row is named by the widest mount of a source that a victim held while it was stalled, in that row's own episodes. A folder's own are all those that are linked for its device, even one in which nobody held that folder.
 - If none of the mounts that may name a location shows all of it, and the widest of them is NFS, it's named as it is on that one's server. Only a mount whose root is `/` shows all of a file system.
 - Among equal scores, the location that more victims held comes first, and then the deeper one.
 - A listing is dropped if its process ends while it's being made, and fails as a whole if any part can't be read.
-- A process number that's reused isn't followed to its new owner, and one that's given twice counts once.
-- Sampling ends at `--for`, at SIGINT, SIGTERM or SIGHUP, or when every program's state shows that it has exited. If the output is held up past that, what was sampled meanwhile is kept too. Times are in UTC.
+- A process number that's reused isn't followed to its new owner, though that may join by name. A number or a NAME that's given twice counts once.
+- A search is made at the start and every `--files-every`. A process matches if its name and NAME are equal once both are cut to 15 bytes.
+- A match joins once, under the first NAME that fits, and is watched until it exits, even if it's renamed. Those given by number, zombies and this run's own processes never join.
+- Each NAME that matches nothing at the start is warned of at once. So is a search that fails, once for each reason.
+- One that joins and ends before its first sample has simply exited, with no warning. One that has exited keeps no process or open file of this tool's in use.
+- If a number's new owner is found before the last one was seen to exit, the last one's exit is recorded then.
+- A program has no part in an episode that ended at or before its joining. In any other, the time before it joined is unseen.
+- Programs are in the order of the header's numbers, and then of their `joined` lines. A `joined` line names its program until a `name` line does.
+- "not sampled" counts from when a program joined. "joined after" and "exited after" both count from the start of the recording.
+- Sampling ends at `--for`, or at SIGINT, SIGTERM or SIGHUP. Without `--name`, it also ends when every program's state shows that it has exited. If the output is held up past that, what was sampled meanwhile is kept too. Times are in UTC.
+- A recording's header has `names` only if `--name` was given. Once a number has joined again, all its later lines are the new program's.
+- It's damage if a process joins under a name that isn't in the header, or before its number's last owner has exited, by line or by date, or has a sample or listing dated before it joined.
 - An unfinished last line of a recording is left out with a warning. Any other damage that's noticed is refused.
-- It exits with 0 whether or not it finds a freeze, with 1 if no process could be sampled, a recording is damaged or output fails, and with 2 for a wrong command line.
+- It exits with 0 whether or not it finds a freeze, with 1 if no process could be sampled, a recording is damaged or output fails, and with 2 for a wrong command line, such as one with an empty NAME or nothing to watch.
