@@ -1,9 +1,10 @@
 // Groups overlapping stalls into episodes.
+import ./recording { ProgramId }
 import ./spans { Span, Time }
 
 // One program's uninterruptible wait, from the first sample that showed it to the last.
 pub data Stall {
-  pid: Int,
+  id: ProgramId,
   from: Time,
   to: Time,
   // The wait began some time after this sample, and no later than `from`.

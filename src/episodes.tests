@@ -1,8 +1,12 @@
-fn stall(pid: Int, from: Time, to: Time) -> Stall { Stall { pid, from, to } }
+import ./sketches { first_owner }
+
+fn stall(pid: Int, from: Time, to: Time) -> Stall { Stall { id: first_owner(pid), from, to } }
 
 fn outline(stalls: [Stall]) -> Text {
   group(stalls)
-    .map(episode => "{episode.span.from}-{episode.span.to} {episode.stalls.map(each => each.pid)}")
+    .map(
+      episode => "{episode.span.from}-{episode.span.to} {episode.stalls.map(each => each.id.pid)}"
+    )
     .join(", ")
 }
 

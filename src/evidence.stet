@@ -3,6 +3,7 @@ import ./freezes { Freeze }
 import ./history { History }
 import ./locations { FileSystem, Location, Mount }
 import ./ranking { Evidence, Share, Tally }
+import ./recording { ProgramId }
 import ./servers { Contact }
 import ./spans { Span }
 
@@ -47,8 +48,8 @@ pub fn gather(history: History, episodes: [Freeze]) -> Comparison {
   one_group = List.filled(episodes.size, Size(0))  // An unlisted mount has no server to go by.
 
   var tallies = Map<(Location, Size), Map<Int, Tally>>()
-  for pid, of_program in windows {
-    for location, held in history.program(pid).holdings.by_item() {
+  for id, of_program in windows {
+    for location, held in history.program(id).holdings.by_item() {
       group_of = groups.get(location.file_system) else one_group
       for run in windows_during(of_program, held).chunks_by(window => group_of[window.episode]) {
         edit by_episode = tallies.get_or_insert((location, group_of[run[0].episode]), Map())
@@ -71,10 +72,10 @@ pub fn gather(history: History, episodes: [Freeze]) -> Comparison {
   }
 }
 
-fn mount_holders(history: History, windows: Map<Int, List<Window>>) -> MountHolders {
+fn mount_holders(history: History, windows: Map<ProgramId, List<Window>>) -> MountHolders {
   var holders = MountHolders()
-  for pid, of_program in windows {
-    for mount, held in history.program(pid).mounts.by_item() {
+  for id, of_program in windows {
+    for mount, held in history.program(id).mounts.by_item() {
       edit of_mount = holders.get_or_insert(mount, Set())
       for window in windows_during(of_program, held) { of_mount.add((window.episode, window.side)) }
     }
@@ -130,66 +131,66 @@ fn Headcount.blank_tally(self) -> Tally {
 }
 
 // The program was a victim for just that span, or was healthy and the span is the whole episode.
-spec fn is_window_of(pid: Int, window: Window, episodes: [Freeze]) -> Bool {
+spec fn is_window_of(id: ProgramId, window: Window, episodes: [Freeze]) -> Bool {
   episodes.get(window.episode) is some(freeze) and match window.side {
-    :victim => any victim in freeze.victims { victim.pid == pid and victim.span == window.span }
-    :healthy => freeze.healthy.has(pid) and window.span == freeze.span
+    :victim => any victim in freeze.victims { victim.id == id and victim.span == window.span }
+    :healthy => freeze.healthy.has(id) and window.span == freeze.span
   }
 }
 
-spec fn are_windows_of(windows: Map<Int, List<Window>>, episodes: [Freeze]) -> Bool {
-  every pid, of_program in windows {
-    every window in of_program { is_window_of(pid, window, episodes) }
+spec fn are_windows_of(windows: Map<ProgramId, List<Window>>, episodes: [Freeze]) -> Bool {
+  every id, of_program in windows {
+    every window in of_program { is_window_of(id, window, episodes) }
   }
 }
 
-spec fn were_listed(history: History, pid: Int, windows: [Window]) -> Bool {
+spec fn were_listed(history: History, id: ProgramId, windows: [Window]) -> Bool {
   every window in windows {
-    history.programs.get(pid) is some(program)
+    history.programs.get(id) is some(program)
       and if window.span.from < window.span.to {
         any time in window.span.from..window.span.to { program.holdings.is_listed_at(time) }
       }
   }
 }
 
-fn windows_by_program(history: History, episodes: [Freeze]) -> Map<Int, List<Window>> {
+fn windows_by_program(history: History, episodes: [Freeze]) -> Map<ProgramId, List<Window>> {
   // Only victims and healthy programs are compared, and only if a listing of their files stood.
   claim are_windows_of(result, episodes)
-  claim every pid, of_program in result { were_listed(history, pid, of_program) }
+  claim every id, of_program in result { were_listed(history, id, of_program) }
 
-  var windows = Map<Int, List<Window>>()
+  var windows = Map<ProgramId, List<Window>>()
   for episode, freeze in episodes {
     invariant are_windows_of(windows, episodes)
 
     for victim in freeze.victims {
       invariant are_windows_of(windows, episodes)
 
-      windows.get_or_insert(victim.pid, [])
+      windows.get_or_insert(victim.id, [])
         .push(Window { episode, side: :victim, span: victim.span })
     }
 
-    for pid in freeze.healthy {
+    for id in freeze.healthy {
       invariant are_windows_of(windows, episodes)
 
-      windows.get_or_insert(pid, []).push(Window { episode, side: :healthy, span: freeze.span })
+      windows.get_or_insert(id, []).push(Window { episode, side: :healthy, span: freeze.span })
     }
   }
 
-  for pid, edit of_program in windows {
+  for id, edit of_program in windows {
     invariant are_windows_of(windows, episodes)
     invariant every each, kept in windows { _rest.has(each) or were_listed(history, each, kept) }
 
-    keep_listed(edit of_program, history, pid)
+    keep_listed(edit of_program, history, id)
   }
 
   windows
 }
 
-fn keep_listed(edit windows: List<Window>, history: History, pid: Int) {
-  claim were_listed(history, pid, windows)
+fn keep_listed(edit windows: List<Window>, history: History, id: ProgramId) {
+  claim were_listed(history, id, windows)
   claim every window in windows { (old windows).has(window) }
 
-  holdings = history.program(pid).holdings
+  holdings = history.program(id).holdings
   windows.retain(window => match window.side {
     // Its stall may be what blocks the next listing, so the one before it has to do.
     :victim => holdings.are_known(window.span)

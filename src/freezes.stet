@@ -3,37 +3,41 @@ part freezes_proofs
 
 import ./episodes { Episode, Stall, has_no_lull, is_in_order_of_onset }
 import ./history { History }
+import ./recording { ProgramId }
 import ./roles { Role }
 import ./spans { Span }
 
 // `span` runs from its first stall in the episode to its last, and `stalled` is their total length.
-pub data Victim { pid: Int, role: Role, span: Span, stalled: Int }
+pub data Victim { id: ProgramId, role: Role, span: Span, stalled: Int }
 
 // An episode, by program. One that had already exited is in none of the lists.
-pub data Freeze { span: Span, victims: List<Victim>, healthy: List<Int>, unsure: List<Int> }
+pub data Freeze {
+  span: Span,
+  victims: List<Victim>,
+  healthy: List<ProgramId>,
+  unsure: List<ProgramId>,
+}
 
 // The program was seen working at some time from `from` until just before `to`.
-spec fn was_seen_working(history: History, pid: Int, from: Int, to: Int) -> Bool {
-  history.programs.get(pid) is some(program)
+spec fn was_seen_working(history: History, id: ProgramId, from: Int, to: Int) -> Bool {
+  history.programs.get(id) is some(program)
     and any time in from..to { program.timeline.samples.was_working_at(time) }
 }
 
-spec fn was_stalled_at(history: History, pid: Int, time: Int) -> Bool {
-  history.programs.get(pid) is some(program) and program.timeline.samples.was_stalled_at(time)
+spec fn was_stalled_at(history: History, id: ProgramId, time: Int) -> Bool {
+  history.programs.get(id) is some(program) and program.timeline.samples.was_stalled_at(time)
 }
 
 // Times are rounded down, so the other is only sure to have stalled by the next millisecond.
 spec fn followed(history: History, victim: Victim, other: Victim) -> Bool {
-  was_seen_working(history, victim.pid, other.span.from + 1, victim.span.from)
+  was_seen_working(history, victim.id, other.span.from + 1, victim.span.from)
 }
 
 spec fn has_fair_roles(victims: [Victim], history: History) -> Bool {
   every victim in victims {
-    was_stalled_at(history, victim.pid, victim.span.from) and match victim.role {
+    was_stalled_at(history, victim.id, victim.span.from) and match victim.role {
       :followed => any other in victims { followed(history, victim, other) }
-      :first => every other in victims {
-        other.pid == victim.pid or followed(history, other, victim)
-      }
+      :first => every other in victims { other.id == victim.id or followed(history, other, victim) }
       :maybe_first => true
     }
   }
@@ -41,25 +45,25 @@ spec fn has_fair_roles(victims: [Victim], history: History) -> Bool {
 
 spec fn are_different_programs(victims: [Victim]) -> Bool {
   every later in 0..victims.size {
-    every earlier in 0..later { victims[earlier].pid != victims[later].pid }
+    every earlier in 0..later { victims[earlier].id != victims[later].id }
   }
 }
 
 // The victim's role was judged at this stall or an earlier one, and never at a later one.
 spec fn has_victim_for(victims: [Victim], stall: Stall) -> Bool {
-  any victim in victims { victim.pid == stall.pid and victim.span.from <= stall.from }
+  any victim in victims { victim.id == stall.id and victim.span.from <= stall.from }
 }
 
-spec fn was_seen_healthy(history: History, pid: Int, freeze: Freeze) -> Bool {
-  history.programs.get(pid) is some(program)
+spec fn was_seen_healthy(history: History, id: ProgramId, freeze: Freeze) -> Bool {
+  history.programs.get(id) is some(program)
     and program.timeline.work.was_seen_during(freeze.span)
     and program.timeline.was_seen_through(freeze.span)
-    and every victim in freeze.victims { victim.pid != pid }
+    and every victim in freeze.victims { victim.id != id }
 }
 
 spec fn is_stalled_throughout(freeze: Freeze, history: History) -> Bool {
   every time in freeze.span.from..freeze.span.to {
-    any victim in freeze.victims { was_stalled_at(history, victim.pid, time) }
+    any victim in freeze.victims { was_stalled_at(history, victim.id, time) }
   }
 }
 
@@ -88,7 +92,7 @@ pub fn find(history: History) -> List<Freeze> {
 
   // Rule 6: a healthy program was seen working for most of the freeze, and isn't a victim.
   claim every freeze in result {
-    every pid in freeze.healthy { was_seen_healthy(history, pid, freeze) }
+    every id in freeze.healthy { was_seen_healthy(history, id, freeze) }
   }
 
   stalls = all_stalls(history)
@@ -124,12 +128,12 @@ fn describe(episode: Episode, history: History) -> Freeze {
   claim is_stalled_throughout(result, history)
   claim every stall in episode.stalls { has_victim_for(result.victims, stall) }
   claim has_fair_roles(result.victims, history) and are_different_programs(result.victims)
-  claim every pid in result.healthy { was_seen_healthy(history, pid, result) }
+  claim every id in result.healthy { was_seen_healthy(history, id, result) }
 
   span = episode.span
-  stalled = Set.of(episode.stalls.map(stall => stall.pid))
-  var healthy = List<Int>(), unsure = List<Int>()
-  for pid, program in history.programs {
+  stalled = Set.of(episode.stalls.map(stall => stall.id))
+  var healthy = List<ProgramId>(), unsure = List<ProgramId>()
+  for id, program in history.programs {
     invariant every each in healthy {
       not stalled.has(each)
         and history.programs.get(each) is some(seen)
@@ -137,8 +141,8 @@ fn describe(episode: Episode, history: History) -> Freeze {
         and seen.timeline.was_seen_through(span)
     }
 
-    if stalled.has(pid) or (program.exited is some(time) and time <= span.from) { continue }
-    if program.timeline.kept_working(span) { healthy.push(pid) } else { unsure.push(pid) }
+    if stalled.has(id) or (program.exited is some(time) and time <= span.from) { continue }
+    if program.timeline.kept_working(span) { healthy.push(id) } else { unsure.push(id) }
   }
 
   victims = victims_of(episode)
@@ -154,14 +158,14 @@ fn victims_of(episode: Episode) -> List<Victim> {
   claim are_different_programs(result)
   claim every victim in result { has_role_from(episode.stalls, victim, result) }
 
-  by_program = episode.stalls.group_by(stall => stall.pid).values()
+  by_program = episode.stalls.group_by(stall => stall.id).values()
   prove every stalls in by_program { stalls.size > 0 and episode.stalls.has(stalls[0]) }
   prove every stall in episode.stalls {
-    any stalls in by_program { stalls[0].pid == stall.pid and stalls[0].from <= stall.from }
+    any stalls in by_program { stalls[0].id == stall.id and stalls[0].from <= stall.from }
   }
 
   prove every later in 0..by_program.size {
-    every earlier in 0..later { by_program[earlier][0].pid != by_program[later][0].pid }
+    every earlier in 0..later { by_program[earlier][0].id != by_program[later][0].id }
   }
 
   assigned = roles.assign(by_program.map(stalls => stalls[0]))
@@ -173,7 +177,7 @@ fn victims_of(episode: Episode) -> List<Victim> {
     }
 
     victims.push(Victim {
-      pid: stalls[0].pid,
+      id: stalls[0].id,
       role: assigned[index],
       span: Span { from: stalls[0].from, to: stalls[stalls.size - 1].to },
       stalled: stalls.sum(stall => stall.to - stall.from),

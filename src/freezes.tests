@@ -1,5 +1,5 @@
 import ./recording { Event }
-import ./sketches { header_of, history_of, sketch }
+import ./sketches { first_owner, header_of, history_of, sketch }
 
 test "each program is a victim, healthy, unsure or gone" {
   history = history_of([
@@ -12,18 +12,29 @@ test "each program is a victim, healthy, unsure or gone" {
   ])
 
   victims = [
-    Victim { pid: 2, role: :first, span: Span { from: 200, to: 900 }, stalled: 700 },
-    Victim { pid: 1, role: :followed, span: Span { from: 400, to: 1000 }, stalled: 400 },
+    Victim { id: first_owner(2), role: :first, span: Span { from: 200, to: 900 }, stalled: 700 },
+    Victim {
+      id: first_owner(1),
+      role: :followed,
+      span: Span { from: 400, to: 1000 },
+      stalled: 400,
+    },
   ]
-  expect find(history)
-    == [Freeze { span: Span { from: 200, to: 1000 }, victims, healthy: [3], unsure: [4, 5] }]
+  expect find(history) == [
+    Freeze {
+      span: Span { from: 200, to: 1000 },
+      victims,
+      healthy: [first_owner(3)],
+      unsure: [first_owner(4), first_owner(5)],
+    },
+  ]
 }
 
 test "a freeze that lasts the whole recording is still found" {
   history = history_of([sketch("a", "DDDDDD"), sketch("b", "DDDDDD"), sketch("c", " .....")])
   [freeze] = find(history) else panic("expected one freeze")
   expect freeze.victims.map(victim => victim.role) == [:maybe_first, :maybe_first]
-  expect freeze.healthy == [3]
+  expect freeze.healthy == [first_owner(3)]
 }
 
 test "a program that stalls later hasn't followed, unless it was seen working in between" {
@@ -52,7 +63,7 @@ fn roles_for(truths: [Truth]) -> Map<Int, Role> {
     }
   }
 
-  Map.of(find(history)[0].victims, victim => (victim.pid, victim.role))
+  Map.of(find(history)[0].victims, victim => (Int(victim.id.pid), victim.role))
 }
 
 test "the order is never the reverse of what happened, and is given if they're two periods apart" {

@@ -1,13 +1,13 @@
 // All that's known of the watched programs, built up one event at a time.
 import ./holdings { Holdings }
 import ./locations { Location, Mount }
-import ./recording { Event, Header, Period, Pid }
+import ./recording { Event, Header, Period, ProgramId }
 import ./samples { Sample }
 import ./spans { Time }
 import ./timeline { Milliseconds, Thresholds, Timeline }
 
 pub data Program {
-  pid: Pid,
+  id: ProgramId,
   timeline: Timeline,
   holdings: Holdings<Location>,
   mounts: Holdings<Mount>,
@@ -18,11 +18,11 @@ pub data Program {
 
 pub type History {
   pub readonly header: Header,
-  pub readonly programs: Map<Pid, Program>,
+  pub readonly programs: Map<ProgramId, Program>,
   pub readonly mounts: Set<Mount> = Set(),
   pub readonly length: Time = 0,
 }
-  claim every pid, program in @programs { program.pid == pid and program.timeline.pid == pid }
+  claim every id, program in @programs { program.id == id and program.timeline.id == id }
   claim every _, program in @programs { follows_the_header(program, @header) }
 
 // Samples and listings each last for 3.5 of their own periods.
@@ -44,7 +44,7 @@ pub fn max_gap(period: Period) -> Milliseconds { period * 7 / 2 }
 
 pub fn History.new(header: Header, min_stall: Milliseconds) -> History {
   claim result.header == header
-  claim every pid in header.pids { result.programs.has(pid) }
+  claim every pid in header.pids { result.programs.has(ProgramId { pid }) }
   claim every _, program in result.programs {
     program.timeline.thresholds.min_stall == min_stall
       and program.timeline.samples.all.is_empty()
@@ -54,16 +54,17 @@ pub fn History.new(header: Header, min_stall: Milliseconds) -> History {
   thresholds = Thresholds { min_stall, period: header.every_ms, max_gap: max_gap(header.every_ms) }
   holdings = Holdings<Location>.new(max_gap(header.files_every_ms))
   mounts = Holdings<Mount>.new(holdings.max_age)
-  var programs = Map<Pid, Program>()
+  var programs = Map<ProgramId, Program>()
   for pid in header.pids {
-    programs[pid] = Program { pid, timeline: Timeline.new(pid, thresholds), holdings, mounts }
+    id = ProgramId { pid }
+    programs[id] = Program { id, timeline: Timeline.new(id, thresholds), holdings, mounts }
   }
 
   History { header, programs }
 }
 
-pub fn History.program(self, pid: Pid) -> read Program {
-  @programs.get(pid) else panic("only a watched program is asked for")
+pub fn History.program(self, id: ProgramId) -> read Program {
+  @programs.get(id) else panic("only a watched program is asked for")
 }
 
 spec fn has_taken_in(event: Event, before: Program, after: Program) -> Bool {
@@ -89,9 +90,9 @@ pub fn History.add(edit self, event: Event) {
   // Only a reading of its state adds to a program's samples, and only one of its files to its
   // listings. So a reading that failed is never taken for work, or for an empty listing.
   claim if succeeds {
-    every pid, before in old @programs {
-      @programs.get(pid) is some(after)
-        and if pid == event.pid {
+    every id, before in old @programs {
+      @programs.get(id) is some(after)
+        and if id == (ProgramId { pid: event.pid }) {
           has_taken_in(event, before, after)
         } else {
           identical(after, before)
@@ -99,7 +100,7 @@ pub fn History.add(edit self, event: Event) {
     }
   }
 
-  edit program = @programs.get(event.pid) else fail Inconsistency.unknown_pid
+  edit program = @programs.get(ProgramId { pid: event.pid }) else fail Inconsistency.unknown_pid
   at = event.at
   match event.saw {
     :name(name) => program.name = name

@@ -1,6 +1,7 @@
 import json
 import ./locations { Listing }
 import ./recording { Sight }
+import ./sketches { first_owner }
 import ./spans { Span }
 
 fn new_history() -> History {
@@ -18,7 +19,7 @@ test "a listing may arrive after later samples" {
     `{"at":5,"pid":7,"saw":{"files":{"paths":[{"path":"/a/b","mount":3}],"mounts":[]}}}`
   )
 
-  program = history.programs.get(7) else panic("it's in the header")
+  program = history.programs.get(first_owner(7)) else panic("it's in the header")
   expect program.name == "mail" and program.timeline.stalls.size == 1
   expect program.holdings.by_item().size == 2 and history.length == 200
 }
@@ -48,7 +49,7 @@ test "a listing stands for 3.5 of its own periods, and a sample for 3.5 of the s
   history.add_line(`{"at":500,"pid":7,"saw":{"files_unreadable":"access is denied"}}`)
   for at in [0, 350, 701] { history.add(Event { at, pid: 7, saw: :working }) }
 
-  program = history.program(7)
+  program = history.program(first_owner(7))
   expect program.holdings.are_known(Span { from: 1749, to: 3000 })
   expect not program.holdings.are_known(Span { from: 1750, to: 3000 })
   expect program.timeline.sampled == 350

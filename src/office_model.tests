@@ -105,10 +105,10 @@ data Compared { victims: List<List<Listed>>, healthy: List<List<Listed>> }
 fn Office.compared(self, freeze: Freeze) -> Compared {
   Compared {
     victims: freeze.victims
-      .map(victim => @standing(victim.pid, victim.span))
+      .map(victim => @standing(victim.id.pid, victim.span))
       .filter(listings => not listings.is_empty()),
     healthy: freeze.healthy
-      .map(pid => @standing(pid, freeze.span))
+      .map(id => @standing(id.pid, freeze.span))
       .filter(listings => listings.size * 50 > freeze.span.length() / 2),
   }
 }

@@ -4,6 +4,9 @@ import ./locations { Listing }
 
 pub type Pid = Int where 1 <= it <= 4_194_304  // Linux's PID_MAX_LIMIT.
 
+// Linux reuses numbers, so a program is known by its number and by which of its owners it is.
+pub data ProgramId { pid: Pid, owner: Int = 1 }
+
 // The system's clock counts nanoseconds in an Int, which is good for 292 years.
 pub const clock_range_ms = Int.max_value() / 1_000_000
 

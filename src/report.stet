@@ -7,6 +7,7 @@ import ./freezes { Freeze }
 import ./history { History, Program, max_gap }
 import ./locations { Location, Mount }
 import ./ranking { Suspect }
+import ./recording { ProgramId }
 
 pub data Options { min_victims: Int, top: Int }
 
@@ -154,14 +155,14 @@ fn victim_row(history: History, victim: freezes.Victim, freeze: Freeze) -> List<
   [
     victim.role.label,
     "+{seconds(victim.span.from - freeze.span.from)}",
-    program_name(history.program(victim.pid)),
+    program_name(history.program(victim.id)),
     "stalled for {seconds(victim.stalled)}",
   ]
 }
 
-fn name_line(history: History, label: Str, pids: [Int]) -> Text {
-  if pids.is_empty() { return "" }
-  "  {label}: {pids.map(pid => program_name(history.program(pid))).join(", ")}\n"
+fn name_line(history: History, label: Str, ids: [ProgramId]) -> Text {
+  if ids.is_empty() { return "" }
+  "  {label}: {ids.map(id => program_name(history.program(id))).join(", ")}\n"
 }
 
 fn program_section(history: History) -> Text {
@@ -187,7 +188,7 @@ fn program_row(history: History, program: Program) -> List<Text> {
 
 // A program chooses its own name, which may have escape codes in it.
 fn program_name(program: Program) -> Text {
-  "{printf.replace_control_chars(program.name)} ({program.pid})"
+  "{printf.replace_control_chars(program.name)} ({program.id.pid})"
 }
 
 fn titled_table(title: Str, rows: [List<Text>], alignments: [unicode.Align]) -> Text {

@@ -1,7 +1,8 @@
+import ./sketches { first_owner }
 import ./spans { Time }
 
 fn onset(last_working: Time?, from: Time) -> Stall {
-  Stall { pid: 1, from, to: 9000, last_working }
+  Stall { id: first_owner(1), from, to: 9000, last_working }
 }
 
 test "a program that worked on after another had stalled is a follower" {

@@ -1,7 +1,7 @@
 // Makes recordings from sketches, for the tests of several modules.
 import ./history { History }
 import ./locations { Listing, Mount, OpenPath }
-import ./recording { Event, Header, Pid, Sight }
+import ./recording { Event, Header, Pid, ProgramId, Sight }
 
 // `samples` has a character for each tenth of a second: "." is working, "D" is waiting, "x" is an
 // exit and " " has no sample. `paths` are open throughout, and are none if they can't be listed.
@@ -21,6 +21,8 @@ pub fn listing_of(paths: Str) -> Listing {
     .map(path => OpenPath { path, mount: if path.starts_with("/nas/") { 45 } else { 21 } })
   Listing { paths: open, mounts }
 }
+
+pub fn first_owner(pid: Pid) -> ProgramId { ProgramId { pid } }
 
 // The programs are numbered from 1.
 pub fn header_of(sketches: [Sketch]) -> Header {

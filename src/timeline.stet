@@ -3,6 +3,7 @@
 part timeline_proofs
 
 import ./episodes { Stall }
+import ./recording { ProgramId }
 import ./samples { Sample, Samples, Wait }
 import ./spans { Span, Time }
 import ./work { Work }
@@ -23,7 +24,7 @@ pub data Thresholds {
 fn Thresholds.max_unseen(self) -> Int { min(max(@min_stall, @period * 3 / 2), @max_gap) }
 
 pub type Timeline {
-  pub readonly pid: Int,
+  pub readonly id: ProgramId,
   pub readonly thresholds: Thresholds,
   pub readonly samples: ProofOnly<Samples>,
   pub readonly stalls: List<Stall> = [],
@@ -37,7 +38,7 @@ pub type Timeline {
 }
   // Every wait that lasts long enough is part of a stall, and a stall is nothing but such waits.
   claim has_every_long_wait(@stalls, @samples)
-  claim every stall in @stalls { is_real(stall, @samples) and stall.pid == @pid }
+  claim every stall in @stalls { is_real(stall, @samples) and stall.id == @id }
 
   // No work is made up.
   claim every time in @work.seen { @samples.was_working_at(time) }
@@ -71,9 +72,9 @@ pub spec fn is_real(stall: Stall, samples: Samples) -> Bool {
   every time in stall.from..stall.to { samples.was_stalled_at(time) }
 }
 
-pub fn Timeline.new(pid: Int, thresholds: Thresholds) -> Timeline {
+pub fn Timeline.new(id: ProgramId, thresholds: Thresholds) -> Timeline {
   Timeline {
-    pid,
+    id,
     thresholds,
     samples: proof_only(Samples { all: [], thresholds }),
     work: Work.new(thresholds.max_unseen()),
@@ -84,7 +85,7 @@ pub fn Timeline.new(pid: Int, thresholds: Thresholds) -> Timeline {
 pub fn Timeline.add_sample(edit self, at: Time, waiting: [Int]) {
   require at > (@last_sample else -1)
   claim @samples.all == old @samples.all + [Sample { at, waiting }]
-  claim @pid == old @pid and @thresholds == old @thresholds
+  claim @id == old @id and @thresholds == old @thresholds
 
   spec before = self
   spec sample = Sample { at, waiting }
@@ -117,7 +118,7 @@ pub fn Timeline.add_sample(edit self, at: Time, waiting: [Int]) {
       @work.add(at)
     }
     some(since) => if at - since >= @thresholds.min_stall {
-      mark_stalled(edit @stalls, @pid, since, at, @work.latest())
+      mark_stalled(edit @stalls, @id, since, at, @work.latest())
     }
   }
 
@@ -149,13 +150,19 @@ fn start_waits(edit waiting_since: Map<Int, Time>, waiting: [Int], at: Time) {
   for thread in waiting { _ = waiting_since.get_or_insert(thread, at) }
 }
 
-fn mark_stalled(edit stalls: List<Stall>, pid: Int, from: Time, to: Time, last_working: Time?) {
+fn mark_stalled(
+  edit stalls: List<Stall>,
+  id: ProgramId,
+  from: Time,
+  to: Time,
+  last_working: Time?,
+) {
   claim is_marked(old stalls, stalls, from, to)
 
   if edit stalls.last() is some(stall) and from <= stall.to {
     stall.to = to
   } else {
-    stalls.push(Stall { pid, from, to, last_working })
+    stalls.push(Stall { id, from, to, last_working })
   }
 }
 

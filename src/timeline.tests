@@ -1,7 +1,10 @@
+import ./sketches { first_owner }
+
 // Each character is a tenth of a second: "." is working, a letter is a thread that's waiting, and "
 // " has no sample.
 fn timeline_of(samples: Str) -> Timeline {
-  var timeline = Timeline.new(1, Thresholds { min_stall: 500, period: 100, max_gap: 350 })
+  var timeline =
+    Timeline.new(first_owner(1), Thresholds { min_stall: 500, period: 100, max_gap: 350 })
   for tick, sample in samples.bytes {
     if sample == '.' { timeline.add_sample(tick * 100, []) }
     if sample.is_letter() { timeline.add_sample(tick * 100, [Int(sample)]) }
@@ -33,7 +36,7 @@ test "the overlapping waits of two threads are one stall" {
   var timeline = timeline_of("aaaaaa")
   timeline.add_sample(600, [Int('a'), 2])
   for at in 700..=1200 by 100 { timeline.add_sample(at, [2]) }
-  expect timeline.stalls == [Stall { pid: 1, from: 0, to: 1200 }]
+  expect timeline.stalls == [Stall { id: first_owner(1), from: 0, to: 1200 }]
 }
 
 fn is_healthy(samples: Str) -> Bool {
@@ -49,7 +52,7 @@ test "a program that does ordinary input and output keeps working" {
 test "threads that take turns at short waits are working" {
   expect stalls_of("abcabbcabcaabc") == "" and is_healthy("abcabbcabcaabc")
   expect timeline_of("abcdddddd").stalls
-    == [Stall { pid: 1, from: 300, to: 800, last_working: 200 }]
+    == [Stall { id: first_owner(1), from: 300, to: 800, last_working: 200 }]
 }
 
 fn Timeline.last_work(self) -> List<Time?> { @stalls.map(stall => stall.last_working) }
@@ -100,7 +103,8 @@ test "what's left over of a span has to be shorter than a stall" {
 }
 
 test "with a long period, a whole episode may fit between two samples of work" {
-  var timeline = Timeline.new(1, Thresholds { min_stall: 500, period: 1000, max_gap: 3500 })
+  var timeline =
+    Timeline.new(first_owner(1), Thresholds { min_stall: 500, period: 1000, max_gap: 3500 })
   for at in [0, 3000, 4003, 5000] { timeline.add_sample(at, []) }
   expect not timeline.kept_working(Span { from: 1000, to: 2000 })
   expect not timeline.kept_working(Span { from: 1000, to: 3000 })
@@ -115,7 +119,8 @@ test "a gap is work only if it's within the limit, whatever the options and the 
   limit = min(max(min_stall, period + period / 2), period * 3 + period / 2)
   gap = limit + each(0, 1)
 
-  var timeline = Timeline.new(1, Thresholds { min_stall, period, max_gap: period * 7 / 2 })
+  var timeline =
+    Timeline.new(first_owner(1), Thresholds { min_stall, period, max_gap: period * 7 / 2 })
   for sighting in 0..=10 { timeline.add_sample(sighting * gap, []) }
   for from in [0, 1, gap - 1] {
     for length in [1, gap - 2, gap, 9 * gap] {
