@@ -1,24 +1,45 @@
 // All that's known of the watched programs, built up one event at a time.
 import ./holdings { Holdings }
 import ./locations { Location, Mount }
-import ./recording { Event, Header, Period, ProgramId }
+import ./recording { Event, Header, Period, Pid, ProgramId }
 import ./samples { Sample }
 import ./spans { Time }
 import ./timeline { Milliseconds, Thresholds, Timeline }
+
+// When a process was found, and the name in the header that it was found by.
+pub data Joining { at: Time, name: Text }
 
 pub data Program {
   id: ProgramId,
   timeline: Timeline,
   holdings: Holdings<Location>,
   mounts: Holdings<Mount>,
+  joined: Joining? = none,
   name: Text = "?",
   exited: Time? = none,
   problems: List<Text> = [],
 }
 
+fn Program.new(id: ProgramId, header: Header, min_stall: Milliseconds) -> Program {
+  thresholds = Thresholds { min_stall, period: header.every_ms, max_gap: max_gap(header.every_ms) }
+  max_age = max_gap(header.files_every_ms)
+  Program {
+    id,
+    timeline: Timeline.new(id, thresholds),
+    holdings: Holdings<Location>.new(max_age),
+    mounts: Holdings<Mount>.new(max_age),
+  }
+}
+
+pub fn Program.watched_since(self) -> Time { @joined?.at else 0 }
+
 pub type History {
   pub readonly header: Header,
+  pub readonly min_stall: Milliseconds,
+  // Those given by number come first, and then the others as they joined.
   pub readonly programs: Map<ProgramId, Program>,
+  // How many programs have had each number.
+  owners: Map<Pid, Int>,
   pub readonly mounts: Set<Mount> = Set(),
   pub readonly length: Time = 0,
 }
@@ -37,6 +58,9 @@ pub table Inconsistency | message: Str {
   unknown_pid           | "this process isn't in the header"
   out_of_order          | "this reading isn't later than the one before it"
   nothing_to_repeat     | "no files were listed before this"
+  unknown_name          | "this name isn't in the header"
+  number_in_use         | "this process joins before its number's last owner has exited"
+  before_joining        | "this reading is dated before its process joined"
 }
 
 // A reading can stand in for two that are missed, with half a period to spare for a late wake-up.
@@ -51,20 +75,26 @@ pub fn History.new(header: Header, min_stall: Milliseconds) -> History {
       and program.holdings.listings.is_empty()
   }
 
-  thresholds = Thresholds { min_stall, period: header.every_ms, max_gap: max_gap(header.every_ms) }
-  holdings = Holdings<Location>.new(max_gap(header.files_every_ms))
-  mounts = Holdings<Mount>.new(holdings.max_age)
-  var programs = Map<ProgramId, Program>()
+  var programs = Map<ProgramId, Program>(), owners = Map<Pid, Int>()
   for pid in header.pids {
     id = ProgramId { pid }
-    programs[id] = Program { id, timeline: Timeline.new(id, thresholds), holdings, mounts }
+    programs[id] = Program.new(id, header, min_stall)
+    owners[pid] = id.owner
   }
 
-  History { header, programs }
+  History { header, min_stall, programs, owners }
 }
 
 pub fn History.program(self, id: ProgramId) -> read Program {
   @programs.get(id) else panic("only a watched program is asked for")
+}
+
+fn History.last_owner(self, pid: Pid) -> ProgramId? {
+  ProgramId { pid, owner: try @owners.get(pid) }
+}
+
+spec fn is_last_owner(id: ProgramId, pid: Pid, programs: Map<ProgramId, Program>) -> Bool {
+  id.pid == pid and every other, _ in programs { other.pid != pid or other.owner <= id.owner }
 }
 
 spec fn has_taken_in(event: Event, before: Program, after: Program) -> Bool {
@@ -88,11 +118,12 @@ spec fn has_taken_in(event: Event, before: Program, after: Program) -> Bool {
 // Each sampler's events come in order, but those of different samplers may be mixed in any way.
 pub fn History.add(edit self, event: Event) {
   // Only a reading of its state adds to a program's samples, and only one of its files to its
-  // listings. So a reading that failed is never taken for work, or for an empty listing.
+  // listings. So a reading that failed is never taken for work, or for an empty listing. And a line
+  // is only ever the last owner's of its number, which is rule 9.
   claim if succeeds {
     every id, before in old @programs {
       @programs.get(id) is some(after)
-        and if id == (ProgramId { pid: event.pid }) {
+        and if event.saw is not :joined(_) and is_last_owner(id, event.pid, old @programs) {
           has_taken_in(event, before, after)
         } else {
           identical(after, before)
@@ -100,8 +131,16 @@ pub fn History.add(edit self, event: Event) {
     }
   }
 
-  edit program = @programs.get(ProgramId { pid: event.pid }) else fail Inconsistency.unknown_pid
   at = event.at
+  if event.saw is :joined(name) { return @join(event.pid, Joining { at, name }) }
+
+  id = @last_owner(event.pid) else fail Inconsistency.unknown_pid
+  edit program = @programs.get(id) else panic("each owner is a program")
+  if event.saw is :working | :waiting(_) | :files(_) | :same_files
+      and at < program.watched_since() {
+    fail Inconsistency.before_joining
+  }
+
   match event.saw {
     :name(name) => program.name = name
     :working => {
@@ -125,11 +164,31 @@ pub fn History.add(edit self, event: Event) {
       program.mounts.repeat_listing(at)
     }
     :exit => program.exited = at
-    :state_unreadable(_) | :files_unreadable(_) | :end_of_recording => {}
+    :joined(_) | :state_unreadable(_) | :files_unreadable(_) | :end_of_recording => {}
   }
 
   if event.saw.problem() is some(problem) { program.problems.push_unique(problem) }
   @length = max(@length, at)
+}
+
+fn History.join(edit self, pid: Pid, joining: Joining) {
+  if not @header.names_sought().has(joining.name) { fail Inconsistency.unknown_name }
+
+  var id = ProgramId { pid }
+  if @last_owner(pid) is some(last) {
+    has_exited = @program(last).exited is some(at) and at <= joining.at
+    if not has_exited { fail Inconsistency.number_in_use }
+    id.owner = last.owner + 1
+  }
+
+  @programs[id] = Program {
+    ..Program.new(id, @header, @min_stall),
+    joined: joining,
+    name: joining.name,
+  }
+
+  @owners[pid] = id.owner
+  @length = max(@length, joining.at)
 }
 
 fn check_order(previous: Time?, at: Time) {

@@ -64,3 +64,65 @@ test "the mounts of every listing are kept" {
 
   expect history.mounts.map(mount => mount.id) == [21, 45]
 }
+
+fn history_with_names() -> History {
+  History.new(Header { ..new_history().header, names: ["web", "db"] }, 200)
+}
+
+test "a header has its names last, and only if there are any" {
+  plain = `{"began":"1970-01-01T00:00:00.000Z","every_ms":100,"files_every_ms":500,"pids":[7]`
+  expect json.encode(new_history().header) == plain + "}"
+  expect json.encode(history_with_names().header) == plain + `,"names":["web","db"]}`
+}
+
+test "a process that joins has the name that it was found by, until it's given another" {
+  var history = history_with_names()
+  history.add_line(`{"at":2000,"pid":3,"saw":{"joined":"db"}}`)
+  expect history.program(first_owner(3)).name == "db" and history.length == 2000
+
+  history.add_line(`{"at":2000,"pid":3,"saw":{"name":"writer"}}`)
+  program = history.program(first_owner(3))
+  expect program.name == "writer" and program.joined == Joining { at: 2000, name: "db" }
+}
+
+test "a number's new owner starts afresh, and takes all of its later lines" {
+  var history = history_with_names()
+  history.add(Event { at: 0, pid: 7, saw: :files(sketches.listing_of("/nas/a")) })
+  for at in [0, 100] { history.add(Event { at, pid: 7, saw: :waiting([7]) }) }
+  history.add_line(`{"at":150,"pid":7,"saw":"exit"}`)
+  history.add_line(`{"at":150,"pid":7,"saw":{"joined":"web"}}`)
+  for at in [200, 300] { history.add(Event { at, pid: 7, saw: :waiting([7]) }) }
+  expect history.add_line(
+    `{"at":300,"pid":7,"saw":"same_files"}`
+  ) fails Inconsistency.nothing_to_repeat
+
+  [first, second] = history.programs.values() else panic("there are two")
+  expect first.timeline.last_sample == 100 and first.exited == 150
+  expect second.id == ProgramId { pid: 7, owner: 2 } and second.exited is none
+  expect second.timeline.stalls.is_empty() and second.holdings.by_item().is_empty()
+}
+
+test "a process can only join under a name in the header, and once its number is free" {
+  var history = history_with_names(), nameless = new_history()
+  expect nameless.add_line(
+    `{"at":0,"pid":3,"saw":{"joined":"web"}}`
+  ) fails Inconsistency.unknown_name
+  expect history.add_line(
+    `{"at":0,"pid":3,"saw":{"joined":"cron"}}`
+  ) fails Inconsistency.unknown_name
+
+  history.add_line(`{"at":0,"pid":3,"saw":{"joined":"web"}}`)
+  pid = each(3, 7)
+  expect history.add(Event { at: 500, pid, saw: :joined("db") }) fails Inconsistency.number_in_use
+  history.add(Event { at: 500, pid, saw: :exit })
+  expect history.add(Event { at: 499, pid, saw: :joined("db") }) fails Inconsistency.number_in_use
+  history.add(Event { at: 500, pid, saw: :joined("db") })
+}
+
+test "no sample or listing may be dated before its process joined" {
+  var history = history_with_names()
+  history.add_line(`{"at":1000,"pid":3,"saw":{"joined":"web"}}`)
+  saw = each(Sight.working, Sight.waiting([3]), Sight.files(sketches.listing_of("/a")))
+  expect history.add(Event { at: 999, pid: 3, saw }) fails Inconsistency.before_joining
+  history.add(Event { at: 1000, pid: 3, saw })
+}

@@ -13,12 +13,22 @@ pub const clock_range_ms = Int.max_value() / 1_000_000
 pub type ClockTime = Int where 0 <= it <= clock_range_ms
 pub type Period = Int where 1 <= it <= clock_range_ms
 
-pub data Header { began: Moment, every_ms: Period, files_every_ms: Period, pids: List<Pid> }
+pub data Header {
+  began: Moment,
+  every_ms: Period,
+  files_every_ms: Period,
+  pids: List<Pid>,
+  // It's optional, and not just empty, so that a recording without names doesn't mention them.
+  names: List<Text>? = none,
+}
+
+pub fn Header.names_sought(self) -> [Text] { @names else [] }
 
 // `at` is in milliseconds since the recording began.
 pub data Event { at: ClockTime, pid: Pid, saw: Sight }
 
 pub type Sight =
+  | joined(name: Text)
   | name(Text)
   | working
   | waiting(threads: List<Int>)
