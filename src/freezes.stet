@@ -10,7 +10,7 @@ import ./spans { Span }
 // `span` runs from its first stall in the episode to its last, and `stalled` is their total length.
 pub data Victim { id: ProgramId, role: Role, span: Span, stalled: Int }
 
-// An episode, by program. One that had already exited is in none of the lists.
+// An episode, by program. One that had already exited, or had yet to join, is in none of the lists.
 pub data Freeze {
   span: Span,
   victims: List<Victim>,
@@ -141,7 +141,7 @@ fn describe(episode: Episode, history: History) -> Freeze {
         and seen.timeline.was_seen_through(span)
     }
 
-    if stalled.has(id) or (program.exited is some(time) and time <= span.from) { continue }
+    if not program.has_part_in(span) or stalled.has(id) { continue }
     if program.timeline.kept_working(span) { healthy.push(id) } else { unsure.push(id) }
   }
 

@@ -1,5 +1,5 @@
 import ./recording { Event }
-import ./sketches { first_owner, header_of, history_of, sketch }
+import ./sketches { first_owner, header_of, history_of, joiner, sketch }
 
 test "each program is a victim, healthy, unsure or gone" {
   history = history_of([
@@ -79,3 +79,30 @@ test "the order is never the reverse of what happened, and is given if they're t
 }
 
 expect find(history_of([sketch("calm", "..DD..")])).is_empty()
+
+test "a program has no part in a freeze that was over when it joined, and is unseen until then" {
+  history = history_of([
+    sketch("victim", ".DDDDDDDD."),
+    joiner("in time", 2, "--........"),
+    joiner("too late to tell", 3, "---......."),
+    joiner("at the last moment", 4, "-------..."),
+    joiner("at the end", 5, "--------.."),
+    joiner("stalled", 6, "-----DDD.."),
+  ])
+
+  [freeze] = find(history) else panic("expected one freeze")
+  expect freeze.victims.map(victim => victim.role) == [:maybe_first, :maybe_first]
+  expect freeze.healthy == [first_owner(2)] and freeze.unsure == [first_owner(3), first_owner(4)]
+}
+
+test "two owners of one number are two victims, and the first one's work isn't the second's" {
+  history = history_of([
+    sketch("long", ".DDDDDDDDDDD"),
+    sketch("old", "...DDD.x"),
+    joiner("new", 2, "-------DDD.."),
+  ])
+
+  [freeze] = find(history) else panic("expected one freeze")
+  expect freeze.victims.map(victim => (victim.id.owner, victim.role))
+    == [(1, :maybe_first), (1, :followed), (2, :maybe_first)]
+}

@@ -3,7 +3,7 @@ import ./holdings { Holdings }
 import ./locations { Location, Mount }
 import ./recording { Event, Header, Period, Pid, ProgramId }
 import ./samples { Sample }
-import ./spans { Time }
+import ./spans { Span, Time }
 import ./timeline { Milliseconds, Thresholds, Timeline }
 
 // When a process was found, and the name in the header that it was found by.
@@ -32,6 +32,11 @@ fn Program.new(id: ProgramId, header: Header, min_stall: Milliseconds) -> Progra
 }
 
 pub fn Program.watched_since(self) -> Time { @joined?.at else 0 }
+
+pub fn Program.has_part_in(self, episode: Span) -> Bool {
+  has_exited = @exited is some(at) and at <= episode.from
+  @watched_since() < episode.to and not has_exited
+}
 
 pub type History {
   pub readonly header: Header,

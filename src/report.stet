@@ -33,7 +33,7 @@ pub fn write(history: History, options: Options) -> Text {
   }
 
   for index, freeze in episodes { sections.push(episode_section(history, index + 1, freeze)) }
-  sections.push(program_section(history))
+  if program_section(history) is some(section) { sections.push(section) }
   sections.join("\n")
 }
 
@@ -165,8 +165,27 @@ fn name_line(history: History, label: Str, ids: [ProgramId]) -> Text {
   "  {label}: {ids.map(id => program_name(history.program(id))).join(", ")}\n"
 }
 
-fn program_section(history: History) -> Text {
-  titled_table("Programs", history.programs.map((_, program) => program_row(history, program)), [])
+fn program_section(history: History) -> Text? {
+  rows = history.programs.filter_map((_, program) => {
+    if is_worth_a_row(history, program) { program_row(history, program) } else { none }
+  })
+
+  if rows.is_empty() { none } else { titled_table("Programs", rows, []) }
+}
+
+// A night may bring thousands of workers to which nothing happens.
+fn is_worth_a_row(history: History, program: Program) -> Bool {
+  program.joined is none
+    or not program.timeline.stalls.is_empty()
+    or unsampled_time(history, program) is not none
+    or not program.problems.is_empty()
+}
+
+// Returns none if it's too short to mention.
+fn unsampled_time(history: History, program: Program) -> Int? {
+  watched = (program.exited else history.length) - program.watched_since()
+  unsampled = watched - program.timeline.sampled
+  if unsampled > max_gap(history.header.every_ms) { unsampled } else { none }
 }
 
 fn program_row(history: History, program: Program) -> List<Text> {
@@ -176,8 +195,8 @@ fn program_row(history: History, program: Program) -> List<Text> {
     facts[0] += ", {seconds(stalls.sum(stall => stall.to - stall.from))} in all"
   }
 
-  unsampled = (program.exited else history.length) - program.timeline.sampled
-  if unsampled > max_gap(history.header.every_ms) {
+  if program.joined is some(joining) { facts.push("joined after {seconds(joining.at)}") }
+  if unsampled_time(history, program) is some(unsampled) {
     facts.push("not sampled for {seconds(unsampled)}")
   }
 
@@ -188,7 +207,9 @@ fn program_row(history: History, program: Program) -> List<Text> {
 
 // A program chooses its own name, which may have escape codes in it.
 fn program_name(program: Program) -> Text {
-  "{printf.replace_control_chars(program.name)} ({program.id.pid})"
+  ProgramId { pid, owner } = program.id
+  number = if owner == 1 { "{pid}" } else { "{pid}#{owner}" }
+  "{printf.replace_control_chars(program.name)} ({number})"
 }
 
 fn titled_table(title: Str, rows: [List<Text>], alignments: [unicode.Align]) -> Text {

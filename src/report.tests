@@ -2,7 +2,7 @@ import random
 import ./office_model { make_office }
 import ./locations { Listing, OpenPath }
 import ./recording { Event }
-import ./sketches { Sketch, history_of, sketch }
+import ./sketches { Sketch, history_of, joiner, sketch }
 
 fn report_of(sketches: [Sketch], min_victims: Size = 2, top: Size = 10) -> Text {
   write(history_of(sketches), Options { min_victims, top })
@@ -239,4 +239,48 @@ test "the widest mount gives the server and the kind, and only NFS is named by i
   bound = Mount { ..share("aid"), root: "/a/b" }
   expect location_name(disk, [bound]) == "file system /aid (cifs //nas/aid, mount 45)"
   expect location_name(folder, [bound]) == "folder /a of device 0:52"
+}
+
+test "a program that joined is only listed if it stalled, went unsampled or had a failed reading" {
+  report = report_of([
+    sketch("given", "..x"),
+    joiner("quiet", 1, "--..x"),
+    joiner("stalls", 1, "----DDDx"),
+    joiner("unseen", 9, "---...    ..."),
+    joiner("brief", 8, "-----   x"),
+    joiner("denied", 7, "------.......", none),
+  ])
+  expect report.cut_text("\nPrograms\n").1?.lines() == [
+    "  given (1)     0 stalls; exited after 0.20s",
+    "  stalls (1#3)  1 stall, 0.20s in all; joined after 0.40s; exited after 0.70s",
+    "  unseen (9)    0 stalls; joined after 0.30s; not sampled for 0.50s",
+    "  denied (7)    0 stalls; joined after 0.60s; couldn't list its files: access is denied",
+  ]
+
+  expect not report_of([joiner("quiet", 1, "-----..x")]).contains("Programs")
+}
+
+// The numbers are all that may differ, so nothing can have passed from one owner to the next.
+test "a report is the same whether or not the programs' numbers were reused" (seed: u64) {
+  var rng = random.new(seed)
+  var reusing = List<Sketch>(), apart = List<Sketch>()
+  for pid in 1..=3 {
+    var tick = rng.below(3)
+    for owner in 1..=3 {
+      life =
+        List.filled_by(rng.below(5), _ => rng.choice(["..", "DD", "DDD", " "]) else "").join("")
+      samples = "-".repeat(tick) + life + "x"
+      paths = rng.choice([some("/nas/aid/x"), some("/log/x"), none]) else none
+      reusing.push(joiner("web", pid, samples, paths))
+      apart.push(joiner("web", pid * 100 + owner, samples, paths))
+      tick += life.size + rng.below(2)
+    }
+  }
+
+  var expected = report_of(apart)
+  for pid in 1..=3 {
+    expected = expected.replace("({pid}01)", "({pid})").replace("({pid}0", "({pid}#")
+  }
+
+  expect report_of(reusing).words().list() == expected.words().list()
 }

@@ -5,7 +5,7 @@ import ./recording { Event, Header, Pid, ProgramId, Sight }
 
 // `samples` has a character for each tenth of a second: "." is working, "D" is waiting, "x" is an
 // exit and " " has no sample. `paths` are open throughout, and are none if they can't be listed.
-pub data Sketch { name: Text, samples: Text, paths: Text? }
+pub data Sketch { name: Text, samples: Text, paths: Text?, joins_as: Pid? = none }
 
 pub fn sketch(name: Str, samples: Str, paths: Str? = "") -> Sketch {
   Sketch { name, samples, paths }
@@ -24,18 +24,37 @@ pub fn listing_of(paths: Str) -> Listing {
 
 pub fn first_owner(pid: Pid) -> ProgramId { ProgramId { pid } }
 
-// The programs are numbered from 1.
+// A program that joins by its name, at its first character that isn't "-".
+pub fn joiner(name: Str, pid: Pid, samples: Str, paths: Str? = "") -> Sketch {
+  Sketch { name, samples, paths, joins_as: pid }
+}
+
+// The programs that are given by number come first, and are numbered from 1.
 pub fn header_of(sketches: [Sketch]) -> Header {
-  pids = List.filled_by(sketches.size, index => Pid(index + 1))
-  Header { began: Moment.from_seconds(1_799_400_000), every_ms: 100, files_every_ms: 100, pids }
+  names = Set.of(sketches.filter(each => each.joins_as is not none).map(each => each.name)).keys()
+  Header {
+    began: Moment.from_seconds(1_799_400_000),
+    every_ms: 100,
+    files_every_ms: 100,
+    pids: List.filled_by(sketches.count(each => each.joins_as is none), index => Pid(index + 1)),
+    names: if names.is_empty() { none } else { names },
+  }
 }
 
 pub fn events_of(sketches: [Sketch]) -> List<Event> {
   var events = List<Event>()
   for index, program in sketches {
-    pid = index + 1
-    events.push(Event { at: 0, pid, saw: :name(program.name) })
+    pid = program.joins_as else Pid(index + 1)
+    first = program.samples.count("-")
+    named: Sight = if program.joins_as is none {
+      :name(program.name)
+    } else {
+      :joined(program.name)
+    }
+
+    events.push(Event { at: first * 100, pid, saw: named })
     for tick, sample in program.samples.bytes {
+      if tick < first { continue }
       at = tick * 100
       if sample == '.' { events.push(Event { at, pid, saw: :working }) }
       if sample == 'D' { events.push(Event { at, pid, saw: :waiting([pid]) }) }
@@ -43,7 +62,7 @@ pub fn events_of(sketches: [Sketch]) -> List<Event> {
 
       files: Sight = match program.paths {
         none => :files_unreadable("access is denied")
-        some(paths) => if tick == 0 { :files(listing_of(paths)) } else { :same_files }
+        some(paths) => if tick == first { :files(listing_of(paths)) } else { :same_files }
       }
 
       events.push(Event { at, pid, saw: files })
