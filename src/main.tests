@@ -355,3 +355,222 @@ test "a gap that's no longer than --min-stall still counts as work" with scenari
     expect report.contains("  kept working: mail (3), web (4), backup (5)\n\nPrograms")
   })
 }
+
+// One program's lines: `first` at `from`, and a mark of a sketch then and every 500 ms after.
+fn life(pid: Pid, from: Int, first: [Sight], samples: Str) -> List<Event> {
+  var events = first.map(saw => Event { at: from, pid, saw })
+  for tick, mark in samples.bytes {
+    saw: Sight = match mark {
+      '.' => :working
+      'D' => :waiting([pid])
+      else => :exit
+    }
+
+    events.push(Event { at: from + tick * 500, pid, saw })
+  }
+
+  events
+}
+
+fn report_with_names(pids: List<Pid>, names: List<Text>, lives: [List<Event>]) -> CommandResult {
+  header = Header { ..header_of([]), every_ms: 500, files_every_ms: 2000, pids, names }
+  lines = lives.flat_map(events => events.map(event => json.encode(event) + "\n"))
+  run_command("report", input: "{json.encode(header)}\n{lines.join("")}")
+}
+
+fn aid_file() -> Sight { holding(nfs(45, "/nas", "depot", "/"), "aid/f") }
+
+test "a restarted program and a new job are in the episode that they froze in" with scenarios {
+  lives = [
+    life(1, 0, [:name("mail"), mail_spool()], ".........."),
+    life(5, 0, [:joined("intake"), aid_file()], ".......DD."),
+    life(6, 0, [:joined("payroll"), aid_file()], "..x"),
+    life(8, 1000, [:joined("payroll"), aid_file()], "....DDD."),
+    life(9, 1500, [:joined("backup"), aid_file()], ".DDDDD."),
+  ]
+  with_tool(() => {
+    expect report_with_names([1], ["payroll", "backup", "intake"], lives).stdout == """
+      Watched 5 programs for 4.50s from 2027-01-08T09:20:00.000Z, and found 1 episode.
+
+      Locations that separate the victims from the healthy programs
+        score  episodes  victims  healthy  location
+         100%    1 of 1   3 of 3   0 of 1  folder /nas/aid (nfs4 depot:/, mount 45)
+         100%    1 of 1   3 of 3   0 of 1  file system /nas (nfs4 depot:/, mount 45)
+
+      Episode 1 at 2027-01-08T09:20:02.000Z, for 2.00s
+        first     +0.00s  backup (9)   stalled for 2.00s
+        followed  +1.00s  payroll (8)  stalled for 1.00s
+        followed  +1.50s  intake (5)   stalled for 0.50s
+        kept working: mail (1)
+
+      Names
+        joined  episodes  led  name
+             2         1    0  payroll
+             1         1    1  backup
+             1         1    0  intake
+
+      Programs
+        mail (1)     0 stalls
+        intake (5)   1 stall, 0.50s in all; joined after 0.00s
+        payroll (8)  1 stall, 1.00s in all; joined after 1.00s
+        backup (9)   1 stall, 2.00s in all; joined after 1.50s
+
+      """
+  })
+}
+
+test "programs that join during an episode are judged by what was seen of them" with scenarios {
+  lives = [
+    life(1, 0, [:name("intake"), aid_file()], ".DDDDDD.."),
+    life(2, 0, [:name("payroll"), aid_file()], "...DDDD.."),
+    life(3, 0, [:name("mail"), mail_spool()], "........."),
+    life(14, 500, [:joined("web")], ".."),
+    life(13, 750, [:joined("web"), mail_spool()], "......."),
+    life(11, 1500, [:joined("web"), aid_file()], "......"),
+    life(10, 2000, [:joined("web"), aid_file()], "DDD.."),
+    life(12, 3000, [:joined("web"), aid_file()], "..."),
+  ]
+  with_tool(() => {
+    expect report_with_names([1, 2, 3], ["web"], lives).stdout == """
+      Watched 8 programs for 4.00s from 2027-01-08T09:20:00.000Z, and found 1 episode.
+
+      Locations that separate the victims from the healthy programs
+        score  episodes  victims  healthy  location
+         100%    1 of 1   3 of 3   0 of 2  folder /nas/aid (nfs4 depot:/, mount 45)
+         100%    1 of 1   3 of 3   0 of 2  file system /nas (nfs4 depot:/, mount 45)
+
+      Episode 1 at 2027-01-08T09:20:00.500Z, for 2.50s
+        maybe first  +0.00s  intake (1)   stalled for 2.50s
+        followed     +1.00s  payroll (2)  stalled for 1.50s
+        maybe first  +1.50s  web (10)     stalled for 1.00s
+        kept working: mail (3), web (13)
+        couldn't tell: web (14), web (11)
+
+      Names
+        joined  episodes  led  name
+             5         1    0  web
+
+      Programs
+        intake (1)   1 stall, 2.50s in all
+        payroll (2)  1 stall, 1.50s in all
+        mail (3)     0 stalls
+        web (14)     0 stalls; joined after 0.50s; not sampled for 3.00s
+        web (10)     1 stall, 1.00s in all; joined after 2.00s
+
+      """
+  })
+}
+
+test "a number's second owner has neither the first one's wait nor its files" with scenarios {
+  lives = [
+    life(1, 0, [:name("intake"), aid_file()], "..DD..DD."),
+    life(2, 0, [:name("mail"), mail_spool()], "........."),
+    life(7, 0, [:name("backup"), aid_file()], "..D"),
+    life(7, 1200, [], "x"),
+    life(7, 1500, [:joined("payroll"), :files_unreadable("permission denied")], "D..DD."),
+  ]
+  with_tool(() => {
+    expect report_with_names([1, 2, 7], ["payroll"], lives).stdout == """
+      Watched 4 programs for 4.00s from 2027-01-08T09:20:00.000Z, and found 1 episode.
+      Left out 1 freeze of fewer than 2 programs (see --min-victims).
+
+      Locations that separate the victims from the healthy programs
+        score  episodes  victims  healthy  location
+         100%    1 of 1   1 of 1   0 of 1  folder /nas/aid (nfs4 depot:/, mount 45)
+         100%    1 of 1   1 of 1   0 of 1  file system /nas (nfs4 depot:/, mount 45)
+
+      Episode 1 at 2027-01-08T09:20:03.000Z, for 0.50s
+        maybe first  +0.00s  intake (1)     stalled for 0.50s
+        maybe first  +0.00s  payroll (7#2)  stalled for 0.50s
+        kept working: mail (2)
+
+      Names
+        joined  episodes  led  name
+             1         1    0  payroll
+
+      Programs
+        intake (1)     2 stalls, 1.00s in all
+        mail (2)       0 stalls
+        backup (7)     0 stalls; exited after 1.20s
+        payroll (7#2)  1 stall, 0.50s in all; joined after 1.50s; couldn't list its files: permission denied
+
+      """
+  })
+}
+
+test "a name counts its reported episodes, and leads if all who didn't follow had it"
+    with scenarios {
+  lives = [
+    life(30, 0, [:joined("db")], ".DDDD.DD...."),
+    life(31, 0, [:joined("db")], ".DDDD"),
+    life(31, 2500, [:name("writer")], "......."),
+    life(40, 0, [:joined("app")], "...DD.DD.DD."),
+  ]
+  with_tool(() => {
+    expect report_with_names([], ["db", "cron", "app"], lives).stdout == """
+      Watched 3 programs for 5.50s from 2027-01-08T09:20:00.000Z, and found 2 episodes.
+      Left out 1 freeze of fewer than 2 programs (see --min-victims).
+
+      No episode had both a victim and a healthy program whose files could be compared.
+
+      Episode 1 at 2027-01-08T09:20:00.500Z, for 1.50s
+        maybe first  +0.00s  db (30)      stalled for 1.50s
+        maybe first  +0.00s  writer (31)  stalled for 1.50s
+        followed     +1.00s  app (40)     stalled for 0.50s
+
+      Episode 2 at 2027-01-08T09:20:03.000Z, for 0.50s
+        maybe first  +0.00s  db (30)   stalled for 0.50s
+        maybe first  +0.00s  app (40)  stalled for 0.50s
+        kept working: writer (31)
+
+      Names
+        joined  episodes  led  name
+             2         2    1  db
+             0         0    0  cron
+             1         2    0  app
+
+      Programs
+        db (30)      2 stalls, 2.00s in all; joined after 0.00s
+        writer (31)  1 stall, 1.50s in all; joined after 0.00s
+        app (40)     3 stalls, 1.50s in all; joined after 0.00s
+
+      """
+  })
+}
+
+test "workers to which nothing happens are only counted" with scenarios {
+  lives = [
+    life(7, 0, [:joined("web")], "..x"),
+    life(7, 1000, [:joined("web")], "..x"),
+    life(8, 1000, [:joined("web")], ""),
+    life(8, 1010, [], "x"),
+    life(7, 5000, [:joined("web")], ".."),
+  ]
+  with_tool(() => {
+    expect report_with_names([], ["web"], lives).stdout == """
+      Watched 4 programs for 5.50s from 2027-01-08T09:20:00.000Z, and found 0 episodes.
+
+      Names
+        joined  episodes  led  name
+             4         0    0  web
+
+      """
+  })
+}
+
+test "a number that joins while it's in use, or is sampled too soon, is damage" with scenarios {
+  first = life(7, 0, [:joined("web")], ".")
+  again = life(7, 500, [:joined("web")], ".")
+  early = life(8, 1000, [:joined("web")], "") + life(8, 900, [], "..")
+  with_tool(() => {
+    expect report_with_names([], ["web"], [first, again]) == CommandResult {
+      exit_code: 1,
+      stderr: "stalls: line 4: this process joins before its number's last owner has exited\n",
+    }
+
+    expect report_with_names([], ["web"], [first, early]) == CommandResult {
+      exit_code: 1,
+      stderr: "stalls: line 5: this reading is dated before its process joined\n",
+    }
+  })
+}

@@ -1,4 +1,4 @@
-// Writes the report: the ranked locations, each episode, and then each program.
+// Writes the report: the ranked locations, each episode, each name, and then the programs.
 import printf
 import time
 import unicode
@@ -33,6 +33,7 @@ pub fn write(history: History, options: Options) -> Text {
   }
 
   for index, freeze in episodes { sections.push(episode_section(history, index + 1, freeze)) }
+  if name_section(history, episodes) is some(section) { sections.push(section) }
   if program_section(history) is some(section) { sections.push(section) }
   sections.join("\n")
 }
@@ -163,6 +164,38 @@ fn victim_row(history: History, victim: freezes.Victim, freeze: Freeze) -> List<
 fn name_line(history: History, label: Str, ids: [ProgramId]) -> Text {
   if ids.is_empty() { return "" }
   "  {label}: {ids.map(id => program_name(history.program(id))).join(", ")}\n"
+}
+
+data NameCounts { joined: Int = 0, episodes: Int = 0, led: Int = 0 }
+
+fn name_section(history: History, episodes: [Freeze]) -> Text? {
+  var by_name = Map.of(history.header.names_sought(), name => (name, NameCounts {}))
+  if by_name.is_empty() { return none }
+
+  for _, program in history.programs {
+    if program.joined is some(joining) { by_name[joining.name].joined += 1 }
+  }
+
+  for freeze in episodes {
+    for name in names_joined_under(history, freeze.victims) {
+      if name is some(known) { by_name[known].episodes += 1 }
+    }
+
+    leaders = freeze.victims.filter(victim => victim.role is not :followed)
+    if names_joined_under(history, leaders) is [some(name)] { by_name[name].led += 1 }
+  }
+
+  var rows: List<List<Text>> = [["joined", "episodes", "led", "name"]]
+  for name, counts in by_name {
+    rows.push(["{counts.joined}", "{counts.episodes}", "{counts.led}", name])
+  }
+
+  titled_table("Names", rows, [:right, :right, :right])
+}
+
+// Returns each name once. A none stands for the victims that were given by number.
+fn names_joined_under(history: History, victims: [freezes.Victim]) -> List<Text?> {
+  Set.of(victims.map(victim => history.program(victim.id).joined?.name)).keys()
 }
 
 fn program_section(history: History) -> Text? {

@@ -216,8 +216,12 @@ test "a long list is cut short, and says so" {
 
 test "no name or path can send codes to the terminal" {
   clear = "\u{1b}[2J"
-  report =
-    report_of([sketch(clear, "DDDD", "/{clear}/x"), sketch("b", "DDDD"), sketch(clear, "....")])
+  report = report_of([
+    sketch(clear, "DDDD", "/{clear}/x"),
+    sketch("b", "DDDD"),
+    sketch(clear, "...."),
+    joiner(clear, 9, "DDDD"),
+  ])
   expect report.contains("[2J") and not report.contains("\u{1b}")
 }
 
@@ -283,4 +287,10 @@ test "a report is the same whether or not the programs' numbers were reused" (se
   }
 
   expect report_of(reusing).words().list() == expected.words().list()
+}
+
+test "a name hasn't led if a program that was given by number may have, even one of that name" {
+  (given, led) = each(("..DDD..", 0), ("....DDD", 1))
+  report = report_of([sketch("db", given), joiner("db", 5, "..DDDDD")])
+  expect report.contains("  joined  episodes  led  name\n       1         1    {led}  db\n")
 }
