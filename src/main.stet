@@ -34,7 +34,13 @@ data Reporting {
   top: Count = 10,            // how many locations to show in each list
 }
 
-data Sample { pid: Pid, reading: Reading, period: Period, origin: ClockTime }
+data Sample {
+  pid: Pid,
+  start_time: Int? = none,
+  reading: Reading,
+  period: Period,
+  origin: ClockTime,
+}
 
 Stalls is cli.Cli
 Sample is cli.Cli { reading as "--reading" }
@@ -122,12 +128,12 @@ fn report_on_input(reporting: Reporting) -> u8 {
 }
 
 fn run_sampler(sample: Sample) -> u8 {
-  Sample { pid, reading, period, origin } = sample
+  Sample { pid, start_time, reading, period, origin } = sample
   if origin > stopwatch.since_boot() {
     return cli.report(cli.invalid("stalls", "--origin is in the future"))
   }
 
-  Sampler { pid, reading, period, stopwatch: Stopwatch { origin } }.run()
+  Sampler { pid, start_time, reading, period, stopwatch: Stopwatch { origin } }.run()
   0
 }
 

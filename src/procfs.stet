@@ -12,7 +12,7 @@ import ./recording { Pid }
 pub data Unreadable { reason: Text }
 
 // The start time tells this process from a later one that's given the same number.
-pub type Target { pid: Pid, start_time: Int }
+pub data Target { pid: Pid, start_time: Int }
 
 pub data State { name: Text, waiting: List<Int> }
 

@@ -16,11 +16,18 @@ pub fn Reading.failure(self, reason: Str) -> Sight {
   }
 }
 
-pub data Sampler { pid: Pid, reading: Reading, period: Period, stopwatch: Stopwatch }
+// With a `start_time`, it only reads the process that started then, which may already have exited.
+pub data Sampler {
+  pid: Pid,
+  start_time: Int? = none,
+  reading: Reading,
+  period: Period,
+  stopwatch: Stopwatch,
+}
 
 // Returns when the program has exited.
 pub fn Sampler.run(self) {
-  target = procfs.find(@pid) catch e { return @send(@reading.failure(e.reason)) }
+  target = @target() catch e { return @send(@reading.failure(e.reason)) }
   var name: Text? = none, listing: Listing? = none
   loop {
     is_running = match @reading {
@@ -33,6 +40,10 @@ pub fn Sampler.run(self) {
 
     if not is_running or not @stopwatch.wait_for_tick(@period) { return }
   }
+}
+
+fn Sampler.target(self) -> Target {
+  if @start_time is some(start_time) { Target { pid: @pid, start_time } } else { procfs.find(@pid) }
 }
 
 // Work is dated from the start of the reading, and a wait from its end. However slow the reading

@@ -18,7 +18,8 @@ fn events_of(reading: Reading, change: concurrent fn()) -> List<(Int, Sight)> {
   put("stat", stat_text("S"))
   Fs.folders["/proc/7/task/7/fd"] = true
   put("mountinfo", fake_proc.mountinfo)
-  sampler = Sampler { pid: 7, reading, period: 100, stopwatch: stopwatch.start() }
+  start_time = each(none, some(500))
+  sampler = Sampler { pid: 7, start_time, reading, period: 100, stopwatch: stopwatch.start() }
   _ = tasks.all(
     () => sampler.run(),
     () => {
@@ -105,4 +106,19 @@ test "however slow the readings, no work is dated after a wait began, and no wai
 
   // History refuses a sample that isn't later than the one before it.
   for index in 1..samples.size { expect samples[index - 1].0 < samples[index].0 }
+}
+
+test "a process that a search found has simply exited if it's gone, or its number is another's" {
+  sim.set_max_delay(0ms)
+  if each(none, some(stat_text("Z")), some(stat_text("D", start_time: 501))) is some(stat) {
+    put("stat", stat)
+    put("mountinfo", fake_proc.mountinfo)
+    Fs.folders["/proc/7/task/7/fd"] = true
+  }
+
+  for reading in Reading.all {
+    Sampler { pid: 7, start_time: 500, reading, period: 100, stopwatch: stopwatch.start() }.run()
+  }
+
+  expect printed() == [(0, :exit)]
 }
