@@ -39,6 +39,8 @@ pub fn Target.state(self) -> State? {
     if stat.is_waiting { waiting.push(thread) }
   }
 
+  // The number may have been another process's by the time that the other threads were read.
+  if main.threads > 1 and @main_thread() is none { return none }
   State { name: main.name, waiting }
 }
 

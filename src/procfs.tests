@@ -252,6 +252,21 @@ test "a process that's gone before its threads are listed isn't said to be worki
   expect state is none
 }
 
+test "the threads of a number's next owner aren't taken for this one's" {
+  put("7/task/7/stat", stat_text("S", threads: 2))
+  target = find(7)
+  sim.set_max_delay(0ms)
+  (state, _) = tasks.all(
+    () => with Fs = SlowProc { delay: reading_time } { target.state() },
+    () => {
+      end_after(1, :number_reused)
+      put("7/task/8/stat", stat_text("D", threads: 2, start_time: 501))
+    },
+  )
+
+  expect state is none
+}
+
 test "a link, a descriptor or a mount table that can't be read fails the whole listing" {
   target = intake()
   reason = match each(0..6) {
