@@ -17,8 +17,9 @@ pub fn stat_text(
   start_time: Int = 500,
   flags: Int = 0,
   exit_signal: Int = 17,
+  parent: Int = 1,
 ) -> Text {
-  "1 ({name}) {state} 1 1 1 0 -1 {flags}{" 0".repeat(10)} {threads} 0 {start_time}{" 0".repeat(15)} {exit_signal} 0\n"
+  "1 ({name}) {state} {parent} 1 1 0 -1 {flags}{" 0".repeat(10)} {threads} 0 {start_time}{" 0".repeat(15)} {exit_signal} 0\n"
 }
 
 // Its keys are such as "7/fd/3", "7/cwd" and "7/root".

@@ -13,6 +13,7 @@ import ./recording { ClockTime, Event, Header, Period, Pid }
 import ./replay
 import ./report
 import ./sampler { Reading, Sampler }
+import ./search { Searcher }
 import ./stopwatch { Stopwatch }
 
 // Finds the folder or file system that programs which freeze together have in common.
@@ -21,6 +22,7 @@ type Stalls =
   | record(pids: Pids, Sampling)            // sample the processes, and print a recording
   | report(Reporting)                       // report on a recording, read from standard input
   | sample(Sample)                          // only for this program's own use
+  | search(Search)                          // only for this program's own use
 
 data Sampling {
   length: Length?,               // stop after this long, without waiting for Ctrl-C
@@ -42,7 +44,10 @@ data Sample {
   origin: ClockTime,
 }
 
+data Search { names: List<Text>, period: Period, origin: ClockTime }
+
 Stalls is cli.Cli
+Search is cli.Cli { names as "--name NAME" }
 Sample is cli.Cli { reading as "--reading" }
 Reporting is cli.Cli { min_stall as "--min-stall TIME" }
 
@@ -129,11 +134,21 @@ fn report_on_input(reporting: Reporting) -> u8 {
 
 fn run_sampler(sample: Sample) -> u8 {
   Sample { pid, start_time, reading, period, origin } = sample
+  with_stopwatch(origin, stopwatch => Sampler { pid, start_time, reading, period, stopwatch }.run())
+}
+
+fn run_searcher(options: Search) -> u8 {
+  Search { names, period, origin } = options
+  with_stopwatch(origin, stopwatch => Searcher { names, period, stopwatch }.run())
+}
+
+// Returns the exit code.
+fn with_stopwatch<E>(origin: ClockTime, work: fn(Stopwatch) fails E) -> u8 {
   if origin > stopwatch.since_boot() {
     return cli.report(cli.invalid("stalls", "--origin is in the future"))
   }
 
-  Sampler { pid, start_time, reading, period, stopwatch: Stopwatch { origin } }.run()
+  work(Stopwatch { origin })
   0
 }
 
@@ -143,6 +158,7 @@ fn run(command: Stalls) -> u8 {
     :record(pids, sampling) => record(pids, sampling)
     :report(reporting) => report_on_input(reporting)
     :sample(sample) => run_sampler(sample)
+    :search(options) => run_searcher(options)
   }
 }
 

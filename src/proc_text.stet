@@ -9,6 +9,7 @@ pub data Stat {
   is_dead: Bool,
   is_exiting: Bool,
   is_main_thread: Bool,
+  parent: Int,
   threads: Int,
   start_time: Int,
 }
@@ -31,6 +32,7 @@ pub fn parse_stat(text: [u8]) -> Stat? {
     is_dead: state is 'Z' | 'X',
     is_exiting: (flags & exiting_flag) != 0,
     is_main_thread: exit_signal >= 0,
+    parent: try fields.get(4 - 3)?.to_int(),
     threads: try fields.get(20 - 3)?.to_int(),
     start_time: try fields.get(22 - 3)?.to_int(),
   }

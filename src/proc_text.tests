@@ -1,4 +1,4 @@
-const after_state = " 1990 1990 1421 0 -1 4194304 99 0 0 0 0 0 0 0 20 0 3 0 6371 3133440 409"
+const after_state = " 1990 1991 1421 0 -1 4194304 99 0 0 0 0 0 0 0 20 0 3 0 6371 3133440 409"
   + " 18446744073709551615 94640765362176 94640765382057 140730381204016 0 0 0 0 0 0 0 0 0 17 0 0\n"
 
 test "a program's name can't fake its state" {
@@ -8,6 +8,7 @@ test "a program's name can't fake its state" {
     is_dead: false,
     is_exiting: false,
     is_main_thread: true,
+    parent: 1990,
     threads: 3,
     start_time: 6371,
   }

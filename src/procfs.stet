@@ -1,7 +1,9 @@
-// Reads a process from /proc. Any of these readings may block, so only a sampler makes them.
+// Reads a process from /proc. Any of these readings may block, so only a sampler or the
+// searcher makes them.
 //
 // It leaves alone cmdline, environ and maps, which wait for a lock that a stalled process may hold.
 import io
+import system
 import unix
 import ./links { LinkError, Links }
 import ./locations { Listing, Mount, OpenPath, path_within }
@@ -23,6 +25,23 @@ pub fn find(pid: Pid) -> Target {
   }
 
   Target { pid, start_time: main.start_time }
+}
+
+pub fn all_processes() -> List<Pid> {
+  numbers = numbers_in("/proc") else fail Unreadable { reason: "/proc is missing" }
+  numbers.filter_map(number => Pid.of(number)).sorted()
+}
+
+// Unlike its stat, this doesn't wait for a process that has stalled in the middle of an exec.
+pub fn name_of(pid: Int) -> Text? {
+  text = try read_unless_gone("/proc/{pid}/comm")
+  system.decode_file_name(text.strip_suffix("\n") else text)
+}
+
+// Returns none if the process has exited, or if the number is a thread's.
+pub fn live_process(pid: Pid) -> Stat? {
+  main = try read_stat(pid, pid)
+  if main.is_main_thread and not has_exited(main) { main } else { none }
 }
 
 // Returns none once the process has exited.
@@ -138,9 +157,11 @@ fn read_mounts(pid: Int, thread: Int) -> List<Mount> {
 }
 
 // The main thread may be dead while the others work on.
+fn has_exited(main: Stat) -> Bool { main.is_dead and main.threads <= 1 }
+
 fn Target.main_thread(self) -> Stat? {
   main = try read_stat(@pid, @pid)
-  if main.start_time != @start_time or (main.is_dead and main.threads <= 1) { none } else { main }
+  if main.start_time != @start_time or has_exited(main) { none } else { main }
 }
 
 fn Target.threads(self, main: Stat) -> List<Int> {
