@@ -1,81 +1,163 @@
-// Starts two samplers for each program, and passes on their events as they come.
+// Starts two samplers for each program, and passes on their events as they come. If there are names
+// to look for, it starts a searcher too, and lets the processes that it finds join.
 //
 // They're processes and not tasks, because a reading that blocks in the kernel can't be canceled.
 // It would hold up every other task, and keep this process from exiting.
 import children { Children }
 import exec
-import json
+import json { Json }
 import streams { LineReader }
 import system
 import tasks
 import ./links { Links }
-import ./recording { Event, Header, Period, Pid }
+import ./recording { Event, Header, Pid }
+import ./roster { Roster }
 import ./sampler { Reading }
+import ./search { Finding, Match }
 import ./stopwatch { Stopwatch }
 
-data Key { pid: Pid, reading: Reading }
+// `start_time` is none for a process that was given by number.
+data Key { pid: Pid, start_time: Int? = none, reading: Reading }
 
-type Recorder { stopwatch: Stopwatch, samplers: Children<Key>, lines: Map<Key, LineReader> = Map() }
+type Child = sampler(Key) | searcher
+
+type Recorder {
+  header: Header,
+  stopwatch: Stopwatch,
+  roster: Roster,
+  children: Children<Child>,
+  lines: Map<Child, LineReader> = Map(),
+  // The matches that have yet to be let in or passed over.
+  found: Deque<Match> = Deque(),
+  search_failures: Set<Text> = Set(),
+}
 
 // It's only spent in full if there's nothing left to read.
 const last_round = 50ms
 
-// Records for that long, or until every program has exited or the task is canceled.
+// Records for that long, or until nobody is left or can join, or the task is canceled.
 pub fn record<E>(header: Header, length: Duration, handle: fn(Event) fails E) {
   // The recorder makes no reading itself. Starting a program counts as using files.
   claim never uses files except [handle, exec.start]
   claim never uses Links except [handle]
 
-  var recorder = Recorder { stopwatch: stopwatch.start(), samplers: Children<Key>.new(0) }
-  for pid in header.pids {
-    recorder.start(Key { pid, reading: :state }, header.every_ms)
-    recorder.start(Key { pid, reading: :files }, header.files_every_ms)
+  clock = stopwatch.start()
+  var recorder = Recorder {
+    header,
+    stopwatch: clock,
+    roster: Roster.new(header.pids, clock.origin),
+    children: Children<Child>.new(0),
   }
 
-  while recorder.is_sampling_any(header.pids) and not tasks.is_canceled() {
-    left = length - Duration.from_ms(recorder.stopwatch.now())
+  has_names = not header.names_sought().is_empty()
+  for pid in header.pids { recorder.start_samplers(pid, none) }
+  if has_names { recorder.start_searcher() }
+
+  while (has_names or recorder.is_sampling_any(header.pids)) and not tasks.is_canceled() {
+    left = length - Duration.from_ms(clock.now())
     if left <= 0s { break }
-    for event in tasks.limit_waits(left, () => recorder.next_events()) { handle(event) }
+    for event in tasks.limit_waits(left, () => recorder.step()) { handle(event) }
   }
 
-  at = recorder.stopwatch.now()
+  at = clock.now()
 
   // The samplers went on while `handle` was busy, and one more round of reads empties their pipes.
   for event in tasks.uncanceled(last_round, () => recorder.next_events()) { handle(event) }
-  for pid in header.pids { handle(Event { at, pid, saw: :end_of_recording }) }
+  for event in recorder.roster.last_lines(at) { handle(event) }
 
-  // Dropping the samplers kills them. Unlike `stop_all`, it doesn't wait for one that's stuck.
+  // Dropping the children kills them. Unlike `stop_all`, it doesn't wait for one that's stuck.
 }
 
-fn Recorder.start(edit self, key: Key, period: Period) {
-  reading = exec.any_argument(key.reading.name)
+fn Recorder.start_samplers(edit self, pid: Pid, start_time: Int?) {
+  for reading in Reading.all {
+    period = match reading {
+      :state => @header.every_ms
+      :files => @header.files_every_ms
+    }
+
+    kind = exec.any_argument(reading.name)
+    since = exec.any_argument(start_time.map(time => "{time}"))
+    origin = @stopwatch.origin
+    @start(
+      :sampler(Key { pid, start_time, reading }),
+      "/proc/self/exe sample --pid {pid} --reading {kind} --period {period} --origin {origin} --start-time={since}",
+    )
+  }
+}
+
+fn Recorder.start_searcher(edit self) {
+  names = exec.any_argument(copy @header.names_sought())
+  period = @header.files_every_ms
   origin = @stopwatch.origin
-  started = exec.start(
-    "/proc/self/exe sample --pid {key.pid} --reading {reading} --period {period} --origin {origin}",
-    // In a group of its own, it doesn't get Ctrl-C. With its errors piped, one that's stuck doesn't
-    // keep this program's own streams open.
-    exec.Start { output: :pipe, error: :pipe, group: :new_group },
-  )
-  if not @samplers.add(key, started) { panic("no process is listed twice") }
+  @start(:searcher, "/proc/self/exe search --period {period} --origin {origin} --name={names}")
+}
+
+fn Recorder.start(edit self, child: Child, command: exec.Command) {
+  // In a group of its own, it doesn't get Ctrl-C. With its errors piped, one that's stuck doesn't
+  // keep this program's own streams open.
+  started = exec.start(command, exec.Start { output: :pipe, error: :pipe, group: :new_group })
+  if not @children.add(child, started) { panic("no process is listed or joins twice") }
 }
 
 // The other sampler of a program may be blocked, or not due again for a long time.
 fn Recorder.is_sampling_any(self, pids: [Pid]) -> Bool {
-  pids.any(pid => @samplers.has(Key { pid, reading: :state }))
+  pids.any(pid => @children.has(:sampler(Key { pid, reading: :state })))
+}
+
+// One process joins at a time, so that a crowd of them holds up neither the reading nor the end.
+// The reading comes first, since it may have the last samples of that number's last owner.
+fn Recorder.step(edit self) -> List<Event> {
+  @children.pause(:searcher, :output, not @found.is_empty())
+  if @found.is_empty() { return @next_events() }
+  events = tasks.limit_waits(0s, () => @next_events())
+  events + @join_next()
+}
+
+fn Recorder.join_next(edit self) -> List<Event> {
+  while @found.pop_front() is some(found) {
+    if not @roster.is_new(found) { continue }
+
+    pid = found.pid
+    last = @roster.start_time_of(pid)
+    for reading in Reading.all {
+      @children.stop(:sampler(Key { pid, start_time: last, reading }))
+    }
+
+    // It's dated before its samplers start, so none of their readings can be dated earlier.
+    events = @roster.join(found, @stopwatch.now())
+    @start_samplers(pid, found.start_time)
+    return events
+  }
+
+  []
 }
 
 fn Recorder.next_events(edit self) -> List<Event> {
-  @samplers.wait()
+  @children.wait()
   var events = List<Event>()
-  while @samplers.next() is some(news) {
+  while @children.next() is some(news) {
     match take news {
-      :output(key, bytes) => events.append(@decode(key, bytes))
-      :error(key, bytes) =>
-        Log.line("stalls: a sampler of {key.pid} says {bytes.utf8_lossy().trim()}")
-      :exited(key, result) => if result.status is not :exited(0) {
-        saw = key.reading.failure("its sampler {ending(result.status)}")
-        events.push(Event { at: @stopwatch.now(), pid: key.pid, saw })
+      :output(:sampler(key), bytes) => for event in @decode<Event>(:sampler(key), bytes) {
+        @pass_on(key, event, edit events)
       }
+      :output(:searcher, bytes) => for finding in @decode<Finding>(:searcher, bytes) {
+        @take_in(finding)
+      }
+      :error(:sampler(key), bytes) =>
+        Log.line("stalls: a sampler of {key.pid} says {bytes.utf8_lossy().trim()}")
+      :error(:searcher, bytes) => Log.line("stalls: the searcher says {bytes.utf8_lossy().trim()}")
+      :exited(:sampler(key), result) => {
+        _ = @lines.swap_remove(:sampler(key))
+
+        // One that was canceled was stopped here, as its process had exited.
+        if result.status is not :exited(0) | :canceled {
+          saw = key.reading.failure("its sampler {ending(result.status)}")
+          @pass_on(key, Event { at: @stopwatch.now(), pid: key.pid, saw }, edit events)
+        }
+      }
+      :exited(:searcher, result) => Log.line(
+        "stalls: no more processes can join: the searcher {system.unquoted_line(ending(result.status))}"
+      )
       :writable(_) => {}
     }
   }
@@ -83,18 +165,32 @@ fn Recorder.next_events(edit self) -> List<Event> {
   events
 }
 
-fn Recorder.decode(edit self, key: Key, take bytes: List<u8>) -> List<Event> {
-  edit lines = @lines.get_or_insert_by(key, () => LineReader.new(system.no_limit))
-  var events = List<Event>()
-  {
-    while lines.next_from_buffer(edit bytes, false) {
-      events.push(json.decode<Event>(lines.line()))
+fn Recorder.pass_on(edit self, key: Key, take event: Event, edit events: List<Event>) {
+  if not @roster.accept(key.start_time, event) { return }
+  if event.saw is :exit { @children.stop(:sampler(Key { ..key, reading: :files })) }
+  events.push(event)
+}
+
+fn Recorder.take_in(edit self, finding: Finding) {
+  match finding {
+    :found(found) => @found.push_back(found)
+    :unmatched(name) => Log.line("stalls: no running process is named {name} yet")
+    :failed(reason) => if @search_failures.add(reason) {
+      Log.line("stalls: a search may have missed a process: {system.unquoted_line(reason)}")
     }
+  }
+}
+
+fn Recorder.decode<T: Json + Owned>(edit self, child: Child, take bytes: List<u8>) -> List<T> {
+  edit lines = @lines.get_or_insert_by(child, () => LineReader.new(system.no_limit))
+  var decoded = List<T>()
+  {
+    while lines.next_from_buffer(edit bytes, false) { decoded.push(json.decode<T>(lines.line())) }
   } catch _ {
-    panic("a sampler prints nothing but events")
+    panic("a sampler prints nothing but events, and the searcher nothing but findings")
   }
 
-  events
+  decoded
 }
 
 fn ending(status: exec.ExitStatus) -> Text {

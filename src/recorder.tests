@@ -132,3 +132,105 @@ test "whichever sampler is stuck, the others' events come as they're written, in
     }
   })
 }
+
+fn found_line(pid: Pid, start_time: Int) -> ScriptStep {
+  :stdout(json.encode(Finding.found(Match { pid, start_time, name: "web" })) + "\n")
+}
+
+fn event_line(at: Int, pid: Pid, saw: Sight) -> ScriptStep {
+  :stdout(json.encode(Event { at, pid, saw }) + "\n")
+}
+
+// Scripts the child that has those arguments. It's stuck for good once its steps are done.
+fn then_stuck(arguments: Str, steps: List<ScriptStep>) {
+  stuck = Script { steps: steps + [:sleep(24h)], ignores_signals: true }
+  Exec.register("/proc/self/exe", stuck, arguments.words().map(word => "{word}"))
+}
+
+fn header_with_names(pids: List<Pid>) -> Header {
+  Header { began: Moment.epoch(), every_ms: 100, files_every_ms: 500, pids, names: ["web", "-a b"] }
+}
+
+fn record_with_names(pids: List<Pid>, length: Duration) -> List<Event> {
+  var events = List<Event>()
+  record(header_with_names(pids), length, event => events.push(event))
+  events
+}
+
+test "a match joins once, and its samplers are told its start time" {
+  Exec.register("/proc/self/exe", Script {})
+  _ = tasks.sleep(5s)
+  origin = stopwatch.since_boot()
+  search: List<ScriptStep> = [found_line(7, 30), found_line(9, 40), :sleep(500ms)]
+  then_stuck("search", search + search)
+  script(9, Script { steps: [event_line(10, 9, :exit)] })
+
+  events = record_with_names([7], 2s)
+  expect sights(events, 7) == [:end_of_recording] and sights(events, 9) == [:joined("web"), :exit]
+  expect Exec.calls[2..].map(words => words[1..].join(" ")) == [
+    "search --period 500 --origin {origin} --name=web --name=-a b",
+    "sample --pid 9 --reading state --period 100 --origin {origin} --start-time=40",
+    "sample --pid 9 --reading files --period 500 --origin {origin} --start-time=40",
+  ]
+}
+
+test "with names, it goes on to the end though nobody is left, or even the searcher" {
+  Exec.register("/proc/self/exe", Script {})
+  if each(true, false) { then_stuck("search", []) }
+  began = Clock.monotonic()
+  _ = record_with_names(if each(true, false) { [7] } else { [] }, 3s)
+  expect 3s <= Clock.monotonic() - began < 3.1s
+}
+
+test "a search that blocks holds up neither those already watched nor the end" {
+  Exec.register("/proc/self/exe", Script {})
+  then_stuck("search", [found_line(9, 40), :stdout(`{"found":{"pi`)])
+  for pid in [7, 9] {
+    steps =
+      [500, 1000, 1500].flat_map(at => [ScriptStep.sleep(500ms), event_line(at, pid, :working)])
+    then_stuck("{pid} state", steps)
+  }
+
+  simulate(only: [], () => {
+    sim.set_max_delay(5ms)
+    clock = stopwatch.start()
+    var delays = List<Int>()
+    record(header_with_names([7]), 3s, event => {
+      if event.saw is :working { delays.push(clock.now() - event.at) }
+    })
+
+    expect clock.now() < 3100 and delays.size == 6 and delays.all(delay => delay < 100)
+  })
+}
+
+test "nothing from the last owner's samplers is recorded once its number has joined again" {
+  exit: List<ScriptStep> = if each(true, false) { [event_line(0, 9, :exit)] } else { [] }
+  late = each(999ms, 1s, 1001ms, 2s)
+  then_stuck("search", [found_line(9, 40), :sleep(1s), found_line(9, 41)])
+  then_stuck("state --start-time=40", exit + [:sleep(late), event_line(1, 9, :name("old"))])
+  then_stuck("files --start-time=40", [:sleep(late), event_line(1, 9, :same_files)])
+  then_stuck("state --start-time=41", [event_line(1100, 9, :working)])
+  then_stuck("files --start-time=41", [])
+
+  simulate(only: [], () => {
+    sim.set_max_delay(5ms)
+    seen = sights(record_with_names([], 3s), 9)
+    expect seen.last_items(3) == [:joined("web"), :working, :end_of_recording]
+    expect seen.count(saw => saw is :exit) == 1 and seen.all(saw => saw.problem() is none)
+  })
+}
+
+test "a last owner's samples are kept, even if its number's next owner is heard of with them" {
+  Exec.register("/proc/self/exe", Script {})
+  then_stuck("search", [found_line(9, 40), :sleep(1s), found_line(9, 41)])
+  then_stuck("state --start-time=40", [:sleep(500ms), event_line(500, 9, :waiting([9]))])
+
+  var events = List<Event>()
+  record(header_with_names([]), 5s, event => {
+    if events.is_empty() { _ = tasks.sleep(2s) }
+    events.push(event)
+  })
+
+  expect sights(events, 9)
+    == [:joined("web"), :waiting([9]), :exit, :joined("web"), :end_of_recording]
+}
