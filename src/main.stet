@@ -18,13 +18,14 @@ import ./stopwatch { Stopwatch }
 
 // Finds the folder or file system that programs which freeze together have in common.
 type Stalls =
-  | watch(pids: Pids, Sampling, Reporting)  // sample the processes, and then report on them
-  | record(pids: Pids, Sampling)            // sample the processes, and print a recording
-  | report(Reporting)                       // report on a recording, read from standard input
-  | sample(Sample)                          // only for this program's own use
-  | search(Search)                          // only for this program's own use
+  | watch(pids: List<Pid>, Sampling, Reporting)  // sample the processes, and then report on them
+  | record(pids: List<Pid>, Sampling)            // sample the processes, and print a recording
+  | report(Reporting)                            // report on a recording, read from standard input
+  | sample(Sample)                               // only for this program's own use
+  | search(Search)                               // only for this program's own use
 
 data Sampling {
+  names: List<Name> = [],        // also watch each process with this name, even if it starts later
   length: Length?,               // stop after this long, without waiting for Ctrl-C
   period: Length = 100ms,        // how often to look for waits
   files_period: Length = 500ms,  // how often to list open paths
@@ -52,10 +53,13 @@ Sample is cli.Cli { reading as "--reading" }
 Reporting is cli.Cli { min_stall as "--min-stall TIME" }
 
 Sampling is cli.Cli {
-  length as "--for TIME", period as "--every TIME", files_period as "--files-every TIME"
+  names as "--name NAME",
+  length as "--for TIME",
+  period as "--every TIME",
+  files_period as "--files-every TIME"
 }
 
-type Pids = List<Pid> where it.size > 0
+type Name = Text where not it.is_empty(), "can't be empty"
 type Count = Int where it >= 1
 
 type Length = Duration
@@ -66,22 +70,26 @@ fn Reporting.options(self) -> report.Options {
 }
 
 fn Sampling.header(self, pids: [Pid]) -> Header {
+  names = Set.of(@names.map(name => Text(name))).keys()
   Header {
     began: Clock.now(),
     every_ms: @period.ms(),
     files_every_ms: @files_period.ms(),
     pids: Set.of(pids).keys(),
+    names: if names.is_empty() { none } else { names },
   }
 }
 
 // Returns the exit code. A signal is an ordinary way to finish. Problems are logged as they come,
 // so that nobody waits all night to learn that they needed sudo.
 fn record_until_signal<E>(header: Header, length: Length?, handle: fn(Event) fails E) -> u8 {
-  var has_sample = false, logged = Set<(Pid, Text)>()
+  var has_sample = false, logged = Map<Pid, Set<Text>>()
   _ = sockets.until_signal([:int, :term, :hup], 5s, () => {
     recorder.record(header, length else forever, event => {
       if event.saw is :working | :waiting(_) { has_sample = true }
-      if event.saw.problem() is some(problem) and logged.add((event.pid, problem)) {
+      if event.saw is :joined(_) { _ = logged.swap_remove(event.pid) }
+      if event.saw.problem() is some(problem)
+          and logged.get_or_insert(event.pid, Set()).add(problem) {
         Log.line("stalls: process {event.pid}: {system.unquoted_line(problem)}")
       }
 
@@ -154,6 +162,8 @@ fn with_stopwatch<E>(origin: ClockTime, work: fn(Stopwatch) fails E) -> u8 {
 
 fn run(command: Stalls) -> u8 {
   match command {
+    :watch([], sampling, _) | :record([], sampling) if sampling.names.is_empty() =>
+      cli.report(cli.invalid("stalls", "give a process number or a --name"))
     :watch(pids, sampling, reporting) => watch(pids, sampling, reporting)
     :record(pids, sampling) => record(pids, sampling)
     :report(reporting) => report_on_input(reporting)

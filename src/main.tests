@@ -1,5 +1,5 @@
 // These tests run the real main on a simulated machine.
-import exec { Script }
+import exec { Script, ScriptStep }
 import json
 import sim
 import system { FakeDisk, FakeStdout }
@@ -8,6 +8,7 @@ import server/scenarios { CommandResult, run_command }
 import ./fake_proc { FakeLinks }
 import ./locations { Listing, Mount, OpenPath }
 import ./recording { Sight }
+import ./search { Finding, Match }
 import ./sketches { Sketch, events_of, header_of, sketch }
 
 fn with_tool(scene: fn()) { scenarios.run(main, autostart: false, scene) }
@@ -572,5 +573,65 @@ test "a number that joins while it's in use, or is sampled too soon, is damage" 
       exit_code: 1,
       stderr: "stalls: line 5: this reading is dated before its process joined\n",
     }
+  })
+}
+
+test "there has to be a number or a name to watch, and no name may be empty" with scenarios {
+  command = "{each("watch", "record")} {each("--for 1s", "--name=", "7 --name web --name=")}"
+  with_tool(() => {
+    result = run_command(command)
+    expect result.exit_code == 2 and result.stdout == ""
+  })
+}
+
+test "the header has each name once, in the order given, and none if there are none" {
+  expect Sampling { names: ["web", "db", "web"], length: none }.header([]).names == ["web", "db"]
+  expect Sampling { length: none }.header([7]).names is none
+}
+
+fn printing<T: json.Json>(lines: [T]) -> ScriptStep {
+  :stdout(lines.map(line => json.encode(line) + "\n").join(""))
+}
+
+test "a name that matches nothing is warned of, and with nothing sampled it fails" with scenarios {
+  denied = Finding.failed("access is denied")
+  with_tool(() => {
+    steps = [printing([denied, Finding.unmatched("nobody-has-it"), denied]), :sleep(24h)]
+    Exec.register("/proc/self/exe", Script { steps })
+    expect run_command("watch --name nobody-has-it --for 1s") == CommandResult {
+      exit_code: 1,
+      stderr: """
+        stalls: a search may have missed a process: access is denied
+        stalls: no running process is named nobody-has-it yet
+        stalls: no process could be sampled
+
+        """,
+    }
+  })
+}
+
+test "each of a number's owners is warned of, and watch reports as a recording does"
+    with scenarios {
+  with_tool(() => {
+    search = [1, 2].flat_map(owner => [
+      printing([Finding.found(Match { pid: 7, start_time: owner, name: "web" })]),
+      :sleep(2.5s),
+    ])
+    Exec.register("/proc/self/exe", Script {})
+    Exec.register("/proc/self/exe", Script { steps: search }, ["search"])
+    for owner in [1, 2] {
+      denied = Sight.files_unreadable("access is denied")
+      steps = [:sleep(1s), printing(life(7, owner * 2000 - 1000, [denied, denied], "."))]
+      Exec.register("/proc/self/exe", Script { steps }, ["state", "--start-time={owner}"])
+    }
+
+    watched = run_command("watch --name web --for 4s")
+    expect watched.stderr
+      == "stalls: process 7: couldn't list its files: access is denied\n".repeat(2)
+    expect watched.stdout.starts_with("Watched 2 programs for 4.0")
+      and watched.stdout.contains("web (7#2)")
+
+    replayed = run_command("report", input: run_command("record --name web --for 4s").stdout)
+    expect watched.stdout.cut_text(", and found").1 == replayed.stdout.cut_text(", and found").1
   })
 }
