@@ -28,15 +28,28 @@ def run(*arguments, input=None, under=()):
     return subprocess.run(command, input=input, capture_output=True, text=True, timeout=30)
 
 
-def samplers_of(worker):
+def processes_with(file, text):
     found = []
     for folder in Path("/proc").glob("[0-9]*"):
         try:
-            if f"\0sample\0--pid\0{worker.pid}\0".encode() in (folder / "cmdline").read_bytes():
+            if text.encode() in (folder / file).read_bytes():
                 found.append(int(folder.name))
         except (FileNotFoundError, ProcessLookupError):
             pass
     return found
+
+
+def samplers_of(worker):
+    return processes_with("cmdline", f"\0sample\0--pid\0{worker.pid}\0")
+
+
+def children_of(process):
+    return processes_with("status", f"\nPPid:\t{process.pid}\n")
+
+
+def unique(name):
+    """Returns a name that no other process on this machine has."""
+    return f"{name}{os.getpid()}"
 
 
 class Recording:
@@ -50,6 +63,11 @@ class Recording:
             event = json.loads(self.lines[-1])
             [kind] = [event["saw"]] if isinstance(event["saw"], str) else event["saw"]
             times -= event["pid"] == worker.pid and kind == sight
+
+    def joinings(self):
+        events = [json.loads(line) for line in "".join(self.lines).splitlines()[1:]]
+        sights = [(event["pid"], event["saw"]) for event in events if isinstance(event["saw"], dict)]
+        return [(pid, saw["joined"]) for pid, saw in sights if "joined" in saw]
 
     def report(self):
         self.process.send_signal(signal.SIGINT)
@@ -77,6 +95,18 @@ class Office(unittest.TestCase):
 
     def record(self, *workers):
         return Recording(self.start(PROGRAM, "record", "--every=200ms", *(w.pid for w in workers)))
+
+    def record_names(self, names, *arguments):
+        options = [f"--name={name}" for name in names]
+        return Recording(self.start(PROGRAM, "record", *options, *arguments))
+
+    def named(self, name, code="input()"):
+        """Runs the code in a process of that name, which can call rename."""
+        rename = "def rename(name): open('/proc/self/comm', 'wb').write(os.fsencode(name))"
+        code = f"import os, time\n{rename}\nrename({name!r})\nprint(flush=True)\n{code}"
+        process = self.start(sys.executable, "-c", code)
+        self.assertEqual(process.stdout.readline(), "\n")
+        return process
 
     def stall(self, worker):
         """Returns a function that ends the stall."""
@@ -248,17 +278,129 @@ class Office(unittest.TestCase):
         self.assertEqual((result.returncode, result.stdout), (1, ""))
         self.assertEqual(run("watch").returncode, 2)
 
+    def test_a_restarted_program_and_a_later_job_are_in_the_episode(self):
+        intake = self.worker("intake", "aid/a.db")
+        mail = self.worker("mail", "spool/c")
+        old_payroll = self.worker(unique("payroll"), "aid/b.db")
+        names = [unique("payroll"), unique("backup")]
+        recording = self.record_names(names, "--every=200ms", intake.pid, mail.pid)
+        self.assertEqual(json.loads(recording.lines[0])["names"], names)
+        warning = recording.process.stderr.readline()
+        self.assertEqual(warning, f"stalls: no running process is named {names[1]} yet\n")
+
+        recording.wait_for(old_payroll, "working")
+        old_payroll.kill()
+        payroll = self.worker(names[0], "aid/b.db")
+        backup = self.worker(names[1], "aid/c.tar")
+        recording.wait_for(backup, "same_files", times=2)
+        self.stall(backup)
+        recording.wait_for(backup, "waiting", times=3)
+        self.stall(payroll)
+        self.stall(intake)
+        recording.wait_for(intake, "waiting", times=6)
+
+        report = recording.report()
+        print(report)
+        self.assertRegex(report, "^Watched 5 programs .* found 1 episode")
+        self.assertRegex(report, r"location\n +100% +1 of 1 +3 of 3 +0 of 1  folder \S*/aid \(")
+        self.assertRegex(report, rf"name\n +2 +1 +0  {names[0]}\n +1 +1 +1  {names[1]}\n")
+        self.assertRegex(report, rf"\({payroll.pid}\) +1 stall, .* in all; joined after")
+
+    def test_who_joins_and_who_doesnt(self):
+        # Linux cuts the long name in the middle of a character.
+        web, long, odd = unique("web"), unique("x").ljust(14, "-") + "\u00e9t\u00e9", unique("-a) \udcff")
+        given, zombie = self.named(web), self.named(web, "pass")
+        os.waitid(os.P_PID, zombie.pid, os.WEXITED | os.WNOWAIT)
+        fickle = self.named(web, f"input(); rename('other'); input(); rename({web!r}); input()")
+        escaped = odd.replace("\udcff", "\U0010feff")  # A recording has this for a byte that isn't UTF-8.
+        expected = [(fickle.pid, web), (self.named(long).pid, long), (self.named(odd).pid, escaped)]
+
+        own = [Path(PROGRAM).name, "exe"]
+        recording = self.record_names([web, long, long + "s", odd, *own], given.pid, "--files-every=20ms")
+        for _ in range(3):
+            recording.wait_for(fickle, "name")
+            recording.wait_for(fickle, "same_files", times=10)
+            ours = [recording.process.pid, *children_of(recording.process)]
+            print(file=fickle.stdin, flush=True)
+        recording.wait_for(fickle, "exit")
+
+        joinings = recording.joinings()
+        self.assertCountEqual([each for each in joinings if each[1] not in own], expected)
+        self.assertEqual([pid for pid, _ in joinings if pid in ours], [])
+
+    def test_a_search_that_is_stuck_holds_up_neither_the_sampling_nor_the_report(self):
+        web = self.worker(unique("web"), "aid/a")
+        recording = self.record_names([unique("web")])
+        recording.wait_for(web, "working")
+        [searcher] = set(children_of(recording.process)) & set(processes_with("cmdline", "\0search\0"))
+
+        # Where it's allowed, tracing it means that it can't be killed either.
+        if ptrace(PTRACE_SEIZE, searcher, PTRACE_O_TRACEEXIT) == 0:
+            self.addCleanup(ptrace, PTRACE_DETACH, searcher, 0)
+        os.kill(searcher, signal.SIGSTOP)
+        self.stall(web)
+        recording.wait_for(web, "waiting", times=15)
+
+        began = time.monotonic()
+        self.assertRegex(recording.report(), rf"\({web.pid}\) +1 stall")
+        self.assertLess(time.monotonic() - began, 4)
+
+    def test_short_lived_workers_use_up_no_processes_or_files(self):
+        job, stuck = unique("job"), unique("stuck")
+        os.symlink(shutil.which("sleep"), job)
+        first = self.named(stuck)
+        few_files = ["sh", "-c", 'ulimit -n 256; exec "$@" > recording.jsonl', "sh"]
+        recorder = self.start(*few_files, PROGRAM, "record", "--name", job, "--name", stuck, "--files-every=20ms")
+
+        # Even a sampler that's stuck is cleared away once its process has exited.
+        while not (lister := processes_with("cmdline", f"\0--pid\0{first.pid}\0--reading\0files\0")):
+            time.sleep(0.05)
+        time.sleep(0.5)
+        os.kill(lister[0], signal.SIGSTOP)
+        files = len(os.listdir(f"/proc/{recorder.pid}/fd")) if os.geteuid() == 0 else None
+        first.kill()
+
+        # Many of them end between being found and being sampled.
+        for _ in range(40):
+            for worker in [subprocess.Popen([f"./{job}", str(life / 100)]) for life in range(1, 11)]:
+                worker.wait()
+
+        while len(children_of(recorder)) > 1:
+            time.sleep(0.05)
+        if files is not None:
+            self.assertLess(len(os.listdir(f"/proc/{recorder.pid}/fd")), files)
+
+        recorder.send_signal(signal.SIGINT)
+        self.assertEqual(recorder.communicate()[1], f"stalls: no running process is named {job} yet\n")
+        report = run("report", input=Path("recording.jsonl").read_text()).stdout
+        self.assertGreater(int(re.search(rf"(\d+) +0 +0  {job}", report)[1]), 100)
+
+    def test_with_a_name_it_waits_for_nobody_until_the_end(self):
+        began = time.monotonic()
+        result = run("watch", "--name", "nobody-has-it", "--for", "1s")
+        self.assertGreater(time.monotonic() - began, 1)
+        self.assertEqual((result.returncode, result.stdout), (1, ""))
+        self.assertIn("nobody-has-it", result.stderr)
+
     @unittest.skipUnless(shutil.which("strace"), "needs strace")
     def test_never_touches_a_suspect_file(self):
         intake = self.worker("intake", "suspect/a.db")
+        self.check_what_is_read(intake, intake.pid, set())
+
+    @unittest.skipUnless(shutil.which("strace"), "needs strace")
+    def test_nor_does_a_search(self):
+        intake = self.worker(unique("intake"), "suspect/a.db")
+        self.check_what_is_read(intake, f"--name={unique('intake')}", {"comm"})
+
+    def check_what_is_read(self, intake, argument, also_read):
         self.stall(intake)
 
         # With -y, strace names the file behind each descriptor, however it was reached.
-        strace = ["strace", "-ff", "-y", "-s", "4096", "-o", "trace", "-e", "trace=%file"]
-        result = run("watch", intake.pid, "--for=3s", "--min-victims=1", under=strace)
+        strace = ["strace", "-ff", "-y", "-s", "4096", "-o", f"trace{intake.pid}", "-e", "trace=%file"]
+        result = run("watch", argument, "--for=3s", "--min-victims=1", under=strace)
         self.assertIn("/suspect (", result.stdout)
 
-        calls = [line for file in Path().glob("trace.*") for line in file.read_text().splitlines()]
+        calls = [line for file in Path().glob(f"trace{intake.pid}.*") for line in file.read_text().splitlines()]
         near_suspects = [call for call in calls if re.search(r"suspect|/fd/[./]*\d|/cwd|\d/root", call)]
         self.assertTrue(near_suspects)
         for call in near_suspects:
@@ -270,7 +412,7 @@ class Office(unittest.TestCase):
         folders = rf"(?<=[<\"])(?:/proc/)?{intake.pid}/([^\">]*)"
         named = {re.sub(r"\d+", "N", path) for call in calls for path in re.findall(folders, call)}
         files = ["stat", "fd", "fd/N", "fdinfo/N", "cwd", "root", "mountinfo"]
-        self.assertEqual(named, {"task", *(f"task/N/{file}" for file in files)})
+        self.assertEqual(named, {"task", *also_read, *(f"task/N/{file}" for file in files)})
 
 
 unittest.main()

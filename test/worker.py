@@ -10,6 +10,9 @@ import threading
 
 
 def stall_on_request():
+    # The child has this thread's name, and would otherwise match the worker's and join.
+    with open("/proc/thread-self/comm", "w") as comm:
+        comm.write("helper")
     for line in sys.stdin:
         open_pipe = (os.POSIX_SPAWN_OPEN, 0, line.strip(), os.O_RDONLY, 0)
         os.waitpid(os.posix_spawn("/bin/true", ["true"], {}, file_actions=[open_pipe]), 0)
