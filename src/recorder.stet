@@ -96,6 +96,10 @@ fn Recorder.start(edit self, child: Child, command: exec.Command) {
   // In a group of its own, it doesn't get Ctrl-C. With its errors piped, one that's stuck doesn't
   // keep this program's own streams open.
   started = exec.start(command, exec.Start { output: :pipe, error: :pipe, group: :new_group })
+
+  // The recording may end just as a process is joining, which is nothing to warn of.
+  is_given = child is :sampler(key) and key.start_time is none
+  if not is_given and tasks.is_canceled() { return }
   if not @children.add(child, started) { panic("no process is listed or joins twice") }
 }
 

@@ -375,6 +375,19 @@ class Office(unittest.TestCase):
         report = run("report", input=Path("recording.jsonl").read_text()).stdout
         self.assertGreater(int(re.search(rf"(\d+) +0 +0  {job}", report)[1]), 100)
 
+    def test_a_crowd_joins_and_the_end_may_come_while_it_does(self):
+        name = unique("crowd")
+        os.symlink(shutil.which("sleep"), name)
+        crowd = sorted((self.start(f"./{name}", 60) for _ in range(150)), key=lambda each: each.pid)
+        self.assertNotIn("its sampler", run("watch", "--name", name, "--for=100ms").stderr)
+
+        for last in (crowd[0], crowd[-1]):
+            recording = self.record_names([name], "--every=1s", "--files-every=1h")
+            recording.wait_for(last, "working")
+            report = recording.report()
+            self.assertEqual(recording.process.stderr.read(), "")
+        self.assertRegex(report, "^Watched 150 programs")
+
     def test_with_a_name_it_waits_for_nobody_until_the_end(self):
         began = time.monotonic()
         result = run("watch", "--name", "nobody-has-it", "--for", "1s")
