@@ -61,6 +61,11 @@ spec fn was_seen_healthy(history: History, id: ProgramId, freeze: Freeze) -> Boo
     and every victim in freeze.victims { victim.id != id }
 }
 
+spec fn had_joined(history: History, id: ProgramId, span: Span) -> Bool {
+  history.programs.get(id) is some(program)
+    and (program.joined is not some(joining) or joining.at < span.to)
+}
+
 spec fn is_stalled_throughout(freeze: Freeze, history: History) -> Bool {
   every time in freeze.span.from..freeze.span.to {
     any victim in freeze.victims { was_stalled_at(history, victim.id, time) }
@@ -93,6 +98,11 @@ pub fn find(history: History) -> List<Freeze> {
   // Rule 6: a healthy program was seen working for most of the freeze, and isn't a victim.
   claim every freeze in result {
     every id in freeze.healthy { was_seen_healthy(history, id, freeze) }
+  }
+
+  // Nobody is called healthy, or named as unseen, in a freeze that was over when it joined.
+  claim every freeze in result {
+    every id in freeze.healthy + freeze.unsure { had_joined(history, id, freeze.span) }
   }
 
   stalls = all_stalls(history)
@@ -129,6 +139,7 @@ fn describe(episode: Episode, history: History) -> Freeze {
   claim every stall in episode.stalls { has_victim_for(result.victims, stall) }
   claim has_fair_roles(result.victims, history) and are_different_programs(result.victims)
   claim every id in result.healthy { was_seen_healthy(history, id, result) }
+  claim every id in result.healthy + result.unsure { had_joined(history, id, result.span) }
 
   span = episode.span
   stalled = Set.of(episode.stalls.map(stall => stall.id))

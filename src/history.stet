@@ -50,6 +50,31 @@ pub type History {
 }
   claim every id, program in @programs { program.id == id and program.timeline.id == id }
   claim every _, program in @programs { follows_the_header(program, @header) }
+  claim every _, program in @programs { program.timeline.thresholds.min_stall == @min_stall }
+
+  // Rule 11: nothing is known of a program from before it joined.
+  claim every _, program in @programs { has_no_early_reading(program) }
+
+  // `owners` leads to each number's last owner.
+  claim every id, _ in @programs { @owners.get(id.pid) is some(last) and id.owner <= last }
+  claim every pid, owner in @owners { @programs.has(ProgramId { pid, owner }) }
+
+spec fn has_no_early_reading(program: Program) -> Bool {
+  joining = program.joined else return true
+  (every sample in program.timeline.samples.all { joining.at <= sample.at })
+    and every at in program.holdings.listings { joining.at <= at }
+}
+
+// Rule 11, in the terms that the claims about episodes and comparisons use.
+pub proof fn nothing_counts_before_joining(history: History, id: ProgramId, time: Int) {
+  claim if history.programs.get(id) is some(program)
+      and program.joined is some(joining)
+      and time < joining.at {
+    not program.timeline.samples.was_working_at(time)
+      and not program.timeline.samples.was_stalled_at(time)
+      and not program.holdings.is_listed_at(time)
+  }
+}
 
 // Samples and listings each last for 3.5 of their own periods.
 spec fn follows_the_header(program: Program, header: Header) -> Bool {
@@ -82,6 +107,8 @@ pub fn History.new(header: Header, min_stall: Milliseconds) -> History {
 
   var programs = Map<ProgramId, Program>(), owners = Map<Pid, Int>()
   for pid in header.pids {
+    invariant every id, _ in programs { id.owner == 1 and owners.get(id.pid) == 1 }
+
     id = ProgramId { pid }
     programs[id] = Program.new(id, header, min_stall)
     owners[pid] = id.owner
@@ -133,6 +160,17 @@ pub fn History.add(edit self, event: Event) {
         } else {
           identical(after, before)
         }
+    }
+  }
+
+  // One that joins is a new program, with nothing of the last owner's.
+  claim if succeeds and event.saw is :joined(name) {
+    any id, program in @programs {
+      not (old @programs).has(id)
+        and is_last_owner(id, event.pid, @programs)
+        and program.joined == Joining { at: event.at, name }
+        and program.timeline.samples.all.is_empty()
+        and program.holdings.listings.is_empty()
     }
   }
 
