@@ -90,6 +90,8 @@ proof fn stretches_are_work(stretches: [Span], seen: [Time], from: Int, to: Int,
     end = min(last.to, to)
     earlier = stretches[..stretches.size - 1]
     stretches_are_work(earlier, seen, from, start, limit)
+
+    // The earlier stretches are all before `start`, so no time is counted twice.
     time_worked_adds_up(seen, from, start, to, limit)
     prove time_worked(seen, start, end, limit) == end - start
   }
