@@ -46,7 +46,7 @@
 - A process number that's reused isn't followed to its new owner, though that may join by name. A number or a NAME that's given twice counts once.
 - A search is made at the start and every `--files-every`. A process matches if its name and NAME are equal once both are cut to 15 bytes.
 - A match joins once, under the first NAME that fits, and is watched until it exits, even if it's renamed. Those given by number, zombies and this run's own processes never join.
-- Each NAME that matches nothing at the start is warned of at once. So is a search that fails, once for each reason.
+- Each NAME that matches nothing at the start is warned of at once. So is a search that fails, once for each reason, and a searcher that ends, which isn't started again.
 - One that joins and ends before its first sample has simply exited, with no warning. One that has exited keeps no process or open file of this tool's in use.
 - If a number's new owner is found before the last one was seen to exit, the last one's exit is recorded then.
 - A program has no part in an episode that ended at or before its joining. In any other, the time before it joined is unseen.

@@ -21,6 +21,25 @@ Without `--for`, it goes on until Ctrl-C. To keep a recording, and report on it 
 Don't send a recording to a suspect disk either. It's lines of JSON, about 2 MB for each program and
 hour, and more if the program's files keep changing. `out/stalls watch --help` lists the options.
 
+### Overnight
+
+A process number is no use once its program restarts, or for a job that has yet to start. Give names
+instead, or as well:
+
+    out/stalls record --name intake --name payroll --name backup --name mail --for 12h > /dev/shm/night.jsonl
+    out/stalls report < /dev/shm/night.jsonl
+
+It searches at the start and every `--files-every`. Each process that has one of the names **joins**,
+and is watched until it exits. The name is the one in `ps -e`, of which only the first 15 bytes count.
+A name that matches nothing at the start gets a warning, in case it's misspelled, and is still looked
+for. With a name, sampling goes on until `--for` or Ctrl-C, even while there's nobody to watch.
+
+- **A process that lives for less than `--files-every` may be missed.**
+- **A child has its parent's name until it takes another,** so it joins too, as a program of its own. An
+  idle one that has inherited its parent's files counts as healthy, and can clear a guilty location.
+- **Nobody new joins while a search is blocked,** as it may be by a match that has stalled in the
+  middle of an exec. Those already watched are still sampled.
+
 ## Reading the report
 
     Locations that separate the victims from the healthy programs
@@ -48,6 +67,11 @@ hour, and more if the program's files keep changing. `out/stalls watch --help` l
 - **couldn't tell** names programs that weren't seen to stall or to keep working. They count on neither side.
   The time between two sightings of work only counts if it's at most `--min-stall` or 1.5 times `--every`,
   whichever is longer, and at most 3.5 times `--every`.
+- **Names**, with `--name`, has a row for each. `joined` counts the processes that joined under it,
+  `episodes` those in which any of them was a victim, and `led` those in which every victim that didn't
+  follow was one of them.
+- **Programs** only lists one that joined if it stalled, went unsampled or had a failed reading.
+  `payroll (7#2)` is the second watched process to have the number 7.
 
 It only sees open files, open folders and working folders. It misses a file that's only mapped into
 memory, a raw device, and a path that a program is stuck trying to open. Beware of these too:
@@ -80,6 +104,12 @@ Proved, for any samples and listings that are accepted, whether watched or read 
   with less than `--min-stall` left over. No part of a gap between two sightings counts toward that if
   it's over both `--min-stall` and 1.5 periods, or over 3.5 periods. That a program which was seen well
   enough is counted is only tested.
+- **Joining.** No program is seen working, stalled or with a listing of its files before it joined, and
+  none "kept working" or is under "couldn't tell" in an episode that had ended by then. Each `joined`
+  line makes a new program with no samples or listings, and any other line changes only its number's
+  last owner. Given the start times that searches find, a process that has joined, or that had a given
+  number at the start, never counts as new. That the recorder lets in just those that do, and leaves
+  out a last owner's late lines, is only tested.
 - **Who is compared.** Only an episode's victims and healthy programs are picked, a healthy one for the
   whole episode, and only if a listing of its files stood at some time in the span that it's judged by.
   A reading that a sampler reports as failed never counts as work or as a listing. A freeze that
@@ -92,22 +122,24 @@ Proved, for any samples and listings that are accepted, whether watched or read 
 
 The proofs don't rule out a crash, and they stop short in three places, which are only tested:
 
-- **Before the events.** That covers parsing /proc, dating a slow reading, dropping the listing of a
-  process that ends as it's read, and reading options and recordings.
+- **Before the events.** That covers parsing /proc, matching names, dating a slow reading, dropping a
+  reading of a process that ends as it's read, and reading options and recordings.
 - **Between picking the programs and ranking.** That covers which locations a path holds, when each was
   held, the span that a victim is judged by, that a healthy program was listed for most of the episode,
   that nobody else is left out, finding each episode's servers, and making each group's counts. All
   but the victim's span are compared with plain models.
 - **Printing.** The ranking's rows and their order are compared with a plain model. The mount that names
-  a location, and the rest, are tried on examples.
+  a location, the table of names, and the rest, are tried on examples.
 
 Checked by the compiler and at run time: the Stet code can read only /proc, and can't follow a link
 out of it. Links are read by src/links.c, which calls `readlink` and is outside those checks. The
 compiler also checks that `watch` and `record` read no file or link themselves, and leave that to the
-samplers. Where strace is installed, a test shows that a suspect file is never opened or looked up,
-and lists all that's read of a watched process.
+samplers and the searcher. Where strace is installed, a test shows that a suspect file is never opened
+or looked up, and lists all that's read of a watched process.
 
-That a blocked reading holds up nothing else is only tested. Each program has two sampler processes of
-its own. test/office.py uses real uninterruptible waits, and samplers that are stopped or can't be
-killed. No test has a really hung disk, and NFS, bind mounts and namespaces are only tried as made-up
-tables. A real chroot is tried where that's allowed.
+That a blocked reading or search holds up no other sampling, nor the report, is only tested. So is that
+short-lived workers use up no processes or files. Each program has two sampler processes of its own,
+and one more process makes the searches. test/office.py uses real uninterruptible waits, and samplers
+and a searcher that are stopped or can't be killed. No test has a really hung disk or a really reused
+number, and NFS, bind mounts and namespaces are only tried as made-up tables.
+A real chroot is tried where that's allowed.
