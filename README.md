@@ -39,6 +39,8 @@ for. With a name, sampling goes on until `--for` or Ctrl-C, even while there's n
   idle one that has inherited its parent's files counts as healthy, and can clear a guilty location.
 - **Nobody new joins while a search is blocked,** as it may be by a match that has stalled in the
   middle of an exec. Those already watched are still sampled.
+- **Don't give `--name exe` to two runs at once.** That's the samplers' name, and a run only leaves out
+  its own, so each would go on starting samplers for the other's.
 
 ## Reading the report
 
