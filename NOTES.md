@@ -1,7 +1,7 @@
 # Notes
 
 ## Open questions
-- **Does a NAME "match nothing" if its only matches can't join?** It's warned of if they're zombies or this run's own processes. It isn't if one was given by number or joins under an earlier NAME, since that one is watched.
+- **Should `--from` or `--to` ever cut an episode in two?** The ticket covers only the stalls that were under way in the chosen time, but by rule 4 one that overlaps those is in their episode. The rule is kept, so an episode is covered whole or not at all. Cutting it could call a follower "first", count the real leader as healthy, or leave too few victims to report. The cost is that a program that's stalled for good brings in every freeze that it overlaps.
 
 ## Rules that must always hold
 1. The tool never opens, or even looks up, a file that a watched program holds.
@@ -46,14 +46,20 @@
 - A process number that's reused isn't followed to its new owner, though that may join by name. A number or a NAME that's given twice counts once.
 - A search is made at the start and every `--files-every`. A process matches if its name and NAME are equal once both are cut to 15 bytes.
 - A match joins once, under the first NAME that fits, and is watched until it exits, even if it's renamed. Those given by number, zombies and this run's own processes never join.
+- A forked child that has a NAME joins as a program of its own.
 - Each NAME that matches nothing at the start is warned of at once. So is a search that fails, once for each reason, and a searcher that ends, which isn't started again.
+- A NAME matches nothing if its only matches are zombies or this run's own processes. One that was given by number, or joins under an earlier NAME, is still a match.
 - One that joins and ends before its first sample has simply exited, with no warning. One that has exited keeps no process or open file of this tool's in use.
 - If a number's new owner is found before the last one was seen to exit, the last one's exit is recorded then.
 - A program has no part in an episode that ended at or before its joining. In any other, the time before it joined is unseen.
 - Programs are in the order of the header's numbers, and then of their `joined` lines. A `joined` line names its program until a `name` line does.
 - "not sampled" counts from when a program joined. "joined after" and "exited after" both count from the start of the recording.
+- With `--from` or `--to`, `report` covers each freeze in which a stall was under way between them, with all of its stalls at their full length. One that ends at `--from`, or begins at `--to`, is outside. A missing one sets no limit.
+- Those times are RFC 3339, and may lie outside the recording. They and the recording's times are rounded down to the millisecond before they're compared.
+- The episodes, their numbers and count, both lists of locations, `episodes` and `led` under "Names", and the line about `--min-victims` come from the covered freezes alone. All else describes the whole recording.
+- The second line counts the stalls of the freezes that aren't covered, if there are any, however few their victims.
 - Sampling ends at `--for`, or at SIGINT, SIGTERM or SIGHUP. Without `--name`, it also ends when every program's state shows that it has exited. If the output is held up past that, what was sampled meanwhile is kept too. Times are in UTC.
 - A recording's header has `names` only if `--name` was given. Once a number has joined again, all its later lines are the new program's.
 - It's damage if a process joins under a name that isn't in the header, or before its number's last owner has exited, by line or by date, or has a sample or listing dated before it joined.
-- An unfinished last line of a recording is left out with a warning. Any other damage that's noticed is refused.
-- It exits with 0 whether or not it finds a freeze, with 1 if no process could be sampled, a recording is damaged or output fails, and with 2 for a wrong command line, such as one with an empty NAME or nothing to watch.
+- An unfinished last line of a recording is left out with a warning. Any other damage that's noticed is refused, even outside the chosen time.
+- It exits with 0 whether or not it finds a freeze, with 1 if no process could be sampled, a recording is damaged or output fails, and with 2 for a wrong command line, such as one with an empty NAME, nothing to watch, or a `--from` that isn't before `--to`.
