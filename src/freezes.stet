@@ -13,6 +13,7 @@ pub data Victim { id: ProgramId, role: Role, span: Span, stalled: Int }
 // An episode, by program. One that had already exited, or had yet to join, is in none of the lists.
 pub data Freeze {
   span: Span,
+  stall_count: Size,
   victims: List<Victim>,
   healthy: List<ProgramId>,
   unsure: List<ProgramId>,
@@ -159,7 +160,7 @@ fn describe(episode: Episode, history: History) -> Freeze {
   victims = victims_of(episode)
   proof roles_are_fair(victims, episode.stalls, history)
   proof stalls_are_real(episode.stalls, history)
-  Freeze { span, victims, healthy, unsure }
+  Freeze { span, stall_count: episode.stalls.size, victims, healthy, unsure }
 }
 
 // Returns them in the order that they were seen to stall.

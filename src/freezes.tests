@@ -23,6 +23,7 @@ test "each program is a victim, healthy, unsure or gone" {
   expect find(history) == [
     Freeze {
       span: Span { from: 200, to: 1000 },
+      stall_count: 3,
       victims,
       healthy: [first_owner(3)],
       unsure: [first_owner(4), first_owner(5)],
