@@ -1,10 +1,17 @@
 // Picks the freezes in the part of a recording that --from and --to choose.
+import cli
 import ./freezes { Freeze }
 import ./history { History }
 import ./spans { Span }
 
-pub data ChosenTime { from: Moment? = none, to: Moment? = none }
-  where from is not some(start) or to is not some(end) or start.ms() < end.ms()
+pub data ChosenTime {
+  from: Moment? = none,  // leave out freezes that had ended by then, as in 2027-01-09T02:10:00Z
+  to: Moment? = none,    // leave out freezes that began then or later
+}
+  where from is not some(start) or to is not some(end) or start.ms() < end.ms(),
+    "--from must be before --to"
+
+pub ChosenTime is cli.Cli { from as "--from TIME", to as "--to TIME" }
 
 // Each time is rounded down to the millisecond, as the report prints it.
 fn ChosenTime.overlaps(self, span: Span, began: Moment) -> Bool {

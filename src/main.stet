@@ -6,6 +6,7 @@ import json
 import sockets
 import system
 import tasks
+import ./chosen_time { ChosenTime }
 import ./history { History }
 import ./links { Links }
 import ./recorder
@@ -20,7 +21,7 @@ import ./stopwatch { Stopwatch }
 type Stalls =
   | watch(pids: List<Pid>, Sampling, Reporting)  // sample the processes, and then report on them
   | record(pids: List<Pid>, Sampling)            // sample the processes, and print a recording
-  | report(Reporting)                            // report on a recording, read from standard input
+  | report(Reporting, ChosenTime)                // report on a recording, read from standard input
   | sample(Sample)                               // only for this program's own use
   | search(Search)                               // only for this program's own use
 
@@ -65,8 +66,8 @@ type Count = Int where it >= 1
 type Length = Duration
   where 1 <= it.ms() <= recording.clock_range_ms, "must be from 1ms to 292 years"
 
-fn Reporting.options(self) -> report.Options {
-  report.Options { min_victims: @min_victims, top: @top }
+fn Reporting.options(self, chosen: ChosenTime = ChosenTime {}) -> report.Options {
+  report.Options { min_victims: @min_victims, top: @top, chosen }
 }
 
 fn Sampling.header(self, pids: [Pid]) -> Header {
@@ -127,7 +128,7 @@ fn record(pids: [Pid], sampling: Sampling) -> u8 {
 // A signal mustn't cut a line in half.
 fn print_whole_line(line: Str) { tasks.uncanceled(forever, () => io.write_stdout("{line}\n")) }
 
-fn report_on_input(reporting: Reporting) -> u8 {
+fn report_on_input(reporting: Reporting, chosen: ChosenTime) -> u8 {
   replayed = replay.read(reporting.min_stall.ms()) catch replay.Damaged(damage) {
     return io.report(1, "stalls: line {damage.line_number}: {system.unquoted_line(damage.reason)}")
   }
@@ -136,7 +137,7 @@ fn report_on_input(reporting: Reporting) -> u8 {
     Log.line("stalls: the last line is unfinished, and was left out")
   }
 
-  io.write_stdout(report.write(replayed.history, reporting.options()))
+  io.write_stdout(report.write(replayed.history, reporting.options(chosen)))
   0
 }
 
@@ -166,7 +167,7 @@ fn run(command: Stalls) -> u8 {
       cli.report(cli.invalid("stalls", "give a process number or a --name"))
     :watch(pids, sampling, reporting) => watch(pids, sampling, reporting)
     :record(pids, sampling) => record(pids, sampling)
-    :report(reporting) => report_on_input(reporting)
+    :report(reporting, chosen) => report_on_input(reporting, chosen)
     :sample(sample) => run_sampler(sample)
     :search(options) => run_searcher(options)
   }

@@ -2,6 +2,7 @@
 import printf
 import time
 import unicode
+import ./chosen_time { ChosenTime }
 import ./evidence { Comparison }
 import ./freezes { Freeze }
 import ./history { History, Program, max_gap }
@@ -9,7 +10,7 @@ import ./locations { Location, Mount }
 import ./ranking { Suspect }
 import ./recording { ProgramId }
 
-pub data Options { min_victims: Int, top: Int }
+pub data Options { min_victims: Int, top: Int, chosen: ChosenTime = ChosenTime {} }
 
 pub fn write(history: History, options: Options) -> Text {
   // A freeze that's left out has no part in the ranking.
@@ -17,13 +18,18 @@ pub fn write(history: History, options: Options) -> Text {
     every freeze in compared { freeze.victims.size >= options.min_victims }
   }
 
-  all = freezes.find(history)
-  episodes = all.filter(freeze => freeze.victims.size >= options.min_victims)
+  covered = options.chosen.cover(history)
+  episodes = covered.freezes.filter(freeze => freeze.victims.size >= options.min_victims)
 
   var summary = "Watched {history.programs.size.with_noun("program")} for {seconds(history.length)}"
   summary += " from {clock_time(history, 0)}, and found {episodes.size.with_noun("episode")}.\n"
-  if episodes.size < all.size {
-    summary += "Left out {(all.size - episodes.size).with_noun("freeze")}"
+  if covered.stalls_left_out > 0 {
+    summary += "Left out {covered.stalls_left_out.with_noun("stall")}"
+    summary += " outside the chosen time (see --from and --to).\n"
+  }
+
+  if episodes.size < covered.freezes.size {
+    summary += "Left out {(covered.freezes.size - episodes.size).with_noun("freeze")}"
     summary += " of fewer than {options.min_victims} programs (see --min-victims).\n"
   }
 
