@@ -63,6 +63,7 @@ pub fn group(stalls: [Stall]) -> List<Episode> {
   claim are_apart_and_in_order(result)
   claim every episode in result { encloses_its_stalls(episode) and has_no_lull(episode) }
   claim every episode in result { is_in_order_of_onset(episode) }
+  claim every episode in result { episode.span.from < episode.span.to }
 
   in_order = stalls.sorted_by(stall => stall.from)
   var episodes = List<Episode>()

@@ -25,7 +25,7 @@ spec fn was_seen_working(history: History, id: ProgramId, from: Int, to: Int) ->
     and any time in from..to { program.timeline.samples.was_working_at(time) }
 }
 
-spec fn was_stalled_at(history: History, id: ProgramId, time: Int) -> Bool {
+pub spec fn was_stalled_at(history: History, id: ProgramId, time: Int) -> Bool {
   history.programs.get(id) is some(program) and program.timeline.samples.was_stalled_at(time)
 }
 
@@ -51,7 +51,7 @@ spec fn are_different_programs(victims: [Victim]) -> Bool {
 }
 
 // The victim's role was judged at this stall or an earlier one, and never at a later one.
-spec fn has_victim_for(victims: [Victim], stall: Stall) -> Bool {
+pub spec fn has_victim_for(victims: [Victim], stall: Stall) -> Bool {
   any victim in victims { victim.id == stall.id and victim.span.from <= stall.from }
 }
 
@@ -91,6 +91,7 @@ pub fn find(history: History) -> List<Freeze> {
   }
 
   claim every freeze in result { is_stalled_throughout(freeze, history) }
+  claim every freeze in result { freeze.span.from < freeze.span.to }
 
   // Rule 5: the samples bear out who was first and who followed.
   claim every freeze in result { has_fair_roles(freeze.victims, history) }

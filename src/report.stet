@@ -15,7 +15,9 @@ pub data Options { min_victims: Int, top: Int, chosen: ChosenTime = ChosenTime {
 pub fn write(history: History, options: Options) -> Text {
   // A freeze that's left out has no part in the ranking.
   claim before evidence.gather(_, compared) {
-    every freeze in compared { freeze.victims.size >= options.min_victims }
+    every freeze in compared {
+      freeze.victims.size >= options.min_victims and options.chosen.has_stall_of(freeze, history)
+    }
   }
 
   covered = options.chosen.cover(history)
