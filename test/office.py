@@ -69,11 +69,11 @@ class Recording:
         sights = [(event["pid"], event["saw"]) for event in events if isinstance(event["saw"], dict)]
         return [(pid, saw["joined"]) for pid, saw in sights if "joined" in saw]
 
-    def report(self):
+    def report(self, *options):
         self.process.send_signal(signal.SIGINT)
         self.lines.append(self.process.stdout.read())
         assert self.process.wait() == 0
-        return run("report", input="".join(self.lines)).stdout
+        return run("report", *options, input="".join(self.lines)).stdout
 
 
 class Office(unittest.TestCase):
@@ -149,6 +149,18 @@ class Office(unittest.TestCase):
         self.assertRegex(report, rf"apart\n.*\n +2 of 2 +1 of 1  folder {here}/log \(")
         self.assertRegex(report, r"\n  first +\+0.00s  intake .*\n  followed .* payroll ")
         self.assertIn(f"kept working: mail ({mail.pid})\n  couldn't tell: unseen", report)
+
+    def test_a_time_that_the_report_prints_can_be_given_back_to_it(self):
+        intake = self.worker("intake", "aid/a.db")
+        recording = self.record(intake)
+        recording.wait_for(intake, "working")
+        self.stall(intake)
+        recording.wait_for(intake, "waiting", times=6)
+
+        whole = recording.report("--min-victims=1")
+        onset = re.search(r"Episode 1 at (\S+),", whole)[1]
+        self.assertEqual(recording.report("--min-victims=1", "--from", onset), whole)
+        self.assertIn("found 0 episodes.\nLeft out 1 stall outside", recording.report("--to", onset))
 
     def paths_of(self, code):
         """Runs the code in a process of its own, and returns what's recorded of its open paths."""
