@@ -19,7 +19,7 @@ Without `--for`, it goes on until Ctrl-C. To keep a recording, and report on it 
     out/stalls report --min-stall 1s < /dev/shm/stalls.jsonl
 
 Don't send a recording to a suspect disk either. It's lines of JSON, about 2 MB for each program and
-hour, and more if the program's files keep changing. `out/stalls watch --help` lists the options.
+hour, and more if the program's files keep changing. `--help` after a command lists its options.
 
 ### Overnight
 
@@ -41,6 +41,21 @@ for. With a name, sampling goes on until `--for` or Ctrl-C, even while there's n
   middle of an exec. Those already watched are still sampled.
 - **Don't give `--name exe` to two runs at once.** That's the samplers' name, and a run only leaves out
   its own, so each would go on starting samplers for the other's.
+
+A share that froze all night can bury the trouble that you care about. To report on part of the night,
+give `report` a `--from`, a `--to` or both:
+
+    out/stalls report --from 2027-01-09T02:10:00Z --to 2027-01-09T02:15:00Z < /dev/shm/night.jsonl
+
+Write a time as the report prints it. The milliseconds may be left off, and an offset such as `+01:00`
+may replace the `Z`. The report then covers the stalls that were under way between the two times, at
+their full length. One that ends at `--from`, or begins at `--to`, is outside. The episodes, the
+locations, and `episodes` and `led` under "Names" come from the covered stalls alone, and the second
+line says how many were left out. The rest still describes the whole recording.
+
+- **An episode is never cut in two.** A stall outside the chosen time is still covered if it overlaps
+  one that is, since it may be the one that came first. So a program that's stalled for good brings in
+  every freeze that it overlaps.
 
 ## Reading the report
 
@@ -96,8 +111,13 @@ other episodes. A server is an NFS source up to `:/`, or the whole of any other 
 Proved, for any samples and listings that are accepted, whether watched or read from a recording:
 
 - **Stalls and episodes.** Every wait that the samples show lasting `--min-stall` is inside an episode
-  that names its program as a victim, though `--min-victims` may leave that out of the report. Episodes
-  don't overlap, so stalls that overlap share one, and the samples show a victim stalled throughout each.
+  that names its program as a victim, though `--min-victims`, `--from` or `--to` may leave that out of the
+  report. Episodes don't overlap, so stalls that overlap share one, and the samples show a victim stalled
+  throughout each.
+- **The chosen time.** Every stall that was under way in it is covered at its full length, and an
+  episode is covered only if a victim was stalled then. Each is just as it is in the whole recording,
+  so whoever was stalled during one is among its victims. With neither option, all are covered. The
+  count of the stalls that are left out is only tested.
 - **Order.** A victim "followed" only if a sample shows it working after another had stalled, in a later
   millisecond, and before its own first stall in the episode. It's "first" only if all the other victims
   followed it. That a real follower isn't left as "maybe first" is proved only from the time that it
@@ -115,7 +135,7 @@ Proved, for any samples and listings that are accepted, whether watched or read 
 - **Who is compared.** Only an episode's victims and healthy programs are picked, a healthy one for the
   whole episode, and only if a listing of its files stood at some time in the span that it's judged by.
   A reading that a sampler reports as failed never counts as work or as a listing. A freeze that
-  `--min-victims` leaves out isn't compared.
+  `--min-victims`, `--from` or `--to` leaves out isn't compared.
 - **Servers.** Given the servers that each episode had for a device, two episodes are put in one group
   if a server links them, directly or through other episodes, and never otherwise.
 - **Ranking.** Given the counts of who held what, a location that's held equally in every episode never
