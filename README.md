@@ -108,50 +108,54 @@ other episodes. A server is an NFS source up to `:/`, or the whole of any other 
 
 ## What's proved, and what's only tested
 
+A sample is one look at a program's threads, and a listing is one look at its open files. A program is
+"seen working" if no thread is in an uninterruptible wait, or if its threads take turns at short ones.
+
 Proved, for any samples and listings that are accepted, whether watched or read from a recording:
 
 - **Stalls and episodes.** Every wait that the samples show lasting `--min-stall` is inside an episode
   that names its program as a victim, though `--min-victims`, `--from` or `--to` may leave that out of the
   report. Episodes don't overlap, so stalls that overlap share one, and the samples show a victim stalled
   throughout each.
-- **The chosen time.** Every stall that was under way in it is covered at its full length, and an
-  episode is covered only if a victim was stalled then. Each is just as it is in the whole recording,
-  so whoever was stalled during one is among its victims. With neither option, all are covered. The
-  count of the stalls that are left out is only tested.
-- **Order.** A victim "followed" only if a sample shows it working after another had stalled, in a later
+- **The chosen time.** `--from` and `--to` keep an episode if a victim was stalled between them, and
+  never otherwise. With neither option, all are kept. One that's kept is just as it is in the whole
+  recording, with its stalls from outside that time too. `--min-victims` may still leave it out.
+- **Order.** A victim "followed" only if it was seen working after another had stalled, in a later
   millisecond, and before its own first stall in the episode. It's "first" only if all the other victims
-  followed it. That a real follower isn't left as "maybe first" is proved only from the time that it
-  last worked, and finding the latest such time is only tested.
+  followed it. That the order is given whenever the samples show it, and not left as "maybe first", is
+  only tested.
 - **Health.** A program that "kept working" isn't a victim, and was seen working for most of the episode,
-  with less than `--min-stall` left over. No part of a gap between two sightings counts toward that if
-  it's over both `--min-stall` and 1.5 periods, or over 3.5 periods. That a program which was seen well
-  enough is counted is only tested.
-- **Joining.** No program is seen working, stalled or with a listing of its files before it joined, and
-  none "kept working" or is under "couldn't tell" in an episode that had ended by then. Each `joined`
-  line makes a new program with no samples or listings, and any other line changes only its number's
-  last owner. Given the start times that searches find, a process that has joined, or that had a given
-  number at the start, never counts as new. That the recorder lets in just those that do, and leaves
-  out a last owner's late lines, is only tested.
-- **Who is compared.** Only an episode's victims and healthy programs are picked, a healthy one for the
-  whole episode, and only if a listing of its files stood at some time in the span that it's judged by.
-  A reading that a sampler reports as failed never counts as work or as a listing. A freeze that
-  `--min-victims`, `--from` or `--to` leaves out isn't compared.
+  with less than `--min-stall` left over. The time between two sightings only counts within the limit
+  that's given under "couldn't tell" above. That every program which was seen well enough is counted is
+  only tested.
+- **Joining.** No program has a sample or a listing from before it joined, and none "kept working" or is
+  under "couldn't tell" in an episode that had ended by then.
+- **Reused numbers.** One that joins is a new program, with no samples or listings, and a reading counts
+  only for its number's latest owner. Going by the start times that searches find, a process that has
+  joined, or that had a given number at the start, never counts as new. That the recorder lets in just
+  the new ones, and drops an earlier owner's late readings, is only tested.
+- **Who is compared.** Only an episode's victims and healthy programs are compared, and only if a recent
+  enough listing shows their files in the time that they're judged by. For a healthy one, that's the
+  whole episode. A reading that a sampler reports as failed never counts as work or as a listing. A
+  freeze that `--min-victims`, `--from` or `--to` leaves out isn't compared.
 - **Servers.** Given the servers that each episode had for a device, two episodes are put in one group
   if a server links them, directly or through other episodes, and never otherwise.
 - **Ranking.** Given the counts of who held what, a location that's held equally in every episode never
-  outranks one that separates victims from healthy programs in any. The ranking drops no location
-  that it's given.
+  outranks one that separates victims from healthy programs in any. The size of a score is only tested,
+  and so the order among the locations that separate is too.
 
 The proofs don't rule out a crash, and they stop short in three places, which are only tested:
 
-- **Before the events.** That covers parsing /proc, matching names, dating a slow reading, dropping a
-  reading of a process that ends as it's read, and reading options and recordings.
-- **Between picking the programs and ranking.** That covers which locations a path holds, when each was
-  held, the span that a victim is judged by, that a healthy program was listed for most of the episode,
-  that nobody else is left out, finding each episode's servers, and making each group's counts. All
-  but the victim's span are compared with plain models.
-- **Printing.** The ranking's rows and their order are compared with a plain model. The mount that names
-  a location, the table of names, and the rest, are tried on examples.
+- **Getting the samples and listings.** That covers parsing /proc, matching names, dating a slow reading,
+  dropping a reading of a process that ends as it's read, and reading options and recordings.
+- **Counting who held what.** That covers which locations a path holds, when each was held, the time
+  that a victim is judged by, that a healthy program was listed for most of the episode, that no other
+  program is left out, finding each episode's servers, and which locations are passed on to be ranked.
+  All but the victim's time are compared with plain models.
+- **Writing the report.** That covers that every episode which is kept and has `--min-victims` is ranked
+  and printed, each victim's "stalled for", the counts of what's left out, the mount that names a
+  location, and the table of names. The ranking's rows and their order, and the count of stalls that are
+  left out, are compared with plain models. The rest is tried on examples.
 
 Checked by the compiler and at run time: the Stet code can read only /proc, and can't follow a link
 out of it. Links are read by src/links.c, which calls `readlink` and is outside those checks. The
