@@ -61,3 +61,75 @@ These follow README.md or NOTES.md, or neither rules them out, but they could hu
 7. **A very busy night is costly to report on.** With one healthy program that holds 3,000 folders,
    1,440 episodes took 312 MB, and 21,600 took 3.8 GB, from a recording of 14 MB. With 259,200
    short-lived workers and 21,600 episodes, it took 30 s.
+
+## 2027-01-09, at c0636e1
+
+The code is the same as in the review above, whose findings still stand. This one looked elsewhere.
+
+Tried on real processes: descriptors that the kernel makes, 10,000 threads, threads that come and go
+during a stall, a program that keeps calling exec, periods of 1ms, a low limit on open files, a recorder
+that's stopped and continued, output that's blocked from the start, closed streams, ignored or blocked
+signals, an empty environment, a deleted working folder, and strace on what the tool itself opens. Tried
+on recordings: a last line that's cut at each byte, CRLF, a byte-order mark, 5,000 waiting threads,
+disks that are swapped, and a container's mount. No real NFS, mount or hung disk was tried.
+
+### Bugs
+
+1. **A freeze on one disk is blamed on another that was unplugged earlier.** Linux gives the next USB
+   disk the name and the numbers that the last one had.
+   - Input: a made-up recording of 60 s from 02:00:00. For the first 5 s, `mail` holds
+     `/media/camera/DCIM/1.jpg`, on `vfat /dev/sdb1` at `/media/camera`. From 30 s, `intake` and `payroll`
+     each hold a file in `/media/backup/cases`, on `ext4 /dev/sdb1` at `/media/backup`. Both mounts have
+     id 47, device 8:17 and root `/`. At about 40 s, those two stall together for 3 s. `mail` keeps
+     working, and by then holds only a file in /var/spool.
+   - Right: `folder /media/backup/cases (ext4 /dev/sdb1, mount 47)`. That's what the victims held, and
+     nobody held the camera's card in any episode.
+   - Seen: `100%  1 of 1  2 of 2  0 of 1  folder /media/camera/cases (vfat /dev/sdb1, mount 47)`, a folder
+     that never existed, and then `file system /media/camera`. /media/backup isn't in the report, and
+     nothing warns. It's the same with `--from 2027-01-09T02:00:35Z`, though by TICKET.md the locations
+     then come from the chosen episodes alone. NOTES.md's "widest mount of a source that a victim held"
+     can be read to allow this, but it sends the user to the wrong disk. README.md only warns that two
+     such shares' episodes are added up, and here there's one episode.
+2. **A POSIX message queue is ranked as a file system, and can outrank the guilty folder.**
+   - Input: real `intake` and `payroll` each hold a file in `aid/`, and a queue from
+     `mq_open("/jobs", O_CREAT | O_RDWR, …)`. They stall together. `mail` keeps working with a file in
+     `aid/`, and `scan` with one in `spool/`. Run `watch` on the four.
+   - Right: `folder …/aid` comes first, and the queue has no row. NOTES.md says that "the kernel's own
+     file systems aren't locations".
+   - Seen: the top row is `100%  1 of 1  2 of 2  0 of 2  file system of unlisted mount 25`, above
+     `folder …/aid` at 50%. That's also how a share looks after `umount -l`. A descriptor from
+     `memfd_secret` gets such a row too. This machine has no /dev/mqueue mounted.
+3. **A running process is taken to have exited, if it's read just as a second thread calls exec.** It
+   isn't sampled again, so its later stalls are lost. This is rare: it took many execs to hit the moment.
+   - Input: a C program whose main thread pauses, while a second thread sleeps for 50 ms and then calls
+     `execv` on the same program. Start four, and `watch` their numbers with `--for 20s`.
+   - Right: all four are sampled for 20 s, since each keeps its number and never exits.
+   - Seen: one had `exited after 18.90s`, and was still running after the report. With a sleep of 1 ms and
+     `--every 1ms`, all four had "exited" by 1.73 s, and `watch` ended there. One that was found by
+     `--name` didn't join again. It wasn't seen when the main thread calls exec.
+4. **If the output is held up at the first line, every time in the report is early by that much.** This is
+   rare too, since README.md says not to record to a suspect disk.
+   - Input: run `record` into a pipe that's already full, and start reading it 5 s later. A second after
+     that, at 10:08:50.741, two programs begin to stall.
+   - Right: `Episode 1 at …10:08:50.7…`.
+   - Seen: `Episode 1 at 2027-01-09T10:08:45.742Z`, with no warning. So the time won't match other logs,
+     or a `--from` and `--to` that are taken from them.
+
+### For the owner to decide
+
+These follow README.md or NOTES.md, or neither rules them out, but they could hurt a user.
+
+1. **A location may be named by a path inside a healthy program's container.** In a made-up recording,
+   the victims held `/srv/aid/cases` through mount 145, and `mail` had the same disk at `/data` as mount
+   90. The row is `folder /data/cases (ext4 /dev/sdb1, mount 90)`, which is no path of the victims'.
+2. **Two local disks that were /dev/sdb1 in turn are added up,** as README.md warns of shares. With one
+   freeze on each disk of bug 1, the top row is `100%  2 of 2  file system /media/camera`.
+3. **The overnight example can fill /dev/shm, which is memory.** A real program with 1,000 open files, and
+   one more that kept changing, was recorded for 20 s at a rate of 508 MB an hour. That's 6 GB in 12 hours.
+   README.md says "about 2 MB for each program and hour, and more if the program's files keep changing".
+4. **A thread's own working folder isn't seen.** In two real victims, the thread that stalled had a
+   working folder of its own (CLONE_FS), which was the only thing that set them apart. The report says
+   "No location separates". README.md doesn't list this among what's missed.
+5. **With a hard limit of 1,024 open files, only about 250 programs are sampled.** Of 303, the last ones
+   given were left out, and they included both victims. Each is warned of, but the report begins
+   "Watched 303 programs … and found 0 episodes", and it exits with 0. A soft limit of 1,024 does no harm.
