@@ -1,7 +1,7 @@
 # Notes
 
 ## Open questions
-- **Should `--from` or `--to` ever cut an episode in two?** The ticket covers only the stalls that were under way in the chosen time, but by rule 4 one that overlaps those is in their episode. The rule is kept, so an episode is covered whole or not at all. Cutting it could call a follower "first", count the real leader as healthy, or leave too few victims to report. The cost is that a program that's stalled for good brings in every freeze that it overlaps.
+None.
 
 ## Rules that must always hold
 1. The tool never opens, or even looks up, a file that a watched program holds.
@@ -54,7 +54,7 @@
 - A program has no part in an episode that ended at or before its joining. In any other, the time before it joined is unseen.
 - Programs are in the order of the header's numbers, and then of their `joined` lines. A `joined` line names its program until a `name` line does.
 - "not sampled" counts from when a program joined. "joined after" and "exited after" both count from the start of the recording.
-- With `--from` or `--to`, `report` covers each freeze in which a stall was under way between them, with all of its stalls at their full length. One that ends at `--from`, or begins at `--to`, is outside. A missing one sets no limit.
+- With `--from` or `--to`, `report` covers each freeze in which a stall was under way between them, with all of its stalls at their full length. So they never cut an episode in two. A stall that ends at `--from`, or begins at `--to`, is outside. A missing one sets no limit.
 - Those times are RFC 3339, and may lie outside the recording. They and the recording's times are rounded down to the millisecond before they're compared.
 - The episodes, their numbers and count, both lists of locations, `episodes` and `led` under "Names", and the line about `--min-victims` come from the covered freezes alone. All else describes the whole recording.
 - The second line counts the stalls of the freezes that aren't covered, if there are any, however few their victims.
