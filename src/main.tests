@@ -921,3 +921,71 @@ test "damage outside the chosen time is still refused" with scenarios {
       }
   })
 }
+
+fn sdb1(id: Int, point: Str, kind: Str = "ext4") -> Mount {
+  Mount { id, device: "8:17", root: "/", point, kind, source: "/dev/sdb1" }
+}
+
+fn no_files() -> Sight { :files(Listing { paths: [], mounts: [] }) }
+
+// A program's lines, with a listing every two seconds for as long as `listings` lasts.
+fn listed_life(pid: Pid, listings: [Sight], samples: Str) -> List<Event> {
+  var events = life(pid, 0, [], samples)
+  for index, saw in listings { events.push(Event { at: index * 2000, pid, saw }) }
+  events
+}
+
+// The lines are put in order of time, as a recorder's nearly are.
+fn office_recording(lives: [List<Event>]) -> Text {
+  names = ["intake", "payroll", "mail", "scan"]
+  recording_of(500, 2000, names[..lives.size], lives.join([]).sorted_by(event => event.at))
+}
+
+test "a disk isn't named as the one that had its device and source before it" with scenarios {
+  backup = holding(sdb1(47, "/media/backup"), "cases/f")
+  camera = holding(sdb1(47, "/media/camera", "vfat"), "DCIM/1.jpg")
+  recording = office_recording([
+    listed_life(1, [no_files(), :same_files, backup], "............DDDDD."),
+    listed_life(2, [no_files(), :same_files, backup], "............DDDDD."),
+    listed_life(3, [camera, mail_spool()], ".................."),
+  ])
+  with_tool(() => {
+    expect ranking_in(recording) == """
+      Locations that separate the victims from the healthy programs
+        score  episodes  victims  healthy  location
+         100%    1 of 1   2 of 2   0 of 1  folder /media/backup/cases (ext4 /dev/sdb1, mount 47)
+         100%    1 of 1   2 of 2   0 of 1  file system /media/backup (ext4 /dev/sdb1, mount 47)
+      """
+  })
+}
+
+test "a location isn't named by its path in a healthy program's container" with scenarios {
+  cases = holding(sdb1(145, "/srv/aid"), "cases/f")
+  recording = freezes_holding([(cases, cases)], holding(sdb1(90, "/data"), "spool/m"))
+  with_tool(() => {
+    expect ranking_in(recording) == """
+      Locations that separate the victims from the healthy programs
+        score  episodes  victims  healthy  location
+         100%    1 of 1   2 of 2   0 of 1  folder /srv/aid/cases (ext4 /dev/sdb1, mount 145)
+
+      Locations that victims held, but that don't set them apart
+        victims  healthy  location
+         2 of 2   1 of 1  file system /srv/aid (ext4 /dev/sdb1, mount 145)
+      """
+  })
+}
+
+test "two disks that were one device in turn are added up, but each names its own folders"
+    with scenarios {
+  imports = holding(sdb1(47, "/mnt/new"), "import/f")
+  cases = holding(sdb1(48, "/srv/aid"), "cases/2027/f")
+  with_tool(() => {
+    expect ranking_in(freezes_holding([(imports, imports), (cases, cases)], mail_spool())) == """
+      Locations that separate the victims from the healthy programs
+        score  episodes  victims  healthy  location
+         100%    2 of 2   4 of 4   0 of 2  file system /mnt/new (ext4 /dev/sdb1, mount 47)
+          50%    1 of 2   2 of 2   0 of 1  folder /srv/aid/cases/2027 (ext4 /dev/sdb1, mount 48)
+          50%    1 of 2   2 of 2   0 of 1  folder /mnt/new/import (ext4 /dev/sdb1, mount 47)
+      """
+  })
+}
