@@ -11,15 +11,18 @@ import ./spans { Span }
 
 const ticks = 30
 const programs = 5
-const files: List<Text> = ["/aid/x", "/log/x", "/nas/aid/x"]
+const files: List<Text> = ["/aid/x", "/log/x", "/nas/aid/x", "/nas/pay/x"]
 
-// These all have one device number. /nas stands for whichever of them a listing has.
+// These all have one device number. /nas stands for whichever of them a listing has. Two have the
+// same source as another, as a mount in a container does.
 table Share | point: Str | kind: Str | source: Str     | server: Str {
+  boxed     | "/data"    | "nfs4"    | "alpha:/share"  | "alpha"
   alpha     | "/alpha"   | "nfs4"    | "alpha:/share"  | "alpha"
   beta      | "/beta"    | "nfs4"    | "beta:/share"   | "beta"
   alpha_old | "/old"     | "nfs"     | "alpha:/old"    | "alpha"
   docs      | "/docs"    | "cifs"    | "//gamma/docs"  | "//gamma/docs"
   scans     | "/scans"   | "cifs"    | "//gamma/scans" | "//gamma/scans"
+  papers    | "/papers"  | "cifs"    | "//gamma/docs"  | "//gamma/docs"
 }
 
 data Place { name: Text, files: List<Text> }
@@ -28,13 +31,14 @@ const places: List<Place> = [
   Place { name: "folder /aid", files: ["/aid/x"] },
   Place { name: "folder /log", files: ["/log/x"] },
   Place { name: "folder /nas/aid", files: ["/nas/aid/x"] },
+  Place { name: "folder /nas/pay", files: ["/nas/pay/x"] },
   Place { name: "file system /", files: ["/aid/x", "/log/x"] },
-  Place { name: "file system /nas", files: ["/nas/aid/x"] },
+  Place { name: "file system /nas", files: ["/nas/aid/x", "/nas/pay/x"] },
 ]
 
 data Listed { pid: Int, at: Int, files: List<Text>, share: Share }
 
-fn Listed.has_share(self) -> Bool { @files.has("/nas/aid/x") }
+fn Listed.has_share(self) -> Bool { @files.any(file => file.starts_with("/nas/")) }
 
 fn Listed.listing(self) -> Listing {
   local = listing_of(@files.filter(file => not file.starts_with("/nas/")).join(" "))
@@ -42,7 +46,10 @@ fn Listed.listing(self) -> Listing {
   if @has_share() {
     id = 45 + Int(@share)
     point = @share.point
-    paths.push(OpenPath { path: "{point}/aid/x", mount: id })
+    for file in @files.filter(each => each.starts_with("/nas/")) {
+      paths.push(OpenPath { path: file.replace("/nas", point), mount: id })
+    }
+
     mounts.push(Mount {
       id,
       device: "0:52",
@@ -188,11 +195,15 @@ pub fn Office.rows(self, min_victims: Int) -> Map<Text, Int> {
       continue
     }
 
-    // Episodes that are linked each come to the same row.
+    // Episodes that are linked each come to the same row. It's named by a mount that a victim held,
+    // in one of them in which a victim held the place.
     for episode in episodes {
       linked = linked_to(episode, episodes)
-      share =
-        linked.flat_map(each => shares_of(each.victims)).min_by(each => Int(each)) else continue
+      share = linked
+          .filter(each => each.sides(place.files).victims.has(true))
+          .flat_map(each => shares_of(each.victims))
+          .min_by(each => Int(each))
+        else continue
       all = episodes.map(each => each.sides(if linked.has(each) { place.files[..] } else { [] }))
       add_row(edit rows, place.name.replace("/nas", share.point), all)
     }
