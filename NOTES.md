@@ -1,7 +1,7 @@
 # Notes
 
 ## Open questions
-None.
+- **May a mount name a row if a victim only held it between two of its stalls in one episode?** The ticket says "while it was stalled". That's taken to be the span that a victim is judged by, from its first stall in the episode to its last. Otherwise a location that it held only between them would have a row, but no mount to name it.
 
 ## Rules that must always hold
 1. The tool never opens, or even looks up, a file that a watched program holds.
@@ -15,6 +15,7 @@ None.
 9. Two processes that had one number are never taken for one: neither's stalls, work or files count for the other.
 10. A search that blocks holds up neither the sampling of those already watched nor the report.
 11. No program is counted as having worked, stalled or held anything before it joined.
+12. A mount that no victim held in a row's episodes never names that row.
 
 ## Other rules
 - A stall is one thread in state D at every sample for `--min-stall` or longer, whatever it's waiting for. Its length runs from the first such sample to the last.
@@ -39,7 +40,7 @@ None.
 - "Held equally" is judged one episode at a time, as the same share of the victims and of the healthy programs.
 - A location separates only if a larger share of the victims holds it. One that mostly healthy programs hold doesn't.
 - A location that no victim held isn't listed, and nor is a folder with the same counts as one inside it.
-- A row is named by the widest mount of a source that a victim held while it was stalled, in that row's own episodes. A folder's own are all those that are linked for its device, even one in which nobody held that folder.
+- A row may only be named by a mount that a victim held while it was stalled, in one of that row's episodes in which a victim held that location. The widest that shows the location is chosen, then the lowest number, and then the one that the recording describes first.
 - If none of the mounts that may name a location shows all of it, and the widest of them is NFS, it's named as it is on that one's server. Only a mount whose root is `/` shows all of a file system.
 - Among equal scores, the location that more victims held comes first, and then the deeper one.
 - A listing is dropped if its process ends while it's being made, and fails as a whole if any part can't be read.

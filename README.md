@@ -78,8 +78,9 @@ line says how many were left out. The rest still describes the whole recording.
   the healthy programs that did, and at least 0. Episodes are weighted by their victims times their
   healthy programs. So 100% means that every victim held it, and no healthy program.
 - **episodes** says how many it separated. The two counts beside that cover just those episodes.
-- A **location** on NFS that none of the victims' mounts shows all of is named as it is on the server, as
-  in `folder depot:/export (nfs4, device 0:52)` or `file system on depot (nfs4, device 0:52)`.
+- A **location** is named by a mount that a victim held, in an episode in which a victim held the location.
+  One on NFS that none of those mounts shows all of is named as it is on the server, as in
+  `folder depot:/export (nfs4, device 0:52)` or `file system on depot (nfs4, device 0:52)`.
 - **maybe first** marks victims that the samples can't put in order. A shorter `--every` may help.
 - **couldn't tell** names programs that weren't seen to stall or to keep working. They count on neither side.
   The time between two sightings of work only counts if it's at most `--min-stall` or 1.5 times `--every`,
@@ -105,6 +106,8 @@ other episodes. A server is an NFS source up to `:/`, or the whole of any other 
 
 - One share with two names may be split into two sets of rows, if no episode has both names.
 - Two shares that had one device number are added up if they have one server name, or meet in one episode.
+- **Two local disks that had one device and source in turn are added up,** as two USB disks that were each
+  /dev/sdb1 are. A row that victims held on both, such as the file system's, is named after just one.
 
 ## What's proved, and what's only tested
 
@@ -154,8 +157,8 @@ The proofs don't rule out a crash, and they stop short in three places, which ar
   All but the victim's time are compared with plain models.
 - **Writing the report.** That covers that every episode which is kept and has `--min-victims` is ranked
   and printed, each victim's "stalled for", the counts of what's left out, the mount that names a
-  location, and the table of names. The ranking's rows and their order, and the count of stalls that are
-  left out, are compared with plain models. The rest is tried on examples.
+  location, and the table of names. The ranking's rows, their order and which mounts may name them, and
+  the count of stalls that are left out, are compared with plain models. The rest is tried on examples.
 
 Checked by the compiler and at run time: the Stet code can read only /proc, and can't follow a link
 out of it. Links are read by src/links.c, which calls `readlink` and is outside those checks. The

@@ -13,12 +13,14 @@ type Side = victim | healthy
 pub data Headcount { victims: Size = 0, healthy: Size = 0 }
 
 // `evidence` has the locations that a victim held in each group of episodes, with a tally for each
-// episode in which any of the compared programs did. `mounts` has, for each group, those to name
-// its locations by.
+// episode in which any of the compared programs did.
 pub data Comparison {
   headcounts: List<Headcount>,
   evidence: List<Evidence>,
-  mounts: Map<Size, List<Mount>>,
+  // These are in the order that the recording first describes them.
+  mounts: List<Mount>,
+  // For each episode, the positions in `mounts` of those that its victims held.
+  victims_mounts: List<List<Size>>,
 }
 
 // For each mount, the episodes in which a compared program held it, and on which side.
@@ -65,10 +67,12 @@ pub fn gather(history: History, episodes: [Freeze]) -> Comparison {
     }
   }
 
+  mounts = history.mounts.keys()
   Comparison {
     headcounts,
     evidence: worth_ranking(tallies),
-    mounts: victims_mounts(history, holders, groups),
+    mounts,
+    victims_mounts: victims_mounts(mounts, holders, episodes.size),
   }
 }
 
@@ -96,34 +100,23 @@ fn groups_by_device(holders: MountHolders, episodes: Size) -> Groups {
   groups
 }
 
-// Returns, for each group, every known mount of the sources that victims held while they were
-// stalled in its episodes. At other times, their device numbers may have been other file systems'.
-fn victims_mounts(
-  history: History,
-  holders: MountHolders,
-  groups: Groups,
-) -> Map<Size, List<Mount>> {
-  var groups_by_source = Map<(Text, Text), Set<Size>>()
-  for mount, of_mount in holders {
-    group_of = groups.get(:device(mount.device)) else panic("each held device has its groups")
-    edit of_source = groups_by_source.get_or_insert((mount.device, mount.source), Set())
+fn victims_mounts(mounts: [Mount], holders: MountHolders, episodes: Size) -> List<List<Size>> {
+  var by_episode = List.filled(episodes, List<Size>())
+  for position, mount in mounts {
+    of_mount = holders.get(mount) else continue
     for (episode, side) in of_mount {
-      if side is :victim { of_source.add(group_of[episode]) }
+      if side is :victim { by_episode[episode].push(position) }
     }
   }
 
-  var mounts = Map<Size, List<Mount>>()
-  for mount in history.mounts {
-    of_source = groups_by_source.get((mount.device, mount.source)) else continue
-    for group in of_source { mounts.get_or_insert(group, []).push(mount) }
-  }
-
-  mounts
+  by_episode
 }
 
-// Its group has none if the victims held only unlisted mounts.
-pub fn Comparison.mounts_to_name(self, evidence: Evidence) -> [Mount] {
-  @mounts.get(evidence.group) else []
+// Returns the mounts that victims held in the episodes in which one held the location. Any other
+// may be a different disk with the same device and source, or have a path that no victim can see.
+pub fn Comparison.mounts_to_name(self, evidence: Evidence) -> List<Mount> {
+  positions = Set.of(evidence.held_by_victims_in.flat_map(episode => @victims_mounts[episode]))
+  positions.keys().sorted().map(position => @mounts[position])
 }
 
 fn Headcount.blank_tally(self) -> Tally {
@@ -224,9 +217,11 @@ fn worth_ranking(tallies: Map<(Location, Size), Map<Int, Tally>>) -> List<Eviden
 
   var kept = List<Evidence>()
   for (location, group), by_episode in tallies {
-    if not repeats.has((location, group))
-        and by_episode.any((_, tally) => tally.victims.holding > 0) {
-      kept.push(Evidence { location, group, tallies: by_episode.values() })
+    if repeats.has((location, group)) { continue }
+
+    held_by_victims_in = by_episode.filter((_, tally) => tally.victims.holding > 0).keys()
+    if not held_by_victims_in.is_empty() {
+      kept.push(Evidence { location, tallies: by_episode.values(), held_by_victims_in })
     }
   }
 

@@ -286,13 +286,28 @@ test "a share that a healthy program holds under another name doesn't separate" 
   })
 }
 
-test "a folder is named by the widest mount of any linked episode, and of no other" with scenarios {
-  (server, name) = each(("depot", "/all/pay (nfs4 depot:/,"), ("beta", "/pay (nfs4 depot:/pay,"))
+test "a folder is named by the widest mount of any linked episode in which a victim held it"
+    with scenarios {
+  (server, file, row) = each(
+    ("depot", "pay/f", "100%    2 of 2   4 of 4   0 of 2  folder /all/pay (nfs4 depot:/,"),
+    ("depot", "f", "50%    1 of 2   2 of 2   0 of 1  folder /pay (nfs4 depot:/pay,"),
+    ("beta", "f", "50%    1 of 2   2 of 2   0 of 1  folder /pay (nfs4 depot:/pay,"),
+    ("beta", "pay/f", "50%    1 of 2   2 of 2   0 of 1  folder /pay (nfs4 depot:/pay,"),
+  )
+
   pay = holding(nfs(45, "/pay", "depot", "/pay"))
-  whole = holding(nfs(46, "/all", server, "/"))
+  whole = holding(nfs(46, "/all", server, "/"), file)
   with_tool(() => {
-    expect ranking_in(freezes_holding([(pay, pay), (whole, whole)], mail_spool()))
-      .contains("50%    1 of 2   2 of 2   0 of 1  folder {name}")
+    expect ranking_in(freezes_holding([(pay, pay), (whole, whole)], mail_spool())).contains(row)
+  })
+}
+
+test "a mount may name a folder that its victim didn't hold, if another victim did" with scenarios {
+  pay = holding(nfs(45, "/pay", "depot", "/pay"))
+  whole = holding(nfs(46, "/all", "depot", "/"))
+  with_tool(() => {
+    expect ranking_in(freezes_holding([(pay, whole)], mail_spool()))
+      .contains("50%    1 of 1   1 of 2   0 of 1  folder /all/pay (nfs4 depot:/,")
   })
 }
 

@@ -11,7 +11,12 @@ pub data Share { holding: Size = 0, of: Size = 0 } where holding <= of
 pub data Tally { victims: Share, healthy: Share }
 
 // A location's tallies in one group of episodes. In another, its device may be another share.
-pub data Evidence { location: Location, group: Size, tallies: List<Tally> }
+pub data Evidence {
+  location: Location,
+  tallies: List<Tally>,
+  // The positions of the group's episodes in which a victim held it.
+  held_by_victims_in: List<Int>,
+}
 
 pub type Suspect { pub readonly evidence: Evidence, pub readonly score: Int }
   claim @score >= 0

@@ -6,7 +6,8 @@ fn tally(victims: (Size, Size), healthy: (Size, Size)) -> Tally {
 }
 
 fn folder(name: Str, tallies: List<Tally>) -> Evidence {
-  Evidence { location: Location { file_system: :device("8:1"), folder: name }, group: 0, tallies }
+  location = Location { file_system: :device("8:1"), folder: name }
+  Evidence { location, tallies, held_by_victims_in: [] }
 }
 
 fn order(evidence: [Evidence]) -> Text {
