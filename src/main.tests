@@ -1004,3 +1004,52 @@ test "two disks that were one device in turn are added up, but each names its ow
       """
   })
 }
+
+// Intake and payroll freeze from 1 s to 13 s. Each of the others has a sketch's mark for every
+// tenth of a second, and works on once they've run out.
+fn long_freeze(others: [(Str, Text)]) -> Text {
+  frozen = ".".repeat(10) + "D".repeat(121) + "."
+  var programs = ["intake", "payroll"].map(name => sketch(name, frozen, "/nas/aid/{name}"))
+  for (name, marks) in others {
+    programs.push(sketch(name, marks.pad_end(frozen.size, '.'), "/var/spool/m"))
+  }
+
+  events = events_of(programs).map(event => json.encode(event) + "\n")
+  "{json.encode(header_of(programs))}\n{events.join("")}"
+}
+
+// Marks of work, but for each of these runs, which begins at its tick.
+fn work_but_for(runs: [(Int, Str)]) -> Text {
+  var marks = ""
+  for (tick, run) in runs { marks = marks.pad_end(tick, '.') + run }
+  marks
+}
+
+test "a little ordinary waiting in a long freeze doesn't cost the ranking" with scenarios {
+  recording = long_freeze([
+    ("mail", work_but_for([(30, "DDD"), (80, "DDD")])),
+    ("tenth", work_but_for([(30, "DDD"), (60, "DDD"), (80, "DDD")])),
+    ("long", work_but_for([(30, "DDDD")])),
+    ("lone", work_but_for([(30, "DDD.DDD")])),
+  ])
+  with_tool(() => {
+    report = run_command("report", input: recording).stdout
+    expect report.contains(
+      "  kept working: mail (3)\n  couldn't tell: tenth (4), long (5), lone (6)\n"
+    )
+    expect report.contains("100%    1 of 1   2 of 2   0 of 1  folder /nas/aid")
+  })
+}
+
+test "nor does a little unsampled time, and only what's inside the freeze is measured"
+    with scenarios {
+  recording = long_freeze([
+    ("mail", work_but_for([(1, " ".repeat(13)), (80, "   ")])),
+    ("scan", work_but_for([(1, " ".repeat(14))])),
+  ])
+  with_tool(() => {
+    report = run_command("report", input: recording).stdout
+    expect report.contains("  kept working: mail (3)\n  couldn't tell: scan (4)\n")
+    expect report.contains("100%    1 of 1   2 of 2   0 of 1  folder /nas/aid")
+  })
+}
