@@ -16,6 +16,7 @@
 10. A search that blocks holds up neither the sampling of those already watched nor the report.
 11. No program is counted as having worked, stalled or held anything before it joined.
 12. A mount that no victim held in a row's episodes never names that row.
+13. A program never "kept working" in an episode if an unbroken `--min-stall` of it doesn't count as its work.
 
 ## Other rules
 - A stall is one thread in state D at every sample for `--min-stall` or longer, whatever it's waiting for. Its length runs from the first such sample to the last.
@@ -25,7 +26,8 @@
 - For stalls, roles and the time that a program was sampled, samples up to 3.5 periods apart count as unbroken. A listing of files stands until the next, or for 3.5 of its own periods.
 - A program is seen working at a sample in which no thread waits. So is one whose threads take turns: each that waits is in neither the sample before nor the one after, there's no gap on either side, and another waits next. That work is dated from when the reading was due.
 - Work counts as after another's stall only from the next millisecond on. So victims that stall less than two periods apart may both be "maybe first".
-- A program is healthy in an episode if it was seen working for most of it, and the rest is shorter than `--min-stall`. The time between two consecutive sightings counts as work if it's within rule 8's limit, however long the episode is.
+- A program is healthy in an episode if it was seen working for most of it, and the rest is shorter than `--min-stall`. It's also enough that the rest is under a tenth of the episode, with no unbroken stretch as long as `--min-stall`. That goes for waiting and unsampled time alike. Only time inside the episode is measured, and a lone sighting of work doesn't break a stretch.
+- The time between two consecutive sightings counts as work if it's within rule 8's limit, however long the episode is.
 - A program that's idle, or stopped by a signal, is healthy, since it isn't in state D.
 - A victim is judged by what it held from its first stall in the episode to its last, and a healthy program by what it held at any time in the episode. A victim is compared if a listing stood at any time in that span, and a healthy program only if listings stood for most of it.
 - Holding a file holds each folder above it on the same file system, and that file system.

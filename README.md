@@ -83,6 +83,8 @@ line says how many were left out. The rest still describes the whole recording.
   `folder depot:/export (nfs4, device 0:52)` or `file system on depot (nfs4, device 0:52)`.
 - **maybe first** marks victims that the samples can't put in order. A shorter `--every` may help.
 - **couldn't tell** names programs that weren't seen to stall or to keep working. They count on neither side.
+  A program **kept working** if it worked for most of the episode, and the rest is shorter than `--min-stall`,
+  or is under a tenth of the episode with no unbroken stretch that long.
   The time between two sightings of work only counts if it's at most `--min-stall` or 1.5 times `--every`,
   whichever is longer, and at most 3.5 times `--every`.
 - **Names**, with `--name`, has a row for each. `joined` counts the processes that joined under it,
@@ -127,10 +129,11 @@ Proved, for any samples and listings that are accepted, whether watched or read 
   millisecond, and before its own first stall in the episode. It's "first" only if all the other victims
   followed it. That the order is given whenever the samples show it, and not left as "maybe first", is
   only tested.
-- **Health.** A program that "kept working" isn't a victim, and was seen working for most of the episode,
-  with less than `--min-stall` left over. The time between two sightings only counts within the limit
-  that's given under "couldn't tell" above. That every program which was seen well enough is counted is
-  only tested.
+- **Health.** A program that "kept working" isn't a victim, and was seen working for most of the episode.
+  What's left over is less than `--min-stall` or under a tenth of the episode, and no unbroken stretch of
+  it is as long as `--min-stall`. The time between two sightings only counts within the limit that's
+  given under "couldn't tell" above. That every program which was seen well enough is counted is only
+  tested.
 - **Joining.** No program has a sample or a listing from before it joined, and none "kept working" or is
   under "couldn't tell" in an episode that had ended by then.
 - **Reused numbers.** One that joins is a new program, with no samples or listings, and a reading counts

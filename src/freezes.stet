@@ -97,7 +97,8 @@ pub fn find(history: History) -> List<Freeze> {
   claim every freeze in result { has_fair_roles(freeze.victims, history) }
   claim every freeze in result { are_different_programs(freeze.victims) }
 
-  // Rule 6: a healthy program was seen working for most of the freeze, and isn't a victim.
+  // Rules 6 and 13: a healthy program was seen working for most of the freeze, with no break that's
+  // as long as a stall, and isn't a victim.
   claim every freeze in result {
     every id in freeze.healthy { was_seen_healthy(history, id, freeze) }
   }

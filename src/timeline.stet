@@ -166,11 +166,19 @@ fn mark_stalled(
   }
 }
 
-// It was seen working for most of the span, with too little left over to hide a stall.
+// It was seen working for most of the span, and what's left over has no room to hide a stall.
 pub spec fn Timeline.was_seen_through(self, span: Span) -> Bool {
   worked = work.time_worked(@work.seen, span.from, span.to, work_limit(@thresholds))
   rest = span.to - span.from - worked
-  rest < worked and rest < @thresholds.min_stall
+  rest < worked
+    and (rest < @thresholds.min_stall or rest * 10 < span.to - span.from)
+    and work.has_no_break(
+      @work.seen,
+      span.from,
+      span.to,
+      work_limit(@thresholds),
+      @thresholds.min_stall,
+    )
 }
 
 pub fn Timeline.kept_working(self, span: Span) -> Bool {

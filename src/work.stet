@@ -26,6 +26,13 @@ pub spec fn time_worked(seen: [Time], from: Int, to: Int, limit: Int) -> Int {
   range_list(from, to).count(time => is_between_close(seen, time, limit))
 }
 
+// No unbroken `length` of the time from `from` until `to` is without work.
+pub spec fn has_no_break(seen: [Time], from: Int, to: Int, limit: Int, length: Int) -> Bool {
+  every start in from..=to - length {
+    any time in start..start + length { is_between_close(seen, time, limit) }
+  }
+}
+
 // It was seen working during the span, or else just before it and just after.
 pub spec fn Work.was_seen_during(self, span: Span) -> Bool {
   (any time in @seen { span.from <= time <= span.to }) or any before in @seen {
@@ -55,18 +62,51 @@ pub fn Work.add(edit self, at: Time) {
   }
 }
 
-// Whether it fills most of the span, with less than `max_rest` left over.
+// Whether it fills most of the span, with less than `max_rest` left over. Or more may be left over,
+// if that's under a tenth of the span, and no unbroken part of it is as long as `max_rest`.
 pub fn Work.fills(self, span: Span, max_rest: Int) -> Bool {
   claim if result { @was_seen_during(span) }
   claim if result {
     worked = time_worked(@seen, span.from, span.to, @max_gap)
-    span.to - span.from - worked < min(worked, max_rest)
+    rest = span.to - span.from - worked
+    rest < min(worked, max_rest) or rest * 10 < span.to - span.from
   }
+
+  claim if result { has_no_break(@seen, span.from, span.to, @max_gap, max_rest) }
 
   during = spans.overlapping(@stretches, span)
   filled = during.sum(stretch => min(stretch.to, span.to) - max(stretch.from, span.from))
   proof stretches_are_work(during, @seen, span.from, span.to, @max_gap)
-  span.length() - filled < min(filled, max_rest)
+  longest = longest_break(during, span)
+  proof breaks_are_short(during, @seen, span, @max_gap, longest, max_rest)
+
+  rest = span.length() - filled
+  longest < max_rest and (rest < min(filled, max_rest) or rest * 10 < span.length())
+}
+
+// Some of the time from `start` to `wait` after it, inclusive, is in one of the stretches.
+spec fn has_work_within(stretches: [Span], start: Int, wait: Int) -> Bool {
+  any stretch in stretches {
+    max(stretch.from, start) < stretch.to and stretch.from <= start + wait
+  }
+}
+
+// The longest part of the span that's in none of the stretches, which all overlap it.
+fn longest_break(stretches: [Span], span: Span) -> Int {
+  claim result >= 0
+  claim every start in span.from..span.to - result { has_work_within(stretches, start, result) }
+
+  var longest = 0, since = span.from
+  for stretch in stretches {
+    invariant longest >= 0
+    invariant every start in span.from..since { has_work_within(stretches, start, longest) }
+
+    if stretch.length() == 0 { continue }  // A lone sighting doesn't end a break.
+    longest = max(longest, stretch.from - since)
+    since = stretch.to
+  }
+
+  max(longest, span.to - since)
 }
 
 proof fn time_worked_adds_up(seen: [Time], from: Int, middle: Int, to: Int, limit: Int) {
@@ -94,5 +134,26 @@ proof fn stretches_are_work(stretches: [Span], seen: [Time], from: Int, to: Int,
     // The earlier stretches are all before `start`, so no time is counted twice.
     time_worked_adds_up(seen, from, start, to, limit)
     prove time_worked(seen, start, end, limit) == end - start
+  }
+}
+
+proof fn breaks_are_short(
+  stretches: [Span],
+  seen: [Time],
+  span: Span,
+  limit: Int,
+  longest: Int,
+  length: Int,
+) {
+  require longest >= 0, every stretch in stretches { is_unbroken(stretch, seen, limit) }
+  require every start in span.from..span.to - longest { has_work_within(stretches, start, longest) }
+  claim if longest < length { has_no_break(seen, span.from, span.to, limit, length) }
+
+  prove every start: Int {
+    every stretch in stretches {
+      if max(stretch.from, start) < stretch.to {
+        is_between_close(seen, max(stretch.from, start), limit)
+      }
+    }
   }
 }
