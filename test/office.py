@@ -52,6 +52,17 @@ def unique(name):
     return f"{name}{os.getpid()}"
 
 
+def install(tool):
+    """Puts a release there, and returns its path."""
+    shutil.copytree(f"{PROGRAM}.foreign", f"{tool}.foreign")
+    shutil.copy(PROGRAM, tool)
+    return os.path.abspath(tool)
+
+
+def move_a_copy_over(tool):
+    os.rename(shutil.copy(tool, f"{tool}.new"), tool)
+
+
 class Recording:
     def __init__(self, process):
         self.process = process
@@ -63,6 +74,18 @@ class Recording:
             event = json.loads(self.lines[-1])
             [kind] = [event["saw"]] if isinstance(event["saw"], str) else event["saw"]
             times -= event["pid"] == worker.pid and kind == sight
+
+    def first_reading(self, worker):
+        """Returns "sampled", or why the first reading of its state failed."""
+        while True:
+            self.lines.append(self.process.stdout.readline())
+            event = json.loads(self.lines[-1])
+            if event["pid"] != worker.pid:
+                continue
+            if event["saw"] == "working" or "waiting" in event["saw"]:
+                return "sampled"
+            if "state_unreadable" in event["saw"]:
+                return event["saw"]["state_unreadable"]
 
     def joinings(self):
         events = [json.loads(line) for line in "".join(self.lines).splitlines()[1:]]
@@ -399,6 +422,31 @@ class Office(unittest.TestCase):
             report = recording.report()
             self.assertEqual(recording.process.stderr.read(), "")
         self.assertRegex(report, "^Watched 150 programs")
+
+    def record_from(self, tool, *names):
+        """Returns once the searcher has started. Nothing may have the last name yet."""
+        options = [f"--name={name}" for name in names]
+        recording = Recording(self.start(tool, "record", "--files-every=50ms", *options))
+        for line in recording.process.stderr:
+            if names[-1] in line:
+                return recording
+
+    def check_a_job_is_sampled(self, recording, name):
+        job = self.worker(name, "aid/a.db")
+        self.assertEqual(recording.first_reading(job), "sampled")
+        self.stall(job)
+        recording.wait_for(job, "waiting", times=8)
+        report = recording.report("--min-victims=1")
+        self.assertRegex(report, r"1 of 1 .* folder \S*/aid \(")
+        self.assertRegex(report, rf"\({job.pid}\) +1 stall, .* in all; joined after")
+        self.assertEqual(recording.process.stderr.read(), "")
+        job.kill()
+
+    def test_a_job_that_starts_after_an_upgrade_is_sampled(self):
+        tool = install("upgraded/stalls")
+        recording = self.record_from(tool, unique("latejob"))
+        move_a_copy_over(tool)
+        self.check_a_job_is_sampled(recording, unique("latejob"))
 
     def test_with_a_name_it_waits_for_nobody_until_the_end(self):
         began = time.monotonic()
