@@ -63,6 +63,26 @@ def move_a_copy_over(tool):
     os.rename(shutil.copy(tool, f"{tool}.new"), tool)
 
 
+def rename_and_copy(tool):
+    os.rename(tool, f"{tool}.old")
+    shutil.copy(PROGRAM, tool)
+
+
+def remove_and_install(tool):
+    shutil.rmtree(os.path.dirname(tool))
+    install(tool)
+
+
+def move_the_folder(tool):
+    os.rename(os.path.dirname(tool), f"{os.path.dirname(tool)}.old")
+
+
+def swap_the_folder(tool):
+    move_the_folder(tool)
+    install(tool)
+    shutil.rmtree(f"{os.path.dirname(tool)}.old")
+
+
 class Recording:
     def __init__(self, process):
         self.process = process
@@ -447,6 +467,40 @@ class Office(unittest.TestCase):
         recording = self.record_from(tool, unique("latejob"))
         move_a_copy_over(tool)
         self.check_a_job_is_sampled(recording, unique("latejob"))
+
+    def test_however_the_tool_is_replaced_or_moved_just_the_job_joins_and_is_sampled(self):
+        for change in (move_a_copy_over, rename_and_copy, remove_and_install, swap_the_folder, move_the_folder):
+            with self.subTest(change.__name__):
+                # The recorder has the link's name, and a sampler may have the file's.
+                own, job = f"{unique('tool')} (deleted)", unique(change.__name__[:2] + change.__name__[-4:])
+                tool = install(f"{change.__name__} \udcff/{own}")
+                os.symlink(tool, change.__name__)
+                recording = self.record_from(f"./{change.__name__}", own, job)
+                change(tool)
+                self.check_a_job_is_sampled(recording, job)
+                self.assertEqual([name for _, name in recording.joinings()], [job])
+
+    def test_with_no_tool_in_its_place_it_warns_and_goes_on_sampling_the_others(self):
+        early, late = unique("early"), unique("late")
+        for leftover in (None, "", "#!/bin/sh\necho hello\n"):
+            with self.subTest(leftover):
+                tool = install(f"removed{leftover and len(leftover)}/stalls")
+                recording = self.record_from(tool, early, late)
+                watched = self.named(early)
+                recording.wait_for(watched, "same_files", times=2)
+                os.remove(tool)
+                if leftover is not None:
+                    Path(tool).write_text(leftover)
+                    os.chmod(tool, 0o755)
+
+                job = self.named(late)
+                self.assertRegex(recording.first_reading(job), "^its sampler ")
+                recording.wait_for(watched, "working", times=3)
+                self.assertRegex(recording.report(), rf"\({job.pid}\) .*couldn't read its state")
+                self.assertIn(f"process {job.pid}: couldn't read its state", recording.process.stderr.read())
+                for process in (watched, job):
+                    process.kill()
+                    process.wait()
 
     def test_with_a_name_it_waits_for_nobody_until_the_end(self):
         began = time.monotonic()
