@@ -52,6 +52,8 @@
 - A forked child that has a NAME joins as a program of its own.
 - Each NAME that matches nothing at the start is warned of at once. So is a search that fails, once for each reason, and a searcher that ends, which isn't started again.
 - A NAME matches nothing if its only matches are zombies or this run's own processes. One that was given by number, or joins under an earlier NAME, is still a match.
+- Once the tool's file has been replaced or moved, samplers are started from the file that's where it was when the run began. If that can't be started, the run's own is tried. A sampler that fails to start isn't started again.
+- So a release has to take earlier releases' `sample` command lines, and print lines that they can read. A line that can't be read counts as a failed reading.
 - One that joins and ends before its first sample has simply exited, with no warning. One that has exited keeps no process or open file of this tool's in use.
 - If a number's new owner is found before the last one was seen to exit, the last one's exit is recorded then.
 - A program has no part in an episode that ended at or before its joining. In any other, the time before it joined is unseen.

@@ -40,7 +40,12 @@ for. With a name, sampling goes on until `--for` or Ctrl-C, even while there's n
 - **Nobody new joins while a search is blocked,** as it may be by a match that has stalled in the
   middle of an exec. Those already watched are still sampled.
 - **Don't give `--name exe` to two runs at once.** That's the samplers' name, and a run only leaves out
-  its own, so each would go on starting samplers for the other's.
+  its own, so each would go on starting samplers for the other's. After an upgrade, that goes for the
+  name of the tool's file too.
+
+You can put a new release in the tool's place during a run. Those that join afterwards are sampled by the
+new release, with the run's rights, so keep the tool where others can't write. One that joins while no
+whole release is there gets warnings, and no samples.
 
 A share that froze all night can bury the trouble that you care about. To report on part of the night,
 give `report` a `--from`, a `--to` or both:
@@ -165,8 +170,9 @@ The proofs don't rule out a crash, and they stop short in three places, which ar
 
 Checked by the compiler and at run time: the Stet code can read only /proc, and can't follow a link
 out of it. Links are read by src/links.c, which calls `readlink` and is outside those checks. The
-compiler also checks that `watch` and `record` read no file or link themselves, and leave that to the
-samplers and the searcher. Where strace is installed, a test shows that a suspect file is never opened
+compiler also checks that `watch` and `record` read no file or link themselves, but for the link to the
+tool's own file, and leave that to the samplers and the searcher. That the tool starts nothing but itself,
+or the release in its place, is only tested. Where strace is installed, a test shows that a suspect file is never opened
 or looked up, and lists all that's read of a watched process.
 
 That a blocked reading or search holds up no other sampling, nor the report, is only tested. So is that

@@ -3,8 +3,9 @@ stet 55 sha384:26ddffcae810c9e652173bd82c143449b901fbec22662ef3d37be99e9c436ea6b
 // All that this program may access. If its code needs more, stet check says what to add.
 limits src/main.stet
   may read /proc
-  may run /proc/self/exe sample *, /proc/self/exe search *
-  only src/recorder may use programs
+  // It only starts itself, but after an upgrade that's by a path which can't be listed here.
+  may run anything
+  only src/recorder may use programs, exec.any_program
   only src/procfs may use files, src/links.Links
 
 // It has to look at other processes, and from inside the sampler that calls it.

@@ -22,7 +22,7 @@ pub fn stat_text(
   "1 ({name}) {state} {parent} 1 1 0 -1 {flags}{" 0".repeat(10)} {threads} 0 {start_time}{" 0".repeat(15)} {exit_signal} 0\n"
 }
 
-// Its keys are such as "7/fd/3", "7/cwd" and "7/root".
+// Its keys are such as "7/fd/3", "7/cwd", "7/root" and "self/exe".
 pub shared type FakeLinks { pub targets: Map<Text, Text> = Map(), pub is_denied: Bool = false }
 
 pub FakeLinks is Links {
@@ -37,6 +37,10 @@ pub FakeLinks is Links {
 
   fn root_folder(self, pid: Int, _thread: Int) -> List<u8> fails LinkError {
     (@targets.get("{pid}/root") else "/").bytes
+  }
+
+  fn own_program(self) -> List<u8> fails LinkError {
+    (@targets.get("self/exe") else "/opt/stalls").bytes
   }
 
   fn is_folder(self, flags: Int) -> Bool { (flags & 0x10000) != 0 }

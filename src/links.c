@@ -50,5 +50,9 @@ static StetOutcome links_root_folder(int64_t pid, int64_t thread, StetOutcome ok
   return read_link(name, ok);
 }
 
+static StetOutcome links_own_program(StetOutcome ok(Bytes result)) {
+  return read_link("/proc/self/exe", ok);
+}
+
 // O_TMPFILE, which makes a file, is O_DIRECTORY and one bit more.
 static bool links_is_folder(int64_t flags) { return (flags & O_TMPFILE) == O_DIRECTORY; }

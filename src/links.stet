@@ -8,6 +8,9 @@ pub port Links {
   working_folder(pid: Int, thread: Int) readonly -> List<u8> fails LinkError
   root_folder(pid: Int, thread: Int) readonly -> List<u8> fails LinkError
 
+  // The link to this program's own file.
+  own_program() readonly -> List<u8> fails LinkError
+
   // Whether a descriptor's flags say that it's a folder. Their values differ between processors.
   is_folder(flags: Int) readonly -> Bool
 }

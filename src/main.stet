@@ -9,6 +9,7 @@ import tasks
 import ./chosen_time { ChosenTime }
 import ./history { History }
 import ./links { Links }
+import ./procfs
 import ./recorder
 import ./recording { ClockTime, Event, Header, Period, Pid }
 import ./replay
@@ -103,8 +104,8 @@ fn record_until_signal<E>(header: Header, length: Length?, handle: fn(Event) fai
 
 fn watch(pids: [Pid], sampling: Sampling, reporting: Reporting) -> u8 {
   // Only the samplers make readings, so none can block this process. Starting them uses files.
-  claim never uses files except [exec.start]
-  claim never uses Links
+  claim never uses files except [exec.start, procfs.own_program]
+  claim never uses Links except [procfs.own_program]
 
   header = sampling.header(pids)
   var history = History.new(header, reporting.min_stall.ms())
@@ -117,8 +118,8 @@ fn watch(pids: [Pid], sampling: Sampling, reporting: Reporting) -> u8 {
 }
 
 fn record(pids: [Pid], sampling: Sampling) -> u8 {
-  claim never uses files except [exec.start]
-  claim never uses Links
+  claim never uses files except [exec.start, procfs.own_program]
+  claim never uses Links except [procfs.own_program]
 
   header = sampling.header(pids)
   print_whole_line(json.encode(header))
@@ -148,7 +149,8 @@ fn run_sampler(sample: Sample) -> u8 {
 
 fn run_searcher(options: Search) -> u8 {
   Search { names, period, origin } = options
-  with_stopwatch(origin, stopwatch => Searcher { names, period, stopwatch }.run())
+  installed_at = procfs.own_program()
+  with_stopwatch(origin, stopwatch => Searcher { names, period, stopwatch, installed_at }.run())
 }
 
 // Returns the exit code.

@@ -1,5 +1,5 @@
-// Reads a process from /proc. Any of these readings may block, so only a sampler or the
-// searcher makes them.
+// Reads a process from /proc. Any reading of another process may block, so only a sampler or the
+// searcher makes one.
 //
 // It leaves alone cmdline, environ and maps, which wait for a lock that a stalled process may hold.
 import io
@@ -25,6 +25,12 @@ pub fn find(pid: Pid) -> Target {
   }
 
   Target { pid, start_time: main.start_time }
+}
+
+// The path of this program's file. It changes if that file is renamed, replaced or removed.
+// Returns none if /proc doesn't say, and then no sampler can start either.
+pub fn own_program() -> Text? {
+  system.decode_file_name(Links.own_program() catch _ { return none })
 }
 
 pub fn all_processes() -> List<Pid> {

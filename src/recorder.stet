@@ -10,6 +10,7 @@ import streams { LineReader }
 import system
 import tasks
 import ./links { Links }
+import ./procfs
 import ./recording { Event, Header, Pid }
 import ./roster { Roster }
 import ./sampler { Reading }
@@ -24,6 +25,8 @@ type Child = sampler(Key) | searcher
 type Recorder {
   header: Header,
   stopwatch: Stopwatch,
+  // Where this program's file was when the recording began.
+  installed_at: Text?,
   roster: Roster,
   children: Children<Child>,
   lines: Map<Child, LineReader> = Map(),
@@ -37,14 +40,15 @@ const last_round = 50ms
 
 // Records for that long, or until nobody is left or can join, or the task is canceled.
 pub fn record<E>(header: Header, length: Duration, handle: fn(Event) fails E) {
-  // The recorder makes no reading itself. Starting a program counts as using files.
-  claim never uses files except [handle, exec.start]
-  claim never uses Links except [handle]
+  // The recorder reads no other process itself. Starting a program counts as using files.
+  claim never uses files except [handle, exec.start, procfs.own_program]
+  claim never uses Links except [handle, procfs.own_program]
 
   clock = stopwatch.start()
   var recorder = Recorder {
     header,
     stopwatch: clock,
+    installed_at: procfs.own_program(),
     roster: Roster.new(header.pids, clock.origin),
     children: Children<Child>.new(0),
   }
@@ -93,14 +97,26 @@ fn Recorder.start_searcher(edit self) {
 }
 
 fn Recorder.start(edit self, child: Child, command: exec.Command) {
-  // In a group of its own, it doesn't get Ctrl-C. With its errors piped, one that's stuck doesn't
-  // keep this program's own streams open.
-  started = exec.start(command, exec.Start { output: :pipe, error: :pipe, group: :new_group })
+  started = @start_copy(command)
 
   // The recording may end just as a process is joining, which is nothing to warn of.
   is_given = child is :sampler(key) and key.start_time is none
   if not is_given and tasks.is_canceled() { return }
   if not @children.add(child, started) { panic("no process is listed or joins twice") }
+}
+
+// A copy of this program looks for its C library beside its file, and by that file's name. So once
+// the file has left its place, the release that's there now is started, if there is one.
+fn Recorder.start_copy(self, command: exec.Command) -> exec.StartResult {
+  // In a group of its own, it doesn't get Ctrl-C. With its errors piped, one that's stuck doesn't
+  // keep this program's own streams open.
+  options = exec.Start { output: :pipe, error: :pipe, group: :new_group }
+  if @installed_at is some(path) and procfs.own_program() != path {
+    started = exec.start(exec.any_program(path, command.words()[1..]), options)
+    if started is :started(_) { return started }
+  }
+
+  exec.start(command, options)
 }
 
 // The other sampler of a program may be blocked, or not due again for a long time.
@@ -141,11 +157,12 @@ fn Recorder.next_events(edit self) -> List<Event> {
   var events = List<Event>()
   while @children.next() is some(news) {
     match take news {
-      :output(:sampler(key), bytes) => for event in @decode<Event>(:sampler(key), bytes) {
+      :output(:sampler(key), bytes) => for line in @decode<Event>(:sampler(key), bytes) {
+        event = line else @failure(key, "printed a line that this release can't read")
         @pass_on(key, event, edit events)
       }
-      :output(:searcher, bytes) => for finding in @decode<Finding>(:searcher, bytes) {
-        @take_in(finding)
+      :output(:searcher, bytes) => for line in @decode<Finding>(:searcher, bytes) {
+        @take_in(line else Finding.failed("it printed a line that this release can't read"))
       }
       :error(:sampler(key), bytes) =>
         Log.line("stalls: a sampler of {key.pid} says {bytes.utf8_lossy().trim()}")
@@ -155,8 +172,7 @@ fn Recorder.next_events(edit self) -> List<Event> {
 
         // One that was canceled was stopped here, as its process had exited.
         if result.status is not :exited(0) | :canceled {
-          saw = key.reading.failure("its sampler {ending(result.status)}")
-          @pass_on(key, Event { at: @stopwatch.now(), pid: key.pid, saw }, edit events)
+          @pass_on(key, @failure(key, ending(result.status)), edit events)
         }
       }
       :exited(:searcher, result) => Log.line(
@@ -167,6 +183,10 @@ fn Recorder.next_events(edit self) -> List<Event> {
   }
 
   events
+}
+
+fn Recorder.failure(self, key: Key, what: Str) -> Event {
+  Event { at: @stopwatch.now(), pid: key.pid, saw: key.reading.failure("its sampler {what}") }
 }
 
 fn Recorder.pass_on(edit self, key: Key, take event: Event, edit events: List<Event>) {
@@ -185,13 +205,16 @@ fn Recorder.take_in(edit self, finding: Finding) {
   }
 }
 
-fn Recorder.decode<T: Json + Owned>(edit self, child: Child, take bytes: List<u8>) -> List<T> {
+// Gives none for a line that isn't understood, as one from another release may not be.
+fn Recorder.decode<T: Json + Owned>(edit self, child: Child, take bytes: List<u8>) -> List<T?> {
   edit lines = @lines.get_or_insert_by(child, () => LineReader.new(system.no_limit))
-  var decoded = List<T>()
+  var decoded = List<T?>()
   {
-    while lines.next_from_buffer(edit bytes, false) { decoded.push(json.decode<T>(lines.line())) }
+    while lines.next_from_buffer(edit bytes, false) {
+      decoded.push(json.decode<T>(lines.line()) catch _ { none })
+    }
   } catch _ {
-    panic("a sampler prints nothing but events, and the searcher nothing but findings")
+    panic("a line may be of any length")
   }
 
   decoded

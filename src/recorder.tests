@@ -1,9 +1,13 @@
 import exec { FakeExec, FakeStreams, Script, ScriptStep, Scripts }
 import sim
 import unix { FakeProcess }
+import ./fake_proc { FakeLinks }
 import ./recording { Sight }
 
-with Exec, Scripts = FakeExec.new(), Net = FakeStreams.new(), Process = FakeProcess.new()
+with Exec, Scripts = FakeExec.new(),
+  Net = FakeStreams.new(),
+  Process = FakeProcess.new(),
+  Links = FakeLinks {}
 
 // Scripts the state sampler of that process. Any other sampler ends at once.
 fn script(pid: Int, steps: Script) { Exec.register("/proc/self/exe", steps, ["{pid}", "state"]) }
@@ -233,4 +237,46 @@ test "a last owner's samples are kept, even if its number's next owner is heard 
 
   expect sights(events, 9)
     == [:joined("web"), :waiting([9]), :exit, :joined("web"), :end_of_recording]
+}
+
+// Process 9 joins before the tool's file leaves its place, and process 10 joins afterwards.
+fn record_across_a_move(link: Str) -> List<Event> {
+  Exec.register("/proc/self/exe", Script {})
+  then_stuck("search", [found_line(9, 40), :sleep(2s), found_line(10, 41)])
+  (events, _) = tasks.all(
+    () => record_with_names([], 3s),
+    () => {
+      _ = tasks.sleep(1s)
+      Links.targets["self/exe"] = link
+    },
+  )
+
+  events
+}
+
+test "once its file has left its place, samplers are started from the release that's there" {
+  Exec.register("/opt/stalls", Script {})
+  origin = stopwatch.since_boot()
+  _ = record_across_a_move(each("/opt/stalls (deleted)", "/opt/stalls.old"))
+  expect Exec.calls[1..].map(words => words.join(" ")) == [
+    "/proc/self/exe sample --pid 9 --reading state --period 100 --origin {origin} --start-time=40",
+    "/proc/self/exe sample --pid 9 --reading files --period 500 --origin {origin} --start-time=40",
+    "/opt/stalls sample --pid 10 --reading state --period 100 --origin {origin} --start-time=41",
+    "/opt/stalls sample --pid 10 --reading files --period 500 --origin {origin} --start-time=41",
+  ]
+}
+
+test "a line that another release prints and this one can't read is just a failed reading" {
+  Exec.register("/opt/stalls", Script {})
+  steps: List<ScriptStep> = [
+    :stdout(`{"at":2000,"pid":10,"saw":"dozing"}` + "\n"),
+    event_line(2100, 10, :working),
+  ]
+  Exec.register("/opt/stalls", Script { steps }, ["state"])
+  expect sights(record_across_a_move("/opt/stalls (deleted)"), 10) == [
+    :joined("web"),
+    :state_unreadable("its sampler printed a line that this release can't read"),
+    :working,
+    :end_of_recording,
+  ]
 }

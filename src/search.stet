@@ -17,7 +17,8 @@ pub type Finding = found(Match) | unmatched(name: Text) | failed(reason: Text)
 
 pub Finding is Json
 
-pub data Searcher { names: List<Text>, period: Period, stopwatch: Stopwatch }
+// `installed_at` is where this program's file was when the recording began.
+pub data Searcher { names: List<Text>, period: Period, stopwatch: Stopwatch, installed_at: Text? }
 
 const max_name_bytes = 15  // Linux's TASK_COMM_LEN, less the NUL at its end.
 
@@ -65,18 +66,20 @@ fn Searcher.look_at(self, pid: Pid) -> Match? {
 
   // The number may have changed hands, so all that's printed comes from this one reading.
   stat = try procfs.live_process(pid)
-  if is_own(pid, stat) { return none }
+  if @is_own(pid, stat) { return none }
   Match { pid, start_time: stat.start_time, name: try @first_to_fit(stat.name) }
 }
 
 fn Searcher.first_to_fit(self, name: Str) -> Text? { @names.first_where(each => fits(each, name)) }
 
-// The recorder's children have its name as they start, and then the same one as the searcher. Any
-// other child was inherited, as from a script that ends with `exec stalls`.
-fn is_own(pid: Pid, stat: Stat) -> Bool {
+// The recorder's children have its name as they start, and then the same one as the searcher, or
+// after an upgrade, that of the file. Any other child was inherited, as from a script that ends
+// with `exec stalls`.
+fn Searcher.is_own(self, pid: Pid, stat: Stat) -> Bool {
   recorder = Process.identity().parent
   if stat.parent != recorder { return pid == recorder }
   [recorder, Process.pid()].any(own => procfs.name_of(own) == stat.name)
+    or (@installed_at?.cut_last('/').1 is some(file) and fits(file, stat.name))
 }
 
 fn send(finding: Finding) { io.write_stdout(json.encode(finding) + "\n") }

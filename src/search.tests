@@ -25,7 +25,12 @@ fn findings(names: List<Text>, length: Duration = 50ms) -> List<Finding> {
   Fs.files["/proc/uptime"] = []
   tasks.limit_waits(
     length,
-    () => Searcher { names, period: 100, stopwatch: stopwatch.start() }.run(),
+    () => Searcher {
+      names,
+      period: 100,
+      stopwatch: stopwatch.start(),
+      installed_at: "/opt/stalls-of-the-night",
+    }.run(),
   )
   Stdout.out.utf8_lossy().lines().map(line => json.decode<Finding>(line))
 }
@@ -67,6 +72,12 @@ test "this run's own processes aren't found, but another run's are, and an inher
   put(61, "exe", parent: 60)
   expect findings(["stalls", "exe", "web"])
     == [found(52, "web"), found(60, "stalls"), found(61, "exe")]
+}
+
+test "nor are the samplers that have the file's name, as they do after an upgrade" {
+  put(50, "stalls-of-the-n", parent: recorder)
+  put(60, "stalls-of-the-n")
+  expect findings(["stalls-of-the-night"]) == [found(60, "stalls-of-the-night")]
 }
 
 test "it searches at each tick, and only names what matched nothing at the start" {
