@@ -1053,3 +1053,65 @@ test "nor does a little unsampled time, and only what's inside the freeze is mea
     expect report.contains("100%    1 of 1   2 of 2   0 of 1  folder /nas/aid")
   })
 }
+
+// Adds a path to the listing, on a mount that it doesn't describe.
+fn with_unlisted(sight: Sight, path: Str, mount: Int, is_folder: Bool = false) -> Sight {
+  :files(listing) = sight else panic("it's a listing")
+  :files(Listing { ..listing, paths: listing.paths + [OpenPath { path, mount, is_folder }] })
+}
+
+test "a message queue that the victims share doesn't outrank their folder" with scenarios {
+  aid = holding(system_disk, "srv/aid/f")
+  recording = office_recording([
+    listed_life(1, [with_unlisted(aid, "/jobs", 25)], "..DDDDD."),
+    listed_life(2, [with_unlisted(aid, "/jobs", 25)], "..DDDDD."),
+    listed_life(3, [aid], "........"),
+    listed_life(4, [mail_spool()], "........"),
+  ])
+  with_tool(() => {
+    expect ranking_in(recording) == """
+      Locations that separate the victims from the healthy programs
+        score  episodes  victims  healthy  location
+          50%    1 of 1   2 of 2   1 of 2  folder /srv/aid (ext4 /dev/sda1, mount 21)
+
+      Locations that victims held, but that don't set them apart
+        victims  healthy  location
+         2 of 2   2 of 2  file system / (ext4 /dev/sda1, mount 21)
+      """
+  })
+}
+
+test "a file at the top of a share that was listed before it was unmounted still counts"
+    with scenarios {
+  unmounted = with_unlisted(no_files(), "/aid.db", 45)
+  recording = office_recording([
+    listed_life(1, [no_files(), unmounted], "......DDDDD."),
+    listed_life(2, [no_files(), unmounted], "......DDDDD."),
+    listed_life(
+      3,
+      [holding(nfs(45, "/nas", "depot", "/"), "aid.db"), mail_spool()],
+      "............",
+    ),
+  ])
+  with_tool(() => {
+    expect ranking_in(recording) == """
+      Locations that separate the victims from the healthy programs
+        score  episodes  victims  healthy  location
+         100%    1 of 1   2 of 2   0 of 1  file system of unlisted mount 45
+      """
+  })
+}
+
+test "so do a deeper file and an open folder on a mount that was never listed" with scenarios {
+  file = with_unlisted(no_files(), "/cases/a", 45)
+  folder = with_unlisted(no_files(), "/cases", 45, is_folder: true)
+  recording = freezes_holding([(file, folder)], with_unlisted(mail_spool(), "/jobs", 25))
+  with_tool(() => {
+    expect ranking_in(recording) == """
+      Locations that separate the victims from the healthy programs
+        score  episodes  victims  healthy  location
+         100%    1 of 1   2 of 2   0 of 1  folder /cases of unlisted mount 45
+         100%    1 of 1   2 of 2   0 of 1  file system of unlisted mount 45
+      """
+  })
+}

@@ -17,6 +17,7 @@ from subprocess import PIPE
 PROGRAM = os.environ["PROGRAM"]
 WORKER = Path(__file__).with_name("worker.py")
 PTRACE_SEIZE, PTRACE_DETACH, PTRACE_O_TRACEEXIT = 0x4206, 17, 0x40
+SYS_MEMFD_SECRET = 447
 
 
 def ptrace(request, pid, data):
@@ -246,6 +247,28 @@ class Office(unittest.TestCase):
         folders = {each["path"] for each in paths if each["is_folder"]}
         self.assertIn(os.path.abspath(f"ways/{os.O_DIRECTORY | os.O_CLOEXEC}/folder"), folders)
         self.assertEqual([path for path in folders if not os.path.isdir(path)], [])
+
+    def test_a_message_queue_or_secret_memory_isnt_a_location(self):
+        # Where Linux allows neither, it only holds its working folder.
+        queue = f"/{unique('jobs')}".encode()
+        holder = self.named("holder", textwrap.dedent(f"""
+            import ctypes
+            libc = ctypes.CDLL(None)
+            libc.mq_open({queue}, os.O_CREAT | os.O_RDWR, 0o600, None)
+            libc.mq_unlink({queue})
+            libc.syscall({SYS_MEMFD_SECRET}, 0)
+            print(flush=True)
+            open_pipe = (os.POSIX_SPAWN_OPEN, 0, input(), os.O_RDONLY, 0)
+            os.posix_spawn("/bin/true", ["true"], {{}}, file_actions=[open_pipe])
+        """))
+        self.assertEqual(holder.stdout.readline(), "\n")
+        recording = self.record(holder)
+        self.stall(holder)
+        recording.wait_for(holder, "waiting", times=6)
+
+        report = recording.report("--min-victims=1")
+        self.assertIn(f"folder {os.getcwd()} (", report)
+        self.assertNotIn("unlisted mount", report)
 
     def test_watch_reports_at_a_signal_and_leaves_no_sampler_behind(self):
         mail = self.worker("mail", "spool/c")
