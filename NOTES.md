@@ -36,6 +36,7 @@
 - An NFS mount is a folder of the file system that its server exports, and may be listed as both.
 - A working folder is taken to be on the deepest mount above its path, since /proc gives no mount number for it. After `umount -l`, that's the wrong one.
 - Pipes, sockets, /dev and the kernel's own file systems aren't locations.
+- A file directly at the top of an unlisted mount holds no location, unless an earlier listing of any program described a mount with that number. "Earlier" goes by the recording's lines, and a `same_files` line is judged afresh. The path `/` is the top itself, and counts.
 - A mount's server is its source up to `:/` if its kind is `nfs` or `nfs4`, and otherwise its whole source.
 - Within one episode, a device number is one file system. The episode's servers for it are those of its mounts that the compared programs held, victims or healthy, in the spans that they're judged by.
 - Episodes are added up in one row only if they have such a server in common, directly or through other episodes. Otherwise the file system and its folders get separate rows. Scores and totals are out of all the episodes. An unlisted mount has no server, and isn't split.

@@ -106,6 +106,9 @@ memory, a raw device, and a path that a program is stuck trying to open. Beware 
 - **An idle or stopped program counts as healthy.** It isn't using what it holds, so it can clear a
   guilty location. Compare with programs that are busy.
 - **A folder that's opened without O_DIRECTORY counts as a file,** so the folder above it is blamed.
+- **A file directly at the top of a share is missed after `umount -l`,** unless an earlier listing, of any
+  program, described a mount with that number. It looks just like a message queue, which isn't storage.
+  Deeper paths and open folders still count, as on an "unlisted mount".
 
 An automounter may give one share the device number that another has just had. So episodes are only
 added up in one row if their programs held that device from a server in common, directly or through

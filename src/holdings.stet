@@ -68,6 +68,12 @@ pub fn Holdings.repeat_listing(edit self, at: Time) {
   @listed.push(Span { from: at, to: at + @max_age })
 }
 
+// Counts one more item as being in the last listing.
+pub fn Holdings.add_to_listing(edit self, item: T) {
+  at = @last_listing else panic("there's a listing to add to")
+  _ = @held_since.get_or_insert(item, at)
+}
+
 pub fn Holdings.are_known(self, window: Span) -> Bool {
   claim if window.from < window.to {
     result == any time in window.from..window.to { @is_listed_at(time) }

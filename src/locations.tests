@@ -47,6 +47,13 @@ test "a path that can't be placed still holds what's known of it" {
   expect held("/srv2/aid/list.db", 2) == `device("8:2")`
 }
 
+test "a file at the top of an unlisted mount holds nothing by itself, but the top and a folder do" {
+  expect held("/jobs", 9) == ""
+  expect held("/", 9, each(true, false)) == "unlisted_mount(9)"
+  expect held("/jobs", 9, true) == "/jobs unlisted_mount(9)"
+  expect held("/jobs", 1) == `device("8:1")`
+}
+
 fn shown(folder: Text?, mounts: [Mount]) -> Text? {
   Location { file_system: :device("8:2"), folder }.visible_path(mounts)
 }
