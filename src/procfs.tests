@@ -314,3 +314,11 @@ test "once the main thread has ended, the files are listed through one that hasn
 
   expect paths_of(target) == ["45 /nas/aid/a.db", "21 / folder"]
 }
+
+test "the main thread that an exec has just thrown away isn't taken for the process's end" {
+  put("7/task/7/stat", stat_text("D"))
+  target = find(7)
+  Process.live_pids = [7]
+  Fs.read.answer_next(:ok(stat_text("Z", threads: 0, exit_signal: -1).bytes))
+  expect target.state() == State { name: "intake", waiting: [7] }
+}

@@ -351,6 +351,25 @@ class Office(unittest.TestCase):
         watch = self.start(PROGRAM, "watch", self.start("sleep", 1).pid, "--files-every=1h")
         self.assertEqual(watch.wait(timeout=10), 0)
 
+    def test_a_process_whose_second_thread_calls_exec_is_sampled_until_it_exits(self):
+        name = unique("again")
+        subprocess.run(["cc", "-pthread", "-o", name, WORKER.with_name("exec_again.c")], check=True)
+        processes = [self.start(f"./{name}") for _ in range(4)]
+        recording = self.record_names([name], "--every=1ms", "--for=30s", *(each.pid for each in processes[:2]))
+
+        sampled, killed, exited = set(), set(), set()
+        while len(exited) < len(processes):
+            event = json.loads(recording.process.stdout.readline())
+            if event["saw"] == "working" and event["at"] > 8000:
+                sampled.add(event["pid"])
+            if event["saw"] == "exit":
+                self.assertIn(event["pid"], killed)
+                exited.add(event["pid"])
+            if len(sampled) == len(processes) and not killed:
+                killed = sampled
+                for process in processes:
+                    process.kill()
+
     def test_fails_if_nothing_can_be_sampled(self):
         result = run("watch", 4194304)
         self.assertEqual((result.returncode, result.stdout), (1, ""))
