@@ -52,6 +52,16 @@ pub fn live_process(pid: Pid) -> Stat? {
 
 // Returns none once the process has exited.
 pub fn Target.state(self) -> State? {
+  // Rule 14: it takes more than a reading that came to nothing. Either no process has the number,
+  // or one that started at another time does, or all that's left of this one is a dead main thread.
+  claim if succeeds and result is none {
+    Process.is_alive(@pid) returned false or any read_stat(pid, thread) returned some(main) {
+      pid == @pid
+        and thread == @pid
+        and (main.start_time != @start_time or (main.is_dead and main.threads == 1))
+    }
+  }
+
   main = try @main_thread()
   threads = @threads(main)
 

@@ -322,3 +322,54 @@ test "the main thread that an exec has just thrown away isn't taken for the proc
   Fs.read.answer_next(:ok(stat_text("Z", threads: 0, exit_signal: -1).bytes))
   expect target.state() == State { name: "intake", waiting: [7] }
 }
+
+// What a reading of the main thread may give while another thread takes its place.
+table Glimpse   | state: Str? | threads: Int | exit_signal: Int {
+  not_yet       | "S"         | 2            | 17
+  killed        | "Z"         | 2            | 17
+  replaced      | "Z"         | 2            | -1
+  new_main      | "R"         | 2            | -1
+  thrown_away   | "Z"         | 0            | -1
+  freed         | "X"         | 0            | -1
+  read_too_soon | "R"         | 0            | -1
+  missing       | none        | 0            | 0
+}
+
+fn show_next(glimpse: Glimpse) {
+  Fs.read.answer_next(match glimpse.state {
+    some(state) =>
+      :ok(stat_text(state, threads: glimpse.threads, exit_signal: glimpse.exit_signal).bytes)
+    none => :failed(:missing)
+  })
+}
+
+test "whatever is read during an exec, a running process is found, sampled and matched" {
+  put("7/task/7/stat", stat_text("S", threads: 2))
+  Process.live_pids = [7]
+  target = find(7)
+  for _ in 0..3 { show_next(each(Glimpse.all)) }
+  match each(0..5) {
+    0 => expect find(7) == target
+    1 => expect live_process(7)?.start_time == target.start_time
+    2 => expect target.state() is not none
+    3 => {
+      Fs.list.answer_next(:ok([]))
+      expect target.state() is not none
+    }
+    else => {
+      Fs.list.answer_next(:failed(:missing))
+      expect target.state() is not none
+    }
+  }
+}
+
+test "a process that's running, but that /proc has stopped showing, is unreadable and hasn't exited" {
+  put("7/task/7/stat", stat_text("S"))
+  Process.live_pids = [7]
+  target = find(7)
+  remove_below("7")
+  expect target.state() fails Unreadable { .. }
+
+  Process.live_pids = []
+  expect target.state() is none
+}
