@@ -17,6 +17,7 @@
 11. No program is counted as having worked, stalled or held anything before it joined.
 12. A mount that no victim held in a row's episodes never names that row.
 13. A program never "kept working" in an episode if an unbroken `--min-stall` of it doesn't count as its work.
+14. A process that's still running is never reported as having exited.
 
 ## Other rules
 - A stall is one thread in state D at every sample for `--min-stall` or longer, whatever it's waiting for. Its length runs from the first such sample to the last.
@@ -47,6 +48,8 @@
 - If none of the mounts that may name a location shows all of it, and the widest of them is NFS, it's named as it is on that one's server. Only a mount whose root is `/` shows all of a file system.
 - Among equal scores, the location that more victims held comes first, and then the deeper one.
 - A listing is dropped if its process ends while it's being made, and fails as a whole if any part can't be read.
+- A process has exited once no process has its number, one that started at another time has it, or a dead main thread is all that's left. If /proc doesn't show it, signal 0 is used to ask. One that's running but isn't shown has failed readings.
+- A listing that's made just as a second thread calls exec may fail, or lack some files.
 - A process number that's reused isn't followed to its new owner, though that may join by name. A number or a NAME that's given twice counts once.
 - A search is made at the start and every `--files-every`. A process matches if its name and NAME are equal once both are cut to 15 bytes.
 - A match joins once, under the first NAME that fits, and is watched until it exits, even if it's renamed. Those given by number, zombies and this run's own processes never join.

@@ -158,6 +158,11 @@ Proved, for any samples and listings that are accepted, whether watched or read 
   outranks one that separates victims from healthy programs in any. The size of a score is only tested,
   and so the order among the locations that separate is too.
 
+Also proved, whatever /proc gives: a reading of a process's state only says that it has exited if Linux says
+that no process has its number, one that started at another time has it, or a dead main thread is all
+that's left. That an exec never looks like one of those, that a real exit is noticed, and that no exit is
+recorded on other grounds but the number's joining again, are only tested.
+
 The proofs don't rule out a crash, and they stop short in three places, which are only tested:
 
 - **Getting the samples and listings.** That covers parsing /proc, matching names, dating a slow reading,

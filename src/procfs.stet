@@ -18,8 +18,11 @@ pub data Target { pid: Pid, start_time: Int }
 
 pub data State { name: Text, waiting: List<Int> }
 
+// An exec only spoils a reading that meets it, so this many in a row aren't spoiled by chance.
+const max_tries = 10
+
 pub fn find(pid: Pid) -> Target {
-  main = read_stat(pid, pid) else fail Unreadable { reason: "no such process" }
+  main = read_main(pid) else fail Unreadable { reason: "no such process" }
   if not main.is_main_thread {
     fail Unreadable { reason: "it's a thread, and not a process" }
   }
@@ -46,7 +49,7 @@ pub fn name_of(pid: Int) -> Text? {
 
 // Returns none if the process has exited, or if the number is a thread's.
 pub fn live_process(pid: Pid) -> Stat? {
-  main = try read_stat(pid, pid)
+  main = try read_main(pid)
   if main.is_main_thread and not has_exited(main) { main } else { none }
 }
 
@@ -62,12 +65,18 @@ pub fn Target.state(self) -> State? {
     }
   }
 
-  main = try @main_thread()
-  threads = @threads(main)
+  for _ in 0..max_tries {
+    main = try @main_thread()
+    threads = @threads(main)
 
-  // Even a dead main thread is listed, for as long as the process exists.
-  if not threads.has(@pid) { return none }
+    // Even a dead main thread is listed, unless an exit or an exec has cut the list short.
+    if threads.has(@pid) { return @state_of(main, threads) }
+  }
 
+  fail Unreadable { reason: "its threads can't be listed" }
+}
+
+fn Target.state_of(self, main: Stat, threads: [Int]) -> State? {
   var waiting = List<Int>()
   for thread in threads {
     stat = if thread == @pid { main } else { read_stat(@pid, thread) else continue }
@@ -173,15 +182,32 @@ fn read_mounts(pid: Int, thread: Int) -> List<Mount> {
 }
 
 // The main thread may be dead while the others work on.
-fn has_exited(main: Stat) -> Bool { main.is_dead and main.threads <= 1 }
+fn has_exited(main: Stat) -> Bool { main.is_dead and main.threads == 1 }
 
 fn Target.main_thread(self) -> Stat? {
-  main = try read_stat(@pid, @pid)
+  main = try read_main(@pid)
   if main.start_time != @start_time or has_exited(main) { none } else { main }
 }
 
 fn Target.threads(self, main: Stat) -> List<Int> {
   if main.threads == 1 { [@pid] } else { numbers_in("/proc/{@pid}/task") else [] }
+}
+
+// Returns none only if no process has the number.
+//
+// When a second thread calls exec, Linux gives it the main thread's number. A reading that meets
+// that may find nothing, or a thread that isn't the main one, or one whose process has 0 threads.
+fn read_main(pid: Pid) -> Stat? {
+  var last: Stat? = none
+  for _ in 0..max_tries {
+    last = read_stat(pid, pid)
+    match last {
+      some(stat) => if stat.is_main_thread and stat.threads > 0 { return stat }
+      none => if not Process.is_alive(pid) { return none }
+    }
+  }
+
+  last else fail Unreadable { reason: "it's running, but /proc doesn't show it" }
 }
 
 fn read_stat(pid: Int, thread: Int) -> Stat? {
