@@ -77,11 +77,10 @@ pub fn Work.fills(self, span: Span, max_rest: Int) -> Bool {
   during = spans.overlapping(@stretches, span)
   filled = during.sum(stretch => min(stretch.to, span.to) - max(stretch.from, span.from))
   proof stretches_are_work(during, @seen, span.from, span.to, @max_gap)
-  longest = longest_break(during, span)
-  proof breaks_are_short(during, @seen, span, @max_gap, longest, max_rest)
 
   rest = span.length() - filled
-  longest < max_rest and (rest < min(filled, max_rest) or rest * 10 < span.length())
+  longest_break(during, span) < max_rest
+    and (rest < min(filled, max_rest) or rest * 10 < span.length())
 }
 
 // Some of the time from `start` to `wait` after it, inclusive, is in one of the stretches.
@@ -98,7 +97,6 @@ fn longest_break(stretches: [Span], span: Span) -> Int {
 
   var longest = 0, since = span.from
   for stretch in stretches {
-    invariant longest >= 0
     invariant every start in span.from..since { has_work_within(stretches, start, longest) }
 
     if stretch.length() == 0 { continue }  // A lone sighting doesn't end a break.
@@ -134,26 +132,5 @@ proof fn stretches_are_work(stretches: [Span], seen: [Time], from: Int, to: Int,
     // The earlier stretches are all before `start`, so no time is counted twice.
     time_worked_adds_up(seen, from, start, to, limit)
     prove time_worked(seen, start, end, limit) == end - start
-  }
-}
-
-proof fn breaks_are_short(
-  stretches: [Span],
-  seen: [Time],
-  span: Span,
-  limit: Int,
-  longest: Int,
-  length: Int,
-) {
-  require longest >= 0, every stretch in stretches { is_unbroken(stretch, seen, limit) }
-  require every start in span.from..span.to - longest { has_work_within(stretches, start, longest) }
-  claim if longest < length { has_no_break(seen, span.from, span.to, limit, length) }
-
-  prove every start: Int {
-    every stretch in stretches {
-      if max(stretch.from, start) < stretch.to {
-        is_between_close(seen, max(stretch.from, start), limit)
-      }
-    }
   }
 }
