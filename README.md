@@ -44,8 +44,8 @@ for. With a name, sampling goes on until `--for` or Ctrl-C, even while there's n
   name of the tool's file too.
 
 You can put a new release in the tool's place during a run. Those that join afterwards are sampled by the
-new release, with the run's rights, so keep the tool where others can't write. One that joins while no
-whole release is there gets warnings, and no samples.
+new release, with the run's rights, so keep the tool where others can't write. One that joins just as
+the tool is being replaced, or while it's missing, may get warnings and no samples.
 
 A share that froze all night can bury the trouble that you care about. To report on part of the night,
 give `report` a `--from`, a `--to` or both:
@@ -88,8 +88,8 @@ line says how many were left out. The rest still describes the whole recording.
   `folder depot:/export (nfs4, device 0:52)` or `file system on depot (nfs4, device 0:52)`.
 - **maybe first** marks victims that the samples can't put in order. A shorter `--every` may help.
 - **couldn't tell** names programs that weren't seen to stall or to keep working. They count on neither side.
-  A program **kept working** if it worked for most of the episode, and the rest is shorter than `--min-stall`,
-  or is under a tenth of the episode with no unbroken stretch that long.
+  A program **kept working** if it worked for most of the episode, and the rest is shorter than
+  `--min-stall`, or is under a tenth of the episode with no unbroken stretch as long as `--min-stall`.
   The time between two sightings of work only counts if it's at most `--min-stall` or 1.5 times `--every`,
   whichever is longer, and at most 3.5 times `--every`.
 - **Names**, with `--name`, has a row for each. `joined` counts the processes that joined under it,
@@ -180,8 +180,8 @@ Checked by the compiler and at run time: the Stet code can read only /proc, and 
 out of it. Links are read by src/links.c, which calls `readlink` and is outside those checks. The
 compiler also checks that `watch` and `record` read no file or link themselves, but for the link to the
 tool's own file, and leave that to the samplers and the searcher. That the tool starts nothing but itself,
-or the release in its place, is only tested. Where strace is installed, a test shows that a suspect file is never opened
-or looked up, and lists all that's read of a watched process.
+or the release in its place, is only tested. Where strace is installed, a test shows that a suspect file
+is never opened or looked up, and lists all that's read of a watched process.
 
 That a blocked reading or search holds up no other sampling, nor the report, is only tested. So is that
 short-lived workers use up no processes or files. Each program has two sampler processes of its own,

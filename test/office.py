@@ -524,9 +524,9 @@ class Office(unittest.TestCase):
 
     def test_with_no_tool_in_its_place_it_warns_and_goes_on_sampling_the_others(self):
         early, late = unique("early"), unique("late")
-        for leftover in (None, "", "#!/bin/sh\necho hello\n"):
+        for number, leftover in enumerate([None, "", "#!/bin/sh\necho hello\n"]):
             with self.subTest(leftover):
-                tool = install(f"removed{leftover and len(leftover)}/stalls")
+                tool = install(f"removed{number}/stalls")
                 recording = self.record_from(tool, early, late)
                 watched = self.named(early)
                 recording.wait_for(watched, "same_files", times=2)
