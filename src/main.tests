@@ -10,88 +10,12 @@ import ./fake_proc { FakeLinks }
 import ./locations { Listing, Mount, OpenPath }
 import ./recording { Sight }
 import ./search { Finding, Match }
-import ./sketches { Sketch, events_of, header_of, sketch }
-
-fn with_tool(scene: fn()) { scenarios.run(main, autostart: false, scene) }
-
-fn saved_recording() -> Text {
-  programs: List<Sketch> = [
-    sketch("intake", ".DDDDDD..", "/nas/aid/a"),
-    sketch("payroll", "..DDDDDD.", "/nas/aid/b"),
-    sketch("mail", ".........", "/var/mail/c"),
-  ]
-  json.encode(header_of(programs))
-    + "\n"
-    + events_of(programs).map(event => json.encode(event) + "\n").join("")
-}
-
-test "report reads a recording, and its options change what counts" with scenarios {
-  with_tool(() => {
-    result = run_command("report", input: saved_recording())
-    expect result.exit_code == 0 and result.stderr == ""
-    expect result.stdout.contains("100%    1 of 1   2 of 2   0 of 1  folder /nas/aid")
-
-    stricter = each("--min-stall 501ms", "--min-victims 3")
-    expect run_command("report {stricter}", input: saved_recording()).stdout.contains("0 episodes")
-  })
-}
-
-test "half a line is left out at the end, and refused anywhere else" with scenarios {
-  with_tool(() => {
-    cut = saved_recording() + `{"at":900,"pi`
-    expect run_command("report", input: cut) == CommandResult {
-      stdout: run_command("report", input: saved_recording()).stdout,
-      stderr: "stalls: the last line is unfinished, and was left out\n",
-    }
-
-    damaged = run_command("report", input: cut + "\n" + `{"at":900,"pid":1,"saw":"working"}`)
-    expect damaged.exit_code == 1 and damaged.stderr.starts_with("stalls: line 59: ")
-  })
-}
-
-test "what isn't a recording is refused" with scenarios {
-  with_tool(() => {
-    expect run_command("report")
-      == CommandResult { exit_code: 1, stderr: "stalls: line 1: the recording is empty\n" }
-    expect run_command("report", input: "hello").exit_code == 1
-    expect run_command(
-      "report",
-      input: saved_recording() + `{"at":-1,"pid":1,"saw":"exit"}`,
-    ).exit_code == 1
-    expect run_command("report", input: saved_recording() + `{"at":0,"pid":9,"saw":"exit"}`)
-      == CommandResult {
-        exit_code: 1,
-        stderr: "stalls: line 59: this process isn't in the header\n",
-      }
-  })
-}
-
-test "a recording in which nothing was sampled isn't reported as free of freezes" with scenarios {
-  header = json.encode(header_of([sketch("a", "")]))
-  failure = `{"at":0,"pid":1,"saw":{"state_unreadable":"no such process"}}`
-  with_tool(() => {
-    expect run_command("report", input: "{header}\n{failure}\n") == CommandResult {
-      exit_code: 1,
-      stderr: "stalls: line 2: the recording ends with no process sampled\n",
-    }
-  })
-}
+import ./sketches { events_of, header_of, json_lines, sketch }
+import ./tool { with_tool }
 
 test "an option that's out of range exits with 2" with scenarios {
   with_tool(() => {
     expect run_command(each("report --min-stall 0s", "report --top 0")).exit_code == 2
-  })
-}
-
-test "a damaged recording gets a report or a message" (position: u16, new_byte: u8?)
-    with scenarios {
-  var input = saved_recording().into_bytes()
-  index = Int(position) % input.size
-  if new_byte is some(byte) { input[index] = byte } else { input.truncate(index) }
-  with_tool(() => {
-    result = run_command("report", input: input)
-    expect (result.exit_code == 0 and result.stdout.starts_with("Watched"))
-      or (result.exit_code == 1 and result.stderr.starts_with("stalls: line"))
   })
 }
 
@@ -113,14 +37,16 @@ test "a sampler dates its events from the origin that it's given"
     == Event { at: 3000, pid: 7, saw: :state_unreadable("no such process") }
 }
 
+fn printing<T: json.Json>(lines: [T]) -> ScriptStep { :stdout(json_lines(lines)) }
+
 test "watch and report agree on what they make of the same events" with scenarios {
   program = sketch("a", each("", "x", ".", "D", ".DDDDDDx"), each(some("/x"), none))
-  lines = events_of([program]).map(event => json.encode(event) + "\n").join("")
+  recording = sketches.recording_of([program])
   with_tool(() => {
     Exec.register("/proc/self/exe", Script {})
-    Exec.register("/proc/self/exe", Script { steps: [:stdout(lines)] }, ["1", "state"])
+    Exec.register("/proc/self/exe", Script { steps: [printing(recording.events)] }, ["1", "state"])
     watched = run_command("watch 1")
-    replayed = run_command("report", input: json.encode(header_of([program])) + "\n" + lines)
+    replayed = run_command("report", input: recording.text())
     expect watched.exit_code == replayed.exit_code
     expect watched.stdout.cut_text(", and found").1 == replayed.stdout.cut_text(", and found").1
   })
@@ -133,11 +59,8 @@ test "watch follows --min-stall, and reports on programs that were never seen wo
   with_tool(() => {
     Exec.register("/proc/self/exe", Script {})
     for pid in [1, 2] {
-      lines = events.filter(event => event.pid == pid).map(event => json.encode(event) + "\n")
-      Exec.register("/proc/self/exe", Script { steps: [:stdout(lines.join(""))] }, [
-        "{pid}",
-        "state",
-      ])
+      steps = [printing(events.filter(event => event.pid == pid))]
+      Exec.register("/proc/self/exe", Script { steps }, ["{pid}", "state"])
     }
 
     result = run_command("watch 1 2 --min-stall {min_stall}")
@@ -609,10 +532,6 @@ test "there has to be a number or a name to watch, and no name may be empty" wit
 test "the header has each name once, in the order given, and none if there are none" {
   expect Sampling { names: ["web", "db", "web"], length: none }.header([]).names == ["web", "db"]
   expect Sampling { length: none }.header([7]).names is none
-}
-
-fn printing<T: json.Json>(lines: [T]) -> ScriptStep {
-  :stdout(lines.map(line => json.encode(line) + "\n").join(""))
 }
 
 test "a name that matches nothing is warned of, and with nothing sampled it fails" with scenarios {

@@ -1,4 +1,5 @@
 // Makes recordings from sketches, for the tests of several modules.
+import json { Json }
 import ./history { History }
 import ./locations { Listing, Mount, OpenPath }
 import ./recording { Event, Header, Pid, ProgramId, Sight }
@@ -70,6 +71,18 @@ pub fn events_of(sketches: [Sketch]) -> List<Event> {
   }
 
   events
+}
+
+pub data Recording { header: Header, events: List<Event> }
+
+pub fn recording_of(sketches: [Sketch]) -> Recording {
+  Recording { header: header_of(sketches), events: events_of(sketches) }
+}
+
+pub fn Recording.text(self) -> Text { json_lines([@header]) + json_lines(@events) }
+
+pub fn json_lines<T: Json>(values: [T]) -> Text {
+  values.map(value => json.encode(value) + "\n").join("")
 }
 
 // Three waiting samples in a row make a stall.
