@@ -1,6 +1,5 @@
-import ./locations { Listing, OpenPath }
-import ./recording { Event }
-import ./sketches { Sketch, history_of, sketch }
+import ./fake_files { together, unlisted }
+import ./sketches { Sketch, history_of, list_files, sketch }
 
 // Gives the victims and then the healthy programs that held each location, for each episode.
 fn tallies_in(history: History) -> List<Text> {
@@ -31,34 +30,26 @@ test "a program that wasn't seen, or whose files weren't, is on neither side" {
   expect tallies_in(history) == ["disk: 1/1 0/0"]
 }
 
-fn History.open_at(edit self, at: Int, pid: Int, path: Str) {
-  @add(Event { at, pid, saw: :files(Listing { paths: [OpenPath { path, mount: 1 }], mounts: [] }) })
-}
-
 test "a victim is judged by what it held while it was stalled" {
   var history = history_of([sketch("a", "DDDDDDDDDD", none), sketch("b", "...DDDD...", none)])
-  history.open_at(200, 2, "/before/x")
-  history.open_at(290, 2, "/twice/x")
-  history.open_at(400, 2, "/once/x")
-  history.open_at(500, 2, "/twice/x")
-  history.open_at(610, 2, "/after/x")
+  list_files(edit history, 200, 2, unlisted(1, "/before/x"))
+  list_files(edit history, 290, 2, unlisted(1, "/twice/x"))
+  list_files(edit history, 400, 2, unlisted(1, "/once/x"))
+  list_files(edit history, 500, 2, unlisted(1, "/twice/x"))
+  list_files(edit history, 610, 2, unlisted(1, "/after/x"))
   expect tallies_in(history) == ["/twice: 1/1 0/0", "/once: 1/1 0/0", "disk: 1/1 0/0"]
 }
 
 test "a healthy program is judged by what it held at any time in the episode" {
   var history = history_of([sketch("a", "..DDDDDD..", none), sketch("b", "..........", none)])
-  history.open_at(0, 2, "/before/x")
+  list_files(edit history, 0, 2, unlisted(1, "/before/x"))
   for index, folder in ["early", "middle", "late"] {
-    history.open_at(200 + index * 249, 2, "/{folder}/x")
+    list_files(edit history, 200 + index * 249, 2, unlisted(1, "/{folder}/x"))
   }
 
-  history.open_at(700, 2, "/after/x")
-  paths = ["before", "early", "middle", "late", "after"].map(folder => OpenPath {
-    path: "/{folder}/x",
-    mount: 1,
-  })
-
-  history.add(Event { at: 200, pid: 1, saw: :files(Listing { paths, mounts: [] }) })
+  list_files(edit history, 700, 2, unlisted(1, "/after/x"))
+  files = ["before", "early", "middle", "late", "after"].map(folder => unlisted(1, "/{folder}/x"))
+  list_files(edit history, 200, 1, together(files))
   expect tallies_in(history).sorted() == [
     "/after: 1/1 0/1",
     "/before: 1/1 0/1",
@@ -74,7 +65,7 @@ test "a healthy program isn't said to lack a location because of a listing that 
     sketch("victim", "...DDDDDDDDDD", "/nas/x"),
     sketch("healthy", ".............", none),
   ])
-  history.open_at(0, 2, "/before/x")
+  list_files(edit history, 0, 2, unlisted(1, "/before/x"))
   expect tallies_in(history) == ["disk: 1/1 0/0"]
 }
 

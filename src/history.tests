@@ -1,4 +1,5 @@
 import json
+import ./fake_files { listing_of }
 import ./locations { Listing, OpenPath }
 import ./recording { Sight }
 import ./sketches { first_owner }
@@ -87,7 +88,7 @@ test "a process that joins has the name that it was found by, until it's given a
 
 test "a number's new owner starts afresh, and takes all of its later lines" {
   var history = history_with_names()
-  history.add(Event { at: 0, pid: 7, saw: :files(sketches.listing_of("/nas/a")) })
+  history.add(Event { at: 0, pid: 7, saw: :files(listing_of("/nas/a")) })
   for at in [0, 100] { history.add(Event { at, pid: 7, saw: :waiting([7]) }) }
   history.add_line(`{"at":150,"pid":7,"saw":"exit"}`)
   history.add_line(`{"at":150,"pid":7,"saw":{"joined":"web"}}`)
@@ -122,7 +123,7 @@ test "a process can only join under a name in the header, and once its number is
 test "no sample or listing may be dated before its process joined" {
   var history = history_with_names()
   history.add_line(`{"at":1000,"pid":3,"saw":{"joined":"web"}}`)
-  saw = each(Sight.working, Sight.waiting([3]), Sight.files(sketches.listing_of("/a")))
+  saw = each(Sight.working, Sight.waiting([3]), Sight.files(listing_of("/a")))
   expect history.add(Event { at: 999, pid: 3, saw }) fails Inconsistency.before_joining
   history.add(Event { at: 1000, pid: 3, saw })
 }

@@ -6,6 +6,9 @@ import system { FakeDisk, FakeStdout }
 import time
 import unix { FakeProcess }
 import server/scenarios { CommandResult, run_command }
+import ./fake_files {
+  aid_file, cifs, holding, mail_spool, nfs, no_files, sdb1, system_disk, together, unlisted,
+}
 import ./fake_proc { FakeLinks }
 import ./locations { Listing, Mount, OpenPath }
 import ./recording { Sight }
@@ -68,26 +71,6 @@ test "watch follows --min-stall, and reports on programs that were never seen wo
   })
 }
 
-fn nfs(id: Int, point: Str, server: Str, root: Str) -> Mount {
-  Mount { id, device: "0:52", root, point, kind: "nfs4", source: "{server}:{root}" }
-}
-
-fn holding(mount: Mount, file: Str = "f") -> Sight {
-  path = "{mount.point.trim_suffix("/")}/{file}"
-  :files(Listing { paths: [OpenPath { path, mount: mount.id }], mounts: [mount] })
-}
-
-const system_disk = Mount {
-  id: 21,
-  device: "8:1",
-  root: "/",
-  point: "/",
-  kind: "ext4",
-  source: "/dev/sda1",
-}
-
-fn mail_spool() -> Sight { holding(system_disk, "var/mail/m") }
-
 fn recording_of(every_ms: Period, files_every_ms: Period, names: [Str], events: [Event]) -> Text {
   header = Header { ..header_of(names.map(name => sketch(name, ""))), every_ms, files_every_ms }
   named = header.pids.map(pid => Event { at: 0, pid, saw: :name(names[pid - 1]) })
@@ -95,11 +78,11 @@ fn recording_of(every_ms: Period, files_every_ms: Period, names: [Str], events: 
 }
 
 // Intake and payroll freeze every two seconds, with each pair of listings in turn. Mail works on.
-fn freezes_holding(listings: [(Sight, Sight)], mail: Sight) -> Text {
-  var events: List<Event> = [Event { at: 0, pid: 3, saw: mail }]
+fn freezes_holding(listings: [(Listing, Listing)], mail: Listing) -> Text {
+  var events: List<Event> = [Event { at: 0, pid: 3, saw: :files(mail) }]
   for round, (intake, payroll) in listings {
-    events.push(Event { at: round * 2000, pid: 1, saw: intake })
-    events.push(Event { at: round * 2000, pid: 2, saw: payroll })
+    events.push(Event { at: round * 2000, pid: 1, saw: :files(intake) })
+    events.push(Event { at: round * 2000, pid: 2, saw: :files(payroll) })
     for tick in 0..4 {
       for pid in 1..=3 {
         saw: Sight = if pid < 3 and tick is 1 | 2 { :waiting([pid]) } else { :working }
@@ -134,11 +117,11 @@ test "an NFS location that no mount shows all of is named as it is on the server
 }
 
 test "an old recording, in which every NFS mount's root is /, keeps its names" with scenarios {
-  listing = json.decode<Event>(
+  :files(listing) = json.decode<Event>(
     `{"at":0,"pid":1,"saw":{"files":{"paths":[{"path":"/nas/f","mount":45,"is_folder":false}],`
       + `"mounts":[{"id":45,"device":"0:52","root":"/","point":"/nas","kind":"nfs4",`
       + `"source":"depot:/share"}]}}}`
-  ).saw
+  ).saw else panic("it's a listing")
   with_tool(() => {
     expect ranking_in(freezes_holding([(listing, listing)], mail_spool()))
       .ends_with("0 of 1  file system /nas (nfs4 depot:/share, mount 45)")
@@ -160,10 +143,6 @@ test "two servers that had one device number in turn are each blamed for their o
           33%    1 of 3   2 of 2   0 of 1  file system on alpha (nfs4, device 0:52)
       """
   })
-}
-
-fn cifs(id: Int, point: Str, source: Str) -> Mount {
-  Mount { id, device: "0:52", root: "/", point, kind: "cifs", source }
 }
 
 test "a share's freezes are added up though another had its number in between" with scenarios {
@@ -250,7 +229,7 @@ fn barely_seen() -> Text {
   nas = holding(nfs(45, "/nas", "depot", "/"))
   var events = List<Event>()
   for pid in 1..=5 {
-    events.push(Event { at: 0, pid, saw: if pid == 4 { mail_spool() } else { nas } })
+    events.push(Event { at: 0, pid, saw: :files(if pid == 4 { mail_spool() } else { nas }) })
   }
 
   for at in 0..=9000 by 1000 {
@@ -324,15 +303,13 @@ fn report_with_names(pids: List<Pid>, names: List<Text>, lives: [List<Event>]) -
   run_command("report", input: "{json.encode(header)}\n{lines.join("")}")
 }
 
-fn aid_file() -> Sight { holding(nfs(45, "/nas", "depot", "/"), "aid/f") }
-
 test "a restarted program and a new job are in the episode that they froze in" with scenarios {
   lives = [
-    life(1, 0, [:name("mail"), mail_spool()], ".........."),
-    life(5, 0, [:joined("intake"), aid_file()], ".......DD."),
-    life(6, 0, [:joined("payroll"), aid_file()], "..x"),
-    life(8, 1000, [:joined("payroll"), aid_file()], "....DDD."),
-    life(9, 1500, [:joined("backup"), aid_file()], ".DDDDD."),
+    life(1, 0, [:name("mail"), :files(mail_spool())], ".........."),
+    life(5, 0, [:joined("intake"), :files(aid_file())], ".......DD."),
+    life(6, 0, [:joined("payroll"), :files(aid_file())], "..x"),
+    life(8, 1000, [:joined("payroll"), :files(aid_file())], "....DDD."),
+    life(9, 1500, [:joined("backup"), :files(aid_file())], ".DDDDD."),
   ]
   with_tool(() => {
     expect report_with_names([1], ["payroll", "backup", "intake"], lives).stdout == """
@@ -367,14 +344,14 @@ test "a restarted program and a new job are in the episode that they froze in" w
 
 test "programs that join during an episode are judged by what was seen of them" with scenarios {
   lives = [
-    life(1, 0, [:name("intake"), aid_file()], ".DDDDDD.."),
-    life(2, 0, [:name("payroll"), aid_file()], "...DDDD.."),
-    life(3, 0, [:name("mail"), mail_spool()], "........."),
+    life(1, 0, [:name("intake"), :files(aid_file())], ".DDDDDD.."),
+    life(2, 0, [:name("payroll"), :files(aid_file())], "...DDDD.."),
+    life(3, 0, [:name("mail"), :files(mail_spool())], "........."),
     life(14, 500, [:joined("web")], ".."),
-    life(13, 750, [:joined("web"), mail_spool()], "......."),
-    life(11, 1500, [:joined("web"), aid_file()], "......"),
-    life(10, 2000, [:joined("web"), aid_file()], "DDD.."),
-    life(12, 3000, [:joined("web"), aid_file()], "..."),
+    life(13, 750, [:joined("web"), :files(mail_spool())], "......."),
+    life(11, 1500, [:joined("web"), :files(aid_file())], "......"),
+    life(10, 2000, [:joined("web"), :files(aid_file())], "DDD.."),
+    life(12, 3000, [:joined("web"), :files(aid_file())], "..."),
   ]
   with_tool(() => {
     expect report_with_names([1, 2, 3], ["web"], lives).stdout == """
@@ -409,9 +386,9 @@ test "programs that join during an episode are judged by what was seen of them" 
 
 test "a number's second owner has neither the first one's wait nor its files" with scenarios {
   lives = [
-    life(1, 0, [:name("intake"), aid_file()], "..DD..DD."),
-    life(2, 0, [:name("mail"), mail_spool()], "........."),
-    life(7, 0, [:name("backup"), aid_file()], "..D"),
+    life(1, 0, [:name("intake"), :files(aid_file())], "..DD..DD."),
+    life(2, 0, [:name("mail"), :files(mail_spool())], "........."),
+    life(7, 0, [:name("backup"), :files(aid_file())], "..D"),
     life(7, 1200, [], "x"),
     life(7, 1500, [:joined("payroll"), :files_unreadable("permission denied")], "D..DD."),
   ]
@@ -856,16 +833,18 @@ test "damage outside the chosen time is still refused" with scenarios {
   })
 }
 
-fn sdb1(id: Int, point: Str, kind: Str = "ext4") -> Mount {
-  Mount { id, device: "8:17", root: "/", point, kind, source: "/dev/sdb1" }
-}
-
-fn no_files() -> Sight { :files(Listing { paths: [], mounts: [] }) }
-
 // A program's lines, with a listing every two seconds for as long as `listings` lasts.
-fn listed_life(pid: Pid, listings: [Sight], samples: Str) -> List<Event> {
+fn listed_life(pid: Pid, listings: [Listing], samples: Str) -> List<Event> {
   var events = life(pid, 0, [], samples)
-  for index, saw in listings { events.push(Event { at: index * 2000, pid, saw }) }
+  for index, listing in listings {
+    is_same = listings.get(index - 1) == listing
+    events.push(Event {
+      at: index * 2000,
+      pid,
+      saw: if is_same { :same_files } else { :files(listing) },
+    })
+  }
+
   events
 }
 
@@ -879,8 +858,8 @@ test "a disk isn't named as the one that had its device and source before it" wi
   backup = holding(sdb1(47, "/media/backup"), "cases/f")
   camera = holding(sdb1(47, "/media/camera", "vfat"), "DCIM/1.jpg")
   recording = office_recording([
-    listed_life(1, [no_files(), :same_files, backup], "............DDDDD."),
-    listed_life(2, [no_files(), :same_files, backup], "............DDDDD."),
+    listed_life(1, [no_files(), no_files(), backup], "............DDDDD."),
+    listed_life(2, [no_files(), no_files(), backup], "............DDDDD."),
     listed_life(3, [camera, mail_spool()], ".................."),
   ])
   with_tool(() => {
@@ -973,17 +952,11 @@ test "nor does a little unsampled time, and only what's inside the freeze is mea
   })
 }
 
-// Adds a path to the listing, on a mount that it doesn't describe.
-fn with_unlisted(sight: Sight, path: Str, mount: Int, is_folder: Bool = false) -> Sight {
-  :files(listing) = sight else panic("it's a listing")
-  :files(Listing { ..listing, paths: listing.paths + [OpenPath { path, mount, is_folder }] })
-}
-
 test "a message queue that the victims share doesn't outrank their folder" with scenarios {
   aid = holding(system_disk, "srv/aid/f")
   recording = office_recording([
-    listed_life(1, [with_unlisted(aid, "/jobs", 25)], "..DDDDD."),
-    listed_life(2, [with_unlisted(aid, "/jobs", 25)], "..DDDDD."),
+    listed_life(1, [together([aid, unlisted(25, "/jobs")])], "..DDDDD."),
+    listed_life(2, [together([aid, unlisted(25, "/jobs")])], "..DDDDD."),
     listed_life(3, [aid], "........"),
     listed_life(4, [mail_spool()], "........"),
   ])
@@ -1002,7 +975,7 @@ test "a message queue that the victims share doesn't outrank their folder" with 
 
 test "a file at the top of a share that was listed before it was unmounted still counts"
     with scenarios {
-  unmounted = with_unlisted(no_files(), "/aid.db", 45)
+  unmounted = unlisted(45, "/aid.db")
   recording = office_recording([
     listed_life(1, [no_files(), unmounted], "......DDDDD."),
     listed_life(2, [no_files(), unmounted], "......DDDDD."),
@@ -1022,9 +995,9 @@ test "a file at the top of a share that was listed before it was unmounted still
 }
 
 test "so do a deeper file and an open folder on a mount that was never listed" with scenarios {
-  file = with_unlisted(no_files(), "/cases/a", 45)
-  folder = with_unlisted(no_files(), "/cases", 45, is_folder: true)
-  recording = freezes_holding([(file, folder)], with_unlisted(mail_spool(), "/jobs", 25))
+  file = unlisted(45, "/cases/a")
+  folder = unlisted(45, "/cases", is_folder: true)
+  recording = freezes_holding([(file, folder)], together([mail_spool(), unlisted(25, "/jobs")]))
   with_tool(() => {
     expect ranking_in(recording) == """
       Locations that separate the victims from the healthy programs

@@ -2,11 +2,11 @@
 // way what the report's two tables should say. It takes the freezes as found, since those are
 // proved.
 import random { Rng }
+import ./fake_files { listing_of }
 import ./freezes { Freeze }
 import ./history { History }
 import ./locations { Listing, Mount, OpenPath }
-import ./recording { Event }
-import ./sketches { history_of, listing_of, sketch }
+import ./sketches { history_of, list_files, sketch }
 import ./spans { Span }
 
 const ticks = 30
@@ -90,7 +90,7 @@ pub fn make_office(edit rng: Rng) -> Office {
       if tick == 0 or rng.below(3) == 0 { open = files.filter(_ => rng.below(3) == 0) }
       share = if rng.below(10) == 0 { any_share(edit rng) } else { mounted[tick / 6] }
       listed = Listed { pid, at: tick * 100, files: open, share }
-      history.add(Event { at: listed.at, pid, saw: :files(listed.listing()) })
+      list_files(edit history, listed.at, pid, listed.listing())
       listings.push(listed)
     }
   }

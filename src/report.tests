@@ -1,8 +1,8 @@
 import random
+import ./fake_files { cifs, holding, no_files, together }
+import ./locations { Listing }
 import ./office_model { make_office }
-import ./locations { Listing, OpenPath }
-import ./recording { Event }
-import ./sketches { Sketch, history_of, joiner, sketch }
+import ./sketches { Sketch, history_of, joiner, list_files, sketch }
 
 fn report_of(sketches: [Sketch], min_victims: Size = 2, top: Size = 10) -> Text {
   write(history_of(sketches), Options { min_victims, top })
@@ -101,41 +101,30 @@ test "it says so when nothing separates them, and when there's nobody to compare
   expect blind.contains("c (3)  0 stalls; couldn't list its files: access is denied")
 }
 
-// Linux gives a share the lowest device number that's free, so an automounter's shares reuse them.
-fn share(name: Str) -> Mount {
-  Mount {
-    id: 45,
-    device: "0:52",
-    root: "/",
-    point: "/{name}",
-    kind: "cifs",
-    source: "//nas/{name}",
-  }
-}
+fn share(name: Str) -> Mount { cifs(45, "/{name}", "//nas/{name}") }
 
-fn History.hold(edit self, at: Int, pid: Int, mounts: List<Mount>) {
-  paths = mounts.map(mount => OpenPath { path: "{mount.point}/db/x", mount: mount.id })
-  @add(Event { at, pid, saw: :files(Listing { paths, mounts }) })
-}
+fn db_on(mounts: [Mount]) -> Listing { together(mounts.map(mount => holding(mount, "db/x"))) }
 
 test "a share isn't blamed because another was later given its device number" {
   var history = history_of([sketch("a", "....DDD.", none), sketch("b", "........", none)])
-  history.hold(0, 2, [share("aid")])
-  history.hold(100, 2, [])
-  history.hold(400, 1, [share("pay")])
-  history.hold(400, 2, [])
+  list_files(edit history, 0, 2, db_on([share("aid")]))
+  list_files(edit history, 100, 2, no_files())
+  list_files(edit history, 400, 1, db_on([share("pay")]))
+  list_files(edit history, 400, 2, no_files())
   report = write(history, Options { min_victims: 1, top: 10 })
   expect report.contains("folder /pay/db (cifs //nas/pay") and not report.contains("aid")
 }
 
+fn any_numbered_share() -> Mount { Mount { ..share(each("aid", "pay")), id: each(44, 45, 46) } }
+
 test "a location is named as the victim held it, whatever had its number before or after" {
   var history = history_of([sketch("a", "....DDD.....", none), sketch("b", "............", none)])
-  history.hold(0, each(1, 2), [Mount { ..share(each("aid", "pay")), id: each(44, 45, 46) }])
-  for pid in [1, 2] { history.hold(100, pid, []) }
-  history.hold(300, 1, [share("pay")])
-  history.hold(400, 2, [])
-  for pid in [1, 2] { history.hold(700, pid, []) }
-  history.hold(900, each(1, 2), [Mount { ..share(each("aid", "pay")), id: each(44, 45, 46) }])
+  list_files(edit history, 0, each(1, 2), db_on([any_numbered_share()]))
+  for pid in [1, 2] { list_files(edit history, 100, pid, no_files()) }
+  list_files(edit history, 300, 1, db_on([share("pay")]))
+  list_files(edit history, 400, 2, no_files())
+  for pid in [1, 2] { list_files(edit history, 700, pid, no_files()) }
+  list_files(edit history, 900, each(1, 2), db_on([any_numbered_share()]))
 
   rows = write(history, Options { min_victims: 1, top: 10 })
     .lines()
@@ -151,8 +140,8 @@ test "a share that everyone holds, under whatever names, never outranks what sep
   var history = history_of([sketch("a", "DDD.DDD.", none), sketch("b", "........", none)])
   disk = Mount { ..share("disk"), id: 21, device: "8:1" }
   for at in [0, 400] {
-    history.hold(at, 1, if at == 0 { [any_name(), disk] } else { [any_name()] })
-    history.hold(at, 2, [any_name()])
+    list_files(edit history, at, 1, db_on(if at == 0 { [any_name(), disk] } else { [any_name()] }))
+    list_files(edit history, at, 2, db_on([any_name()]))
   }
 
   (above, some(below)) = write(history, Options { min_victims: 1, top: 10 })
@@ -184,7 +173,7 @@ test "however NFS is mounted, a row's name leads to what its victims held, and n
   for pid in [1, 2] {
     root = each(roots)
     mount = Mount { id: pid, device: "0:52", root, point: "/m{pid}", kind, source: "depot:{root}" }
-    history.hold(0, pid, [mount])
+    list_files(edit history, 0, pid, db_on([mount]))
     mounts.push(mount)
   }
 

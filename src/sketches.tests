@@ -1,7 +1,8 @@
 // Makes recordings from sketches, for the tests of several modules.
 import json { Json }
+import ./fake_files { listing_of }
 import ./history { History }
-import ./locations { Listing, Mount, OpenPath }
+import ./locations { Listing }
 import ./recording { Event, Header, Pid, ProgramId, Sight }
 
 // `samples` has a character for each tenth of a second: "." is working, "D" is waiting, "x" is an
@@ -10,17 +11,6 @@ pub data Sketch { name: Text, samples: Text, paths: Text?, joins_as: Pid? = none
 
 pub fn sketch(name: Str, samples: Str, paths: Str? = "") -> Sketch {
   Sketch { name, samples, paths }
-}
-
-const mounts: List<Mount> = [
-  Mount { id: 21, device: "8:1", root: "/", point: "/", kind: "ext4", source: "/dev/sda1" },
-  Mount { id: 45, device: "0:52", root: "/", point: "/nas", kind: "nfs4", source: "depot:/share" },
-]
-
-pub fn listing_of(paths: Str) -> Listing {
-  open = paths.words()
-    .map(path => OpenPath { path, mount: if path.starts_with("/nas/") { 45 } else { 21 } })
-  Listing { paths: open, mounts }
 }
 
 pub fn first_owner(pid: Pid) -> ProgramId { ProgramId { pid } }
@@ -90,4 +80,9 @@ pub fn history_of(sketches: [Sketch]) -> History {
   var history = History.new(header_of(sketches), min_stall: 200)
   for event in events_of(sketches) { history.add(event) }
   history
+}
+
+// For a program whose files change at times of the test's choosing.
+pub fn list_files(edit history: History, at: Int, pid: Pid, listing: Listing) {
+  history.add(Event { at, pid, saw: :files(listing) })
 }
