@@ -1,10 +1,10 @@
 import random
 import ./office_model { make_office }
-import ./sketches { header_of, history_of, sketch }
+import ./sketches { history_of, recording_of, sketch }
 
 // The times are in milliseconds since a sketched recording began.
 fn between(from: Int?, to: Int?) -> ChosenTime {
-  began = header_of([]).began
+  began = recording_of([]).header.began
   ChosenTime {
     from: from.map(ms => began + Duration.from_ms(ms)),
     to: to.map(ms => began + Duration.from_ms(ms)),

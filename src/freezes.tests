@@ -1,5 +1,5 @@
 import ./recording { Event }
-import ./sketches { first_owner, header_of, history_of, joiner, sketch }
+import ./sketches { first_owner, history_of, joiner, recording_of, sketch }
 
 test "each program is a victim, healthy, unsure or gone" {
   history = history_of([
@@ -55,7 +55,7 @@ test "work in the same millisecond as another's first wait may have come before 
 data Truth { onset: Int, lag: Int }
 
 fn roles_for(truths: [Truth]) -> Map<Int, Role> {
-  var history = History.new(header_of(truths.map(_ => sketch("p", ""))), min_stall: 200)
+  var history = History.new(recording_of(truths.map(_ => sketch("p", ""))).header, min_stall: 200)
   for index, truth in truths {
     pid = index + 1
     for time in truth.lag..1_000_000 by 100_000 {

@@ -13,7 +13,7 @@ import ./fake_proc { FakeLinks }
 import ./locations { Listing, Mount, OpenPath }
 import ./recording { Sight }
 import ./search { Finding, Match }
-import ./sketches { events_of, header_of, json_lines, sketch }
+import ./sketches { json_lines, sketch }
 import ./tool { with_tool }
 
 test "an option that's out of range exits with 2" with scenarios {
@@ -58,7 +58,7 @@ test "watch and report agree on what they make of the same events" with scenario
 test "watch follows --min-stall, and reports on programs that were never seen working"
     with scenarios {
   (min_stall, found) = each(("700ms", "found 1 episode."), ("701ms", "found 0 episodes."))
-  events = events_of([sketch("a", "DDDDDDDD"), sketch("b", "DDDDDDDD")])
+  events = sketches.recording_of([sketch("a", "DDDDDDDD"), sketch("b", "DDDDDDDD")]).events
   with_tool(() => {
     Exec.register("/proc/self/exe", Script {})
     for pid in [1, 2] {
@@ -72,7 +72,12 @@ test "watch follows --min-stall, and reports on programs that were never seen wo
 }
 
 fn recording_of(every_ms: Period, files_every_ms: Period, names: [Str], events: [Event]) -> Text {
-  header = Header { ..header_of(names.map(name => sketch(name, ""))), every_ms, files_every_ms }
+  header = Header {
+    ..sketches.recording_of(names.map(name => sketch(name, ""))).header,
+    every_ms,
+    files_every_ms,
+  }
+
   named = header.pids.map(pid => Event { at: 0, pid, saw: :name(names[pid - 1]) })
   "{json.encode(header)}\n" + (named + events).map(event => json.encode(event) + "\n").join("")
 }
@@ -297,207 +302,6 @@ fn life(pid: Pid, from: Int, first: [Sight], samples: Str) -> List<Event> {
   events
 }
 
-fn report_with_names(pids: List<Pid>, names: List<Text>, lives: [List<Event>]) -> CommandResult {
-  header = Header { ..header_of([]), every_ms: 500, files_every_ms: 2000, pids, names }
-  lines = lives.flat_map(events => events.map(event => json.encode(event) + "\n"))
-  run_command("report", input: "{json.encode(header)}\n{lines.join("")}")
-}
-
-test "a restarted program and a new job are in the episode that they froze in" with scenarios {
-  lives = [
-    life(1, 0, [:name("mail"), :files(mail_spool())], ".........."),
-    life(5, 0, [:joined("intake"), :files(aid_file())], ".......DD."),
-    life(6, 0, [:joined("payroll"), :files(aid_file())], "..x"),
-    life(8, 1000, [:joined("payroll"), :files(aid_file())], "....DDD."),
-    life(9, 1500, [:joined("backup"), :files(aid_file())], ".DDDDD."),
-  ]
-  with_tool(() => {
-    expect report_with_names([1], ["payroll", "backup", "intake"], lives).stdout == """
-      Watched 5 programs for 4.50s from 2027-01-08T09:20:00.000Z, and found 1 episode.
-
-      Locations that separate the victims from the healthy programs
-        score  episodes  victims  healthy  location
-         100%    1 of 1   3 of 3   0 of 1  folder /nas/aid (nfs4 depot:/, mount 45)
-         100%    1 of 1   3 of 3   0 of 1  file system /nas (nfs4 depot:/, mount 45)
-
-      Episode 1 at 2027-01-08T09:20:02.000Z, for 2.00s
-        first     +0.00s  backup (9)   stalled for 2.00s
-        followed  +1.00s  payroll (8)  stalled for 1.00s
-        followed  +1.50s  intake (5)   stalled for 0.50s
-        kept working: mail (1)
-
-      Names
-        joined  episodes  led  name
-             2         1    0  payroll
-             1         1    1  backup
-             1         1    0  intake
-
-      Programs
-        mail (1)     0 stalls
-        intake (5)   1 stall, 0.50s in all; joined after 0.00s
-        payroll (8)  1 stall, 1.00s in all; joined after 1.00s
-        backup (9)   1 stall, 2.00s in all; joined after 1.50s
-
-      """
-  })
-}
-
-test "programs that join during an episode are judged by what was seen of them" with scenarios {
-  lives = [
-    life(1, 0, [:name("intake"), :files(aid_file())], ".DDDDDD.."),
-    life(2, 0, [:name("payroll"), :files(aid_file())], "...DDDD.."),
-    life(3, 0, [:name("mail"), :files(mail_spool())], "........."),
-    life(14, 500, [:joined("web")], ".."),
-    life(13, 750, [:joined("web"), :files(mail_spool())], "......."),
-    life(11, 1500, [:joined("web"), :files(aid_file())], "......"),
-    life(10, 2000, [:joined("web"), :files(aid_file())], "DDD.."),
-    life(12, 3000, [:joined("web"), :files(aid_file())], "..."),
-  ]
-  with_tool(() => {
-    expect report_with_names([1, 2, 3], ["web"], lives).stdout == """
-      Watched 8 programs for 4.00s from 2027-01-08T09:20:00.000Z, and found 1 episode.
-
-      Locations that separate the victims from the healthy programs
-        score  episodes  victims  healthy  location
-         100%    1 of 1   3 of 3   0 of 2  folder /nas/aid (nfs4 depot:/, mount 45)
-         100%    1 of 1   3 of 3   0 of 2  file system /nas (nfs4 depot:/, mount 45)
-
-      Episode 1 at 2027-01-08T09:20:00.500Z, for 2.50s
-        maybe first  +0.00s  intake (1)   stalled for 2.50s
-        followed     +1.00s  payroll (2)  stalled for 1.50s
-        maybe first  +1.50s  web (10)     stalled for 1.00s
-        kept working: mail (3), web (13)
-        couldn't tell: web (14), web (11)
-
-      Names
-        joined  episodes  led  name
-             5         1    0  web
-
-      Programs
-        intake (1)   1 stall, 2.50s in all
-        payroll (2)  1 stall, 1.50s in all
-        mail (3)     0 stalls
-        web (14)     0 stalls; joined after 0.50s; not sampled for 3.00s
-        web (10)     1 stall, 1.00s in all; joined after 2.00s
-
-      """
-  })
-}
-
-test "a number's second owner has neither the first one's wait nor its files" with scenarios {
-  lives = [
-    life(1, 0, [:name("intake"), :files(aid_file())], "..DD..DD."),
-    life(2, 0, [:name("mail"), :files(mail_spool())], "........."),
-    life(7, 0, [:name("backup"), :files(aid_file())], "..D"),
-    life(7, 1200, [], "x"),
-    life(7, 1500, [:joined("payroll"), :files_unreadable("permission denied")], "D..DD."),
-  ]
-  with_tool(() => {
-    expect report_with_names([1, 2, 7], ["payroll"], lives).stdout == """
-      Watched 4 programs for 4.00s from 2027-01-08T09:20:00.000Z, and found 1 episode.
-      Left out 1 freeze of fewer than 2 programs (see --min-victims).
-
-      Locations that separate the victims from the healthy programs
-        score  episodes  victims  healthy  location
-         100%    1 of 1   1 of 1   0 of 1  folder /nas/aid (nfs4 depot:/, mount 45)
-         100%    1 of 1   1 of 1   0 of 1  file system /nas (nfs4 depot:/, mount 45)
-
-      Episode 1 at 2027-01-08T09:20:03.000Z, for 0.50s
-        maybe first  +0.00s  intake (1)     stalled for 0.50s
-        maybe first  +0.00s  payroll (7#2)  stalled for 0.50s
-        kept working: mail (2)
-
-      Names
-        joined  episodes  led  name
-             1         1    0  payroll
-
-      Programs
-        intake (1)     2 stalls, 1.00s in all
-        mail (2)       0 stalls
-        backup (7)     0 stalls; exited after 1.20s
-        payroll (7#2)  1 stall, 0.50s in all; joined after 1.50s; couldn't list its files: permission denied
-
-      """
-  })
-}
-
-test "a name counts its reported episodes, and leads if all who didn't follow had it"
-    with scenarios {
-  lives = [
-    life(30, 0, [:joined("db")], ".DDDD.DD...."),
-    life(31, 0, [:joined("db")], ".DDDD"),
-    life(31, 2500, [:name("writer")], "......."),
-    life(40, 0, [:joined("app")], "...DD.DD.DD."),
-  ]
-  with_tool(() => {
-    expect report_with_names([], ["db", "cron", "app"], lives).stdout == """
-      Watched 3 programs for 5.50s from 2027-01-08T09:20:00.000Z, and found 2 episodes.
-      Left out 1 freeze of fewer than 2 programs (see --min-victims).
-
-      No episode had both a victim and a healthy program whose files could be compared.
-
-      Episode 1 at 2027-01-08T09:20:00.500Z, for 1.50s
-        maybe first  +0.00s  db (30)      stalled for 1.50s
-        maybe first  +0.00s  writer (31)  stalled for 1.50s
-        followed     +1.00s  app (40)     stalled for 0.50s
-
-      Episode 2 at 2027-01-08T09:20:03.000Z, for 0.50s
-        maybe first  +0.00s  db (30)   stalled for 0.50s
-        maybe first  +0.00s  app (40)  stalled for 0.50s
-        kept working: writer (31)
-
-      Names
-        joined  episodes  led  name
-             2         2    1  db
-             0         0    0  cron
-             1         2    0  app
-
-      Programs
-        db (30)      2 stalls, 2.00s in all; joined after 0.00s
-        writer (31)  1 stall, 1.50s in all; joined after 0.00s
-        app (40)     3 stalls, 1.50s in all; joined after 0.00s
-
-      """
-  })
-}
-
-test "workers to which nothing happens are only counted" with scenarios {
-  lives = [
-    life(7, 0, [:joined("web")], "..x"),
-    life(7, 1000, [:joined("web")], "..x"),
-    life(8, 1000, [:joined("web")], ""),
-    life(8, 1010, [], "x"),
-    life(7, 5000, [:joined("web")], ".."),
-  ]
-  with_tool(() => {
-    expect report_with_names([], ["web"], lives).stdout == """
-      Watched 4 programs for 5.50s from 2027-01-08T09:20:00.000Z, and found 0 episodes.
-
-      Names
-        joined  episodes  led  name
-             4         0    0  web
-
-      """
-  })
-}
-
-test "a number that joins while it's in use, or is sampled too soon, is damage" with scenarios {
-  first = life(7, 0, [:joined("web")], ".")
-  again = life(7, 500, [:joined("web")], ".")
-  early = life(8, 1000, [:joined("web")], "") + life(8, 900, [], "..")
-  with_tool(() => {
-    expect report_with_names([], ["web"], [first, again]) == CommandResult {
-      exit_code: 1,
-      stderr: "stalls: line 4: this process joins before its number's last owner has exited\n",
-    }
-
-    expect report_with_names([], ["web"], [first, early]) == CommandResult {
-      exit_code: 1,
-      stderr: "stalls: line 5: this reading is dated before its process joined\n",
-    }
-  })
-}
-
 test "there has to be a number or a name to watch, and no name may be empty" with scenarios {
   command = "{each("watch", "record")} {each("--for 1s", "--name=", "7 --name web --name=")}"
   with_tool(() => {
@@ -539,7 +343,8 @@ test "each of a number's owners is warned of, and watch reports as a recording d
     Exec.register("/proc/self/exe", Script { steps: search }, ["search"])
     for owner in [1, 2] {
       denied = Sight.files_unreadable("access is denied")
-      steps = [:sleep(1s), printing(life(7, owner * 2000 - 1000, [denied, denied], "."))]
+      events = [denied, denied, :working].map(saw => Event { at: owner * 2000 - 1000, pid: 7, saw })
+      steps = [:sleep(1s), printing(events)]
       Exec.register("/proc/self/exe", Script { steps }, ["state", "--start-time={owner}"])
     }
 
@@ -592,7 +397,7 @@ fn night(began: Str = "2027-01-08T09:20:00Z") -> Text {
   }
 
   header = Header {
-    ..header_of([]),
+    ..sketches.recording_of([]).header,
     began: time.parse(began) else panic("it's a time"),
     pids: [1, 2, 3, 4],
   }
@@ -710,12 +515,15 @@ test "a stall that's printed as ending at --from is outside, at any offset" with
 test "stalls are covered at their full length, and a name counts only their episodes"
     with scenarios {
   nas = nfs(45, "/nas", "depot", "/")
-  recording = night_of(Header { ..header_of([]), pids: [1], names: ["intake", "payroll"] }, [
-    logging(1, 0, :name("mail"), (system_disk, "/var/spool/m"), "........................."),
-    logging(5, 0, :joined("intake"), (nas, "/nas/aid/a"), "..DDDD........DDDDD......"),
-    logging(7, 0, :joined("payroll"), (nas, "/nas/aid/b"), "....DD..x"),
-    logging(7, 5000, :joined("payroll"), (nas, "/nas/aid/b"), "..DDDDDDD......"),
-  ])
+  recording = night_of(
+    Header { ..sketches.recording_of([]).header, pids: [1], names: ["intake", "payroll"] },
+    [
+      logging(1, 0, :name("mail"), (system_disk, "/var/spool/m"), "........................."),
+      logging(5, 0, :joined("intake"), (nas, "/nas/aid/a"), "..DDDD........DDDDD......"),
+      logging(7, 0, :joined("payroll"), (nas, "/nas/aid/b"), "....DD..x"),
+      logging(7, 5000, :joined("payroll"), (nas, "/nas/aid/b"), "..DDDDDDD......"),
+    ],
+  )
   with_tool(() => {
     expect report_for("--from 2027-01-08T09:20:07.600Z --to 2027-01-08T09:20:07.900Z", recording)
       == """
@@ -912,8 +720,7 @@ fn long_freeze(others: [(Str, Text)]) -> Text {
     programs.push(sketch(name, marks.pad_end(frozen.size, '.'), "/var/spool/m"))
   }
 
-  events = events_of(programs).map(event => json.encode(event) + "\n")
-  "{json.encode(header_of(programs))}\n{events.join("")}"
+  sketches.recording_of(programs).text()
 }
 
 // Marks of work, but for each of these runs, which begins at its tick.

@@ -1,5 +1,5 @@
 import server/scenarios { CommandResult, run_command }
-import ./sketches { header_of, recording_of, sketch }
+import ./sketches { half_seconds, joiner, recording_of, sketch }
 import ./tool { with_tool }
 
 fn one_freeze() -> Text {
@@ -50,7 +50,7 @@ test "what isn't a recording is refused" with scenarios {
 }
 
 test "a recording in which nothing was sampled isn't reported as free of freezes" with scenarios {
-  header = json.encode(header_of([sketch("a", "")]))
+  header = json.encode(recording_of([sketch("a", "")]).header)
   failure = `{"at":0,"pid":1,"saw":{"state_unreadable":"no such process"}}`
   with_tool(() => {
     expect run_command("report", input: "{header}\n{failure}\n") == CommandResult {
@@ -69,5 +69,23 @@ test "a damaged recording gets a report or a message" (position: u16, new_byte: 
     result = run_command("report", input: input)
     expect (result.exit_code == 0 and result.stdout.starts_with("Watched"))
       or (result.exit_code == 1 and result.stderr.starts_with("stalls: line"))
+  })
+}
+
+test "a number that joins while it's in use, or is sampled too soon, is damage" with scenarios {
+  first = joiner("web", 7, ".").listed([])
+  again = recording_of([first, joiner("web", 7, "-.").listed([])], half_seconds)
+  early = recording_of([first, joiner("web", 8, "--").listed([])], half_seconds)
+    .plus([900, 1400].map(at => Event { at, pid: 8, saw: :working }))
+  with_tool(() => {
+    expect run_command("report", input: again.text()) == CommandResult {
+      exit_code: 1,
+      stderr: "stalls: line 4: this process joins before its number's last owner has exited\n",
+    }
+
+    expect run_command("report", input: early.text()) == CommandResult {
+      exit_code: 1,
+      stderr: "stalls: line 5: this reading is dated before its process joined\n",
+    }
   })
 }
