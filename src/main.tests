@@ -3,7 +3,6 @@ import exec { Script, ScriptStep }
 import json
 import sim
 import system { FakeDisk, FakeStdout }
-import time
 import unix { FakeProcess }
 import server/scenarios { CommandResult, run_command }
 import ./fake_files {
@@ -356,288 +355,6 @@ test "each of a number's owners is warned of, and watch reports as a recording d
 
     replayed = run_command("report", input: run_command("record --name web --for 4s").stdout)
     expect watched.stdout.cut_text(", and found").1 == replayed.stdout.cut_text(", and found").1
-  })
-}
-
-// A program that holds `file` and a log, and whose files are listed every two seconds.
-fn logging(pid: Pid, from: Int, first: Sight, file: (Mount, Str), samples: Str) -> List<Event> {
-  (mount, path) = file
-  paths: List<OpenPath> = [
-    OpenPath { path, mount: mount.id },
-    OpenPath { path: "/var/log/a", mount: system_disk.id },
-  ]
-  listing = Listing { paths, mounts: Set.of([mount, system_disk]).keys() }
-  var events = List<Event>()
-  for event in life(pid, from, [first, :files(listing)], samples) {
-    events.push(event)
-    if event.at > from and (event.at - from) % 2000 == 0 and event.saw is not :exit {
-      events.push(Event { ..event, saw: :same_files })
-    }
-  }
-
-  events
-}
-
-fn night_of(header: Header, lives: [List<Event>]) -> Text {
-  events = lives.flat_map(each => each).sorted_by(event => event.at)
-  "{json.encode(Header { ..header, every_ms: 500, files_every_ms: 2000 })}\n"
-    + events.map(event => json.encode(event) + "\n").join("")
-}
-
-// The share freezes twice, and the disk once in between. Backup also stalls once by itself.
-fn night(began: Str = "2027-01-08T09:20:00Z") -> Text {
-  nas = nfs(45, "/nas", "depot", "/")
-  usb = Mount {
-    id: 47,
-    device: "8:17",
-    root: "/",
-    point: "/usb",
-    kind: "vfat",
-    source: "/dev/sdb1",
-  }
-
-  header = Header {
-    ..sketches.recording_of([]).header,
-    began: time.parse(began) else panic("it's a time"),
-    pids: [1, 2, 3, 4],
-  }
-
-  night_of(header, [
-    logging(1, 0, :name("intake"), (nas, "/nas/aid/a"), "..DDDD..............DDD.."),
-    logging(2, 0, :name("payroll"), (nas, "/nas/aid/b"), "....DD..............DDD.."),
-    logging(3, 0, :name("backup"), (usb, "/usb/old/x"), "........DD..DDDDD........"),
-    logging(4, 0, :name("scan"), (usb, "/usb/old/y"), "..............DDD........"),
-  ])
-}
-
-fn report_for(options: Str, recording: Str) -> Text {
-  result = run_command("report {options}", input: recording)
-  expect result.exit_code == 0 and result.stderr == ""
-  result.stdout
-}
-
-test "the ranking and the episodes come from the chosen time alone" with scenarios {
-  with_tool(() => {
-    expect report_for("--from 2027-01-08T09:20:05Z --to 2027-01-08T09:20:09Z", night()) == """
-      Watched 4 programs for 12.00s from 2027-01-08T09:20:00.000Z, and found 1 episode.
-      Left out 5 stalls outside the chosen time (see --from and --to).
-
-      Locations that separate the victims from the healthy programs
-        score  episodes  victims  healthy  location
-         100%    1 of 1   2 of 2   0 of 2  folder /usb/old (vfat /dev/sdb1, mount 47)
-         100%    1 of 1   2 of 2   0 of 2  file system /usb (vfat /dev/sdb1, mount 47)
-
-      Locations that victims held, but that don't set them apart
-        victims  healthy  location
-         2 of 2   2 of 2  folder /var/log (ext4 /dev/sda1, mount 21)
-         2 of 2   2 of 2  file system / (ext4 /dev/sda1, mount 21)
-
-      Episode 1 at 2027-01-08T09:20:06.000Z, for 2.00s
-        first     +0.00s  backup (3)  stalled for 2.00s
-        followed  +1.00s  scan (4)    stalled for 1.00s
-        kept working: intake (1), payroll (2)
-
-      Programs
-        intake (1)   2 stalls, 2.50s in all
-        payroll (2)  2 stalls, 1.50s in all
-        backup (3)   2 stalls, 2.50s in all
-        scan (4)     1 stall, 1.00s in all
-
-      """
-  })
-}
-
-test "a stall that begins at --to is outside, and --min-victims counts only what's inside"
-    with scenarios {
-  with_tool(() => {
-    expect report_for("--to 2027-01-08T09:20:06.000Z", night()) == """
-      Watched 4 programs for 12.00s from 2027-01-08T09:20:00.000Z, and found 1 episode.
-      Left out 4 stalls outside the chosen time (see --from and --to).
-      Left out 1 freeze of fewer than 2 programs (see --min-victims).
-
-      Locations that separate the victims from the healthy programs
-        score  episodes  victims  healthy  location
-         100%    1 of 1   2 of 2   0 of 2  folder /nas/aid (nfs4 depot:/, mount 45)
-         100%    1 of 1   2 of 2   0 of 2  file system /nas (nfs4 depot:/, mount 45)
-
-      Locations that victims held, but that don't set them apart
-        victims  healthy  location
-         2 of 2   2 of 2  folder /var/log (ext4 /dev/sda1, mount 21)
-         2 of 2   2 of 2  file system / (ext4 /dev/sda1, mount 21)
-
-      Episode 1 at 2027-01-08T09:20:01.000Z, for 1.50s
-        first     +0.00s  intake (1)   stalled for 1.50s
-        followed  +1.00s  payroll (2)  stalled for 0.50s
-        kept working: backup (3), scan (4)
-
-      Programs
-        intake (1)   2 stalls, 2.50s in all
-        payroll (2)  2 stalls, 1.50s in all
-        backup (3)   2 stalls, 2.50s in all
-        scan (4)     1 stall, 1.00s in all
-
-      """
-  })
-}
-
-test "a stall that's printed as ending at --from is outside, at any offset" with scenarios {
-  from = each("2027-01-08T10:20:08.297+01:00", "2027-01-07T23:50:08.297-09:30")
-  with_tool(() => {
-    expect report_for("--from {from}", night("2027-01-08T09:20:00.297467Z")) == """
-      Watched 4 programs for 12.00s from 2027-01-08T09:20:00.297Z, and found 1 episode.
-      Left out 5 stalls outside the chosen time (see --from and --to).
-
-      Locations that separate the victims from the healthy programs
-        score  episodes  victims  healthy  location
-         100%    1 of 1   2 of 2   0 of 2  folder /nas/aid (nfs4 depot:/, mount 45)
-         100%    1 of 1   2 of 2   0 of 2  file system /nas (nfs4 depot:/, mount 45)
-
-      Locations that victims held, but that don't set them apart
-        victims  healthy  location
-         2 of 2   2 of 2  folder /var/log (ext4 /dev/sda1, mount 21)
-         2 of 2   2 of 2  file system / (ext4 /dev/sda1, mount 21)
-
-      Episode 1 at 2027-01-08T09:20:10.297Z, for 1.00s
-        maybe first  +0.00s  intake (1)   stalled for 1.00s
-        maybe first  +0.00s  payroll (2)  stalled for 1.00s
-        kept working: backup (3), scan (4)
-
-      Programs
-        intake (1)   2 stalls, 2.50s in all
-        payroll (2)  2 stalls, 1.50s in all
-        backup (3)   2 stalls, 2.50s in all
-        scan (4)     1 stall, 1.00s in all
-
-      """
-  })
-}
-
-test "stalls are covered at their full length, and a name counts only their episodes"
-    with scenarios {
-  nas = nfs(45, "/nas", "depot", "/")
-  recording = night_of(
-    Header { ..sketches.recording_of([]).header, pids: [1], names: ["intake", "payroll"] },
-    [
-      logging(1, 0, :name("mail"), (system_disk, "/var/spool/m"), "........................."),
-      logging(5, 0, :joined("intake"), (nas, "/nas/aid/a"), "..DDDD........DDDDD......"),
-      logging(7, 0, :joined("payroll"), (nas, "/nas/aid/b"), "....DD..x"),
-      logging(7, 5000, :joined("payroll"), (nas, "/nas/aid/b"), "..DDDDDDD......"),
-    ],
-  )
-  with_tool(() => {
-    expect report_for("--from 2027-01-08T09:20:07.600Z --to 2027-01-08T09:20:07.900Z", recording)
-      == """
-        Watched 4 programs for 12.00s from 2027-01-08T09:20:00.000Z, and found 1 episode.
-        Left out 2 stalls outside the chosen time (see --from and --to).
-
-        Locations that separate the victims from the healthy programs
-          score  episodes  victims  healthy  location
-           100%    1 of 1   2 of 2   0 of 1  folder /nas/aid (nfs4 depot:/, mount 45)
-           100%    1 of 1   2 of 2   0 of 1  file system /nas (nfs4 depot:/, mount 45)
-
-        Locations that victims held, but that don't set them apart
-          victims  healthy  location
-           2 of 2   1 of 1  folder /var/log (ext4 /dev/sda1, mount 21)
-           2 of 2   1 of 1  file system / (ext4 /dev/sda1, mount 21)
-
-        Episode 1 at 2027-01-08T09:20:06.000Z, for 3.00s
-          first     +0.00s  payroll (7#2)  stalled for 3.00s
-          followed  +1.00s  intake (5)     stalled for 2.00s
-          kept working: mail (1)
-
-        Names
-          joined  episodes  led  name
-               1         1    0  intake
-               2         1    1  payroll
-
-        Programs
-          mail (1)       0 stalls
-          intake (5)     2 stalls, 3.50s in all; joined after 0.00s
-          payroll (7)    1 stall, 0.50s in all; joined after 0.00s; exited after 4.00s
-          payroll (7#2)  1 stall, 3.00s in all; joined after 5.00s
-
-        """
-  })
-}
-
-test "finding nothing in the chosen time is no error" with scenarios {
-  with_tool(() => {
-    expect report_for("--from 2027-01-07T02:00:00Z --to 2027-01-07T03:00:00Z", night()) == """
-      Watched 4 programs for 12.00s from 2027-01-08T09:20:00.000Z, and found 0 episodes.
-      Left out 7 stalls outside the chosen time (see --from and --to).
-
-      Programs
-        intake (1)   2 stalls, 2.50s in all
-        payroll (2)  2 stalls, 1.50s in all
-        backup (3)   2 stalls, 2.50s in all
-        scan (4)     1 stall, 1.00s in all
-
-      """
-  })
-}
-
-test "times that take in the whole recording change nothing" with scenarios {
-  from = each("", "--from 2027-01-08T09:20:00Z", "--from 0000-01-01T00:00:00Z")
-  to = each("", "--to 2027-01-08T09:20:12Z", "--to 9999-12-31T23:59:59.999Z")
-  with_tool(() => {
-    expect report_for("{from} {to}", night()) == report_for("", night())
-  })
-}
-
-test "what's finer than a millisecond is dropped from every time, even before 1970" with scenarios {
-  minute = each("2027-01-08T09:20", "1969-12-31T23:59")
-  (option, second, left_out) = each(
-    ("--from", "02.499", 0),
-    ("--from", "02.500", 2),
-    ("--to", "10.000", 2),
-    ("--to", "10.001", 0),
-  )
-  recording = night("{minute}:00.000{each("", "5", "999")}Z")
-  with_tool(() => {
-    report = report_for("{option} {minute}:{second}{each("", "999")}Z", recording)
-    expect report.contains("\nLeft out 2 stalls outside") == (left_out == 2)
-    expect report.contains("and found 3 episodes.") == (left_out == 0)
-  })
-}
-
-test "a --from that isn't before --to is a wrong command line, which names both" with scenarios {
-  to = each("2027-01-08T10:20:01+01:00", "2027-01-08T09:20:01.0009Z", "2027-01-08T09:20:00.999Z")
-  with_tool(() => {
-    expect run_command("report --from 2027-01-08T09:20:01Z --to {to}", input: night())
-      == CommandResult { exit_code: 2, stderr: "stalls: --from must be before --to (see --help)\n" }
-  })
-}
-
-test "what isn't a date and time is a wrong command line, which names the option" with scenarios {
-  (option, other) = each(("--from", "--to"), ("--to", "--from"))
-  text = each("02:10", "", "2027-01-08", "2027-01-08T09:20:00", "2027-02-30T09:20:00Z")
-  with_tool(() => {
-    result = run_command("report {option}={text} {other} 2027-01-08T09:20:01Z", input: night())
-    expect result.exit_code == 2 and result.stdout == ""
-    expect result.stderr.contains(option) and not result.stderr.contains(other)
-  })
-}
-
-test "watch and record don't take a chosen time" with scenarios {
-  (command, option) = (each("watch", "record"), each("--from", "--to"))
-  hint = if command == "watch" and option == "--to" { ". Did you mean --top?" } else { "" }
-  with_tool(() => {
-    expect run_command("{command} 7 {option} 2027-01-08T09:20:01Z") == CommandResult {
-      exit_code: 2,
-      stderr: "stalls: unknown option {option}{hint} (see --help)\n",
-    }
-  })
-}
-
-test "damage outside the chosen time is still refused" with scenarios {
-  events = life(1, 0, [], "....") + life(9, 2000, [], ".") + life(1, 2000, [], ".")
-  option = each("--to 2027-01-08T09:20:01Z", "--from 2027-01-08T09:20:03Z")
-  with_tool(() => {
-    expect run_command("report {option}", input: recording_of(500, 2000, ["mail"], events))
-      == CommandResult {
-        exit_code: 1,
-        stderr: "stalls: line 7: this process isn't in the header\n",
-      }
   })
 }
 

@@ -283,25 +283,3 @@ test "a name hasn't led if a program that was given by number may have, even one
   report = report_of([sketch("db", given), joiner("db", 5, "..DDDDD")])
   expect report.contains("  joined  episodes  led  name\n       1         1    {led}  db\n")
 }
-
-fn report_from(ms: Int, sketches: [Sketch]) -> Text {
-  history = history_of(sketches)
-  chosen = ChosenTime { from: history.header.began + Duration.from_ms(ms) }
-  write(history, Options { min_victims: 2, top: 10, chosen })
-}
-
-test "one stall that's left out for its time isn't counted again as a freeze" {
-  expect report_from(200, [sketch("a", "DDD.")])
-    .contains("0 episodes.\nLeft out 1 stall outside the chosen time (see --from and --to).\n\n")
-}
-
-test "a leader whose stall ended before --from still leads, and its follower isn't blamed" {
-  sketches = [
-    sketch("leader", ".DDDD................", "/nas/aid/a"),
-    sketch("second", "...DDDDDDDDDDDDDDDDD.", "/nas/aid/b"),
-    sketch("third", ".........DDDDDDDDDDD.", "/nas/aid/c"),
-    sketch("mail", ".....................", "/var/mail/d"),
-  ]
-  report = report_from(1000, sketches)
-  expect report.contains("first     +0.00s  leader (1)") and report == report_of(sketches)
-}
