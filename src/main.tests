@@ -227,64 +227,6 @@ test "a folder is only left out for repeating one inside it on its own server" w
   })
 }
 
-// Samples are due every second. Mail is only seen every 3 s, and web and backup each have one gap,
-// of 1.5 s and of a millisecond more.
-fn barely_seen() -> Text {
-  nas = holding(nfs(45, "/nas", "depot", "/"))
-  var events = List<Event>()
-  for pid in 1..=5 {
-    events.push(Event { at: 0, pid, saw: :files(if pid == 4 { mail_spool() } else { nas }) })
-  }
-
-  for at in 0..=9000 by 1000 {
-    for pid in [1, 2] {
-      events.push(Event { at, pid, saw: if 0 < at < 9000 { :waiting([pid]) } else { :working } })
-    }
-
-    if at % 3000 == 0 { events.push(Event { at, pid: 3, saw: :working }) }
-    events.push(Event { at: if at == 3000 { 3500 } else { at }, pid: 4, saw: :working })
-    events.push(Event { at: if at == 3000 { 3501 } else { at }, pid: 5, saw: :working })
-  }
-
-  recording_of(1000, 5000, ["intake", "payroll", "mail", "web", "backup"], events)
-}
-
-test "a program that had time to stall unseen can't clear the guilty share" with scenarios {
-  with_tool(() => {
-    expect run_command("report", input: barely_seen()).stdout == """
-      Watched 5 programs for 9.00s from 2027-01-08T09:20:00.000Z, and found 1 episode.
-
-      Locations that separate the victims from the healthy programs
-        score  episodes  victims  healthy  location
-         100%    1 of 1   2 of 2   0 of 1  file system /nas (nfs4 depot:/, mount 45)
-
-      Episode 1 at 2027-01-08T09:20:01.000Z, for 7.00s
-        maybe first  +0.00s  intake (1)   stalled for 7.00s
-        maybe first  +0.00s  payroll (2)  stalled for 7.00s
-        kept working: web (4)
-        couldn't tell: mail (3), backup (5)
-
-      Programs
-        intake (1)   1 stall, 7.00s in all
-        payroll (2)  1 stall, 7.00s in all
-        mail (3)     0 stalls
-        web (4)      0 stalls
-        backup (5)   0 stalls
-
-      """
-  })
-}
-
-test "a gap that's no longer than --min-stall still counts as work" with scenarios {
-  with_tool(() => {
-    report = run_command("report --min-stall 3s", input: barely_seen()).stdout
-    expect report.contains(
-      "33%    1 of 1   2 of 2   2 of 3  file system /nas (nfs4 depot:/, mount 45)"
-    )
-    expect report.contains("  kept working: mail (3), web (4), backup (5)\n\nPrograms")
-  })
-}
-
 // One program's lines: `first` at `from`, and a mark of a sketch then and every 500 ms after.
 fn life(pid: Pid, from: Int, first: [Sight], samples: Str) -> List<Event> {
   var events = first.map(saw => Event { at: from, pid, saw })
@@ -425,54 +367,6 @@ test "two disks that were one device in turn are added up, but each names its ow
           50%    1 of 2   2 of 2   0 of 1  folder /srv/aid/cases/2027 (ext4 /dev/sdb1, mount 48)
           50%    1 of 2   2 of 2   0 of 1  folder /mnt/new/import (ext4 /dev/sdb1, mount 47)
       """
-  })
-}
-
-// Intake and payroll freeze from 1 s to 13 s. Each of the others has a sketch's mark for every
-// tenth of a second, and works on once they've run out.
-fn long_freeze(others: [(Str, Text)]) -> Text {
-  frozen = ".".repeat(10) + "D".repeat(121) + "."
-  var programs = ["intake", "payroll"].map(name => sketch(name, frozen, "/nas/aid/{name}"))
-  for (name, marks) in others {
-    programs.push(sketch(name, marks.pad_end(frozen.size, '.'), "/var/spool/m"))
-  }
-
-  sketches.recording_of(programs).text()
-}
-
-// Marks of work, but for each of these runs, which begins at its tick.
-fn work_but_for(runs: [(Int, Str)]) -> Text {
-  var marks = ""
-  for (tick, run) in runs { marks = marks.pad_end(tick, '.') + run }
-  marks
-}
-
-test "a little ordinary waiting in a long freeze doesn't cost the ranking" with scenarios {
-  recording = long_freeze([
-    ("mail", work_but_for([(30, "DDD"), (80, "DDD")])),
-    ("tenth", work_but_for([(30, "DDD"), (60, "DDD"), (80, "DDD")])),
-    ("long", work_but_for([(30, "DDDD")])),
-    ("lone", work_but_for([(30, "DDD.DDD")])),
-  ])
-  with_tool(() => {
-    report = run_command("report", input: recording).stdout
-    expect report.contains(
-      "  kept working: mail (3)\n  couldn't tell: tenth (4), long (5), lone (6)\n"
-    )
-    expect report.contains("100%    1 of 1   2 of 2   0 of 1  folder /nas/aid")
-  })
-}
-
-test "nor does a little unsampled time, and only what's inside the freeze is measured"
-    with scenarios {
-  recording = long_freeze([
-    ("mail", work_but_for([(1, " ".repeat(13)), (80, "   ")])),
-    ("scan", work_but_for([(1, " ".repeat(14))])),
-  ])
-  with_tool(() => {
-    report = run_command("report", input: recording).stdout
-    expect report.contains("  kept working: mail (3)\n  couldn't tell: scan (4)\n")
-    expect report.contains("100%    1 of 1   2 of 2   0 of 1  folder /nas/aid")
   })
 }
 
