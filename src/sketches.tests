@@ -93,6 +93,16 @@ fn Sketch.listing(self, index: Int) -> Sight? {
   if listings.get(index - 1) == listing { :same_files } else { :files(listing) }
 }
 
+// Intake and payroll freeze every two seconds, with each pair of listings in turn. Mail works on.
+pub fn freezes_holding(listings: [(Listing, Listing)], mail: Listing) -> Recording {
+  programs = [
+    sketch("intake", ".DD.".repeat(listings.size)).listed(listings.map(pair => pair.0)),
+    sketch("payroll", ".DD.".repeat(listings.size)).listed(listings.map(pair => pair.1)),
+    sketch("mail", "....".repeat(listings.size)).listed([mail]),
+  ]
+  recording_of(programs, half_seconds).sorted()
+}
+
 // Adds lines that no mark stands for.
 pub fn Recording.plus(self, events: List<Event>) -> Recording {
   Recording { ..self, events: @events + events }

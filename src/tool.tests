@@ -11,3 +11,8 @@ pub fn report_on(recording: Recording, options: Str = "") -> Text {
   expect result.exit_code == 0 and result.stderr == ""
   result.stdout
 }
+
+// Returns what the report has between its first line and its first episode.
+pub fn ranking_in(recording: Recording) -> Text {
+  report_on(recording).cut_text("\nEpisode 1").0.lines()[2..].join("\n")
+}
