@@ -1,8 +1,8 @@
 // Who the report says "kept working". timeline.tests and work.tests try the rule's parts.
 import server/scenarios
-import ./fake_files { holding, mail_spool, nfs }
-import ./recording { Event }
-import ./sketches { Pace, Recording, Sketch, recording_of, sketch }
+import ./fake_files { aid_file, holding, mail_spool, nfs, sdb1, system_disk }
+import ./recording { Event, Pid }
+import ./sketches { Pace, Recording, Sketch, half_seconds, recording_of, sketch }
 import ./tool { report_on, with_tool }
 
 // Samples are due every second. Mail is only seen every 3 s, and web and backup each have one gap,
@@ -98,5 +98,83 @@ test "nor does a little unsampled time, and only what's inside the freeze is mea
     report = report_on(recording_of(programs))
     expect report.contains("  kept working: mail (3)\n  couldn't tell: scan (4)\n")
     expect report.contains("100%    1 of 1   2 of 2   0 of 1  folder /nas/aid")
+  })
+}
+
+test "a program whose state can't be read is on neither side, whatever it holds" with scenarios {
+  old_file = holding(sdb1(47, "/usb", "vfat"), "old/x")
+  programs = [
+    sketch("backup", ".DDD..").listed([old_file]),
+    sketch("mail", "......").listed([mail_spool()]),
+    sketch("scan", "      ").listed([old_file]),
+  ]
+  recording = recording_of(programs, half_seconds).plus(List.filled_by(6, tick => Event {
+    at: tick * 500,
+    pid: 3,
+    saw: :state_unreadable("access is denied"),
+  }))
+
+  with_tool(() => {
+    expect report_on(recording, "--min-victims 1") == """
+      Watched 3 programs for 2.50s from 2027-01-08T09:20:00.000Z, and found 1 episode.
+
+      Locations that separate the victims from the healthy programs
+        score  episodes  victims  healthy  location
+         100%    1 of 1   1 of 1   0 of 1  folder /usb/old (vfat /dev/sdb1, mount 47)
+         100%    1 of 1   1 of 1   0 of 1  file system /usb (vfat /dev/sdb1, mount 47)
+
+      Episode 1 at 2027-01-08T09:20:00.500Z, for 1.00s
+        first  +0.00s  backup (1)  stalled for 1.00s
+        kept working: mail (2)
+        couldn't tell: scan (3)
+
+      Programs
+        backup (1)  1 stall, 1.00s in all
+        mail (2)    0 stalls
+        scan (3)    0 stalls; not sampled for 2.50s; couldn't read its state: access is denied
+
+      """
+  })
+}
+
+// The threads that wait at each half second, from the first on.
+fn waits(pid: Pid, threads: [List<Int>]) -> List<Event> {
+  List.filled_by(threads.size, index => Event {
+    at: 500 + index * 500,
+    pid,
+    saw: :waiting(threads[index]),
+  })
+}
+
+test "threads that take turns keep working, but two whose waits overlap make one stall"
+    with scenarios {
+  programs = [
+    sketch("intake", ".    ..").listed([aid_file()]),
+    sketch("payroll", "...DD..").listed([aid_file()]),
+    sketch("db", ".     .").listed([holding(system_disk, "var/lib/db/x")]),
+  ]
+  recording = recording_of(programs, half_seconds)
+    .plus(waits(1, [[11], [11, 12], [11, 12], [12]]))
+    .plus(waits(3, [[31], [32], [31], [32], [31]]))
+  with_tool(() => {
+    expect report_on(recording.sorted()) == """
+      Watched 3 programs for 3.00s from 2027-01-08T09:20:00.000Z, and found 1 episode.
+
+      Locations that separate the victims from the healthy programs
+        score  episodes  victims  healthy  location
+         100%    1 of 1   2 of 2   0 of 1  folder /nas/aid (nfs4 depot:/, mount 45)
+         100%    1 of 1   2 of 2   0 of 1  file system /nas (nfs4 depot:/, mount 45)
+
+      Episode 1 at 2027-01-08T09:20:00.500Z, for 1.50s
+        first     +0.00s  intake (1)   stalled for 1.50s
+        followed  +1.00s  payroll (2)  stalled for 0.50s
+        kept working: db (3)
+
+      Programs
+        intake (1)   1 stall, 1.50s in all
+        payroll (2)  1 stall, 0.50s in all
+        db (3)       0 stalls
+
+      """
   })
 }

@@ -1,10 +1,10 @@
 // Which mount names a row of the ranking, and how.
 import json
 import server/scenarios
-import ./fake_files { holding, mail_spool, nfs, no_files, sdb1 }
+import ./fake_files { aid_file, holding, mail_spool, nfs, no_files, sdb1, together }
 import ./recording { Event }
 import ./sketches { freezes_holding, half_seconds, recording_of, sketch }
-import ./tool { ranking_in, with_tool }
+import ./tool { ranking_in, report_on, with_tool }
 
 test "an NFS location that no mount shows all of is named as it is on the server" with scenarios {
   pay = holding(nfs(45, "/pay", "depot", "/export/pay"), "db/2027/f")
@@ -104,6 +104,42 @@ test "two disks that were one device in turn are added up, but each names its ow
          100%    2 of 2   4 of 4   0 of 2  file system /mnt/new (ext4 /dev/sdb1, mount 47)
           50%    1 of 2   2 of 2   0 of 1  folder /srv/aid/cases/2027 (ext4 /dev/sdb1, mount 48)
           50%    1 of 2   2 of 2   0 of 1  folder /mnt/new/import (ext4 /dev/sdb1, mount 47)
+      """
+  })
+}
+
+test "a mount that a victim only held between two of its stalls may name a row" with scenarios {
+  with_scan = together([aid_file(), holding(sdb1(47, "/usb", "vfat"), "scans/x")])
+  programs = [
+    sketch("intake", ".DD...DD.").listed([aid_file()]),
+    sketch("payroll", ".DDDDDDD.").listed([aid_file()]),
+    sketch("mail", ".........").listed([mail_spool()]),
+  ]
+  recording = recording_of(programs, half_seconds).plus([
+    Event { at: 1500, pid: 1, saw: :files(with_scan) },
+    Event { at: 2500, pid: 1, saw: :files(aid_file()) },
+  ])
+  with_tool(() => {
+    expect report_on(recording.sorted()) == """
+      Watched 3 programs for 4.00s from 2027-01-08T09:20:00.000Z, and found 1 episode.
+
+      Locations that separate the victims from the healthy programs
+        score  episodes  victims  healthy  location
+         100%    1 of 1   2 of 2   0 of 1  folder /nas/aid (nfs4 depot:/, mount 45)
+         100%    1 of 1   2 of 2   0 of 1  file system /nas (nfs4 depot:/, mount 45)
+          50%    1 of 1   1 of 2   0 of 1  folder /usb/scans (vfat /dev/sdb1, mount 47)
+          50%    1 of 1   1 of 2   0 of 1  file system /usb (vfat /dev/sdb1, mount 47)
+
+      Episode 1 at 2027-01-08T09:20:00.500Z, for 3.00s
+        maybe first  +0.00s  intake (1)   stalled for 1.00s
+        maybe first  +0.00s  payroll (2)  stalled for 3.00s
+        kept working: mail (3)
+
+      Programs
+        intake (1)   2 stalls, 1.00s in all
+        payroll (2)  1 stall, 3.00s in all
+        mail (3)     0 stalls
+
       """
   })
 }

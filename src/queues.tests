@@ -1,8 +1,11 @@
 // A message queue looks like a file at the top of an unlisted mount, but isn't storage.
 import server/scenarios
-import ./fake_files { holding, mail_spool, nfs, no_files, system_disk, together, unlisted }
+import ./fake_files {
+  aid_file, holding, mail_spool, nfs, no_files, system_disk, together, unlisted,
+}
+import ./recording { Event }
 import ./sketches { freezes_holding, half_seconds, recording_of, sketch }
-import ./tool { ranking_in, with_tool }
+import ./tool { ranking_in, report_on, with_tool }
 
 test "a message queue that the victims share doesn't outrank their folder" with scenarios {
   aid = holding(system_disk, "srv/aid/f")
@@ -56,5 +59,64 @@ test "so do a deeper file and an open folder on a mount that was never listed" w
          100%    1 of 1   2 of 2   0 of 1  folder /cases of unlisted mount 45
          100%    1 of 1   2 of 2   0 of 1  file system of unlisted mount 45
       """
+  })
+}
+
+test "a file that's listed as the same starts to count once its mount has been described"
+    with scenarios {
+  programs = [
+    sketch("intake", ".DD...DDD.").listed([unlisted(45, "/aid.db")]),
+    sketch("payroll", ".DD...DDD.").listed([unlisted(45, "/aid.db")]),
+    sketch("mail", "..........").listed([mail_spool()]),
+  ]
+  recording = recording_of(programs, half_seconds).plus([
+    Event { at: 1500, pid: 3, saw: :files(holding(nfs(45, "/nas", "depot", "/"), "aid.db")) },
+    Event { at: 2500, pid: 3, saw: :files(mail_spool()) },
+  ])
+  with_tool(() => {
+    expect report_on(recording.sorted()) == """
+      Watched 3 programs for 4.50s from 2027-01-08T09:20:00.000Z, and found 2 episodes.
+
+      Locations that separate the victims from the healthy programs
+        score  episodes  victims  healthy  location
+          50%    1 of 2   2 of 2   0 of 1  file system of unlisted mount 45
+
+      Episode 1 at 2027-01-08T09:20:00.500Z, for 0.50s
+        maybe first  +0.00s  intake (1)   stalled for 0.50s
+        maybe first  +0.00s  payroll (2)  stalled for 0.50s
+        kept working: mail (3)
+
+      Episode 2 at 2027-01-08T09:20:03.000Z, for 1.00s
+        maybe first  +0.00s  intake (1)   stalled for 1.00s
+        maybe first  +0.00s  payroll (2)  stalled for 1.00s
+        kept working: mail (3)
+
+      Programs
+        intake (1)   2 stalls, 1.50s in all
+        payroll (2)  2 stalls, 1.50s in all
+        mail (3)     0 stalls
+
+      """
+  })
+}
+
+// Nothing else tells these two rows apart, so they show the order that `Holdings.by_item` gives.
+test "in a tie, such a share comes last, unless its holder's files have changed since"
+    with scenarios {
+  (next_file, rows) = each(
+    ("a", ["/ (ext4 /dev/sda1, mount 21)", "of unlisted mount 45"]),
+    ("b", ["of unlisted mount 45", "/ (ext4 /dev/sda1, mount 21)"]),
+  )
+
+  listings =
+    ["a", next_file].map(file => together([unlisted(45, "/aid.db"), holding(system_disk, file)]))
+  programs = [
+    sketch("mail", "........").listed([aid_file()]),
+    sketch("intake", ".....DD.").listed(listings),
+    sketch("payroll", ".....DD.").listed(listings),
+  ]
+  with_tool(() => {
+    ranking = ranking_in(recording_of(programs, half_seconds))
+    expect ranking.lines().filter_map(line => line.cut_text("file system ").1) == rows
   })
 }

@@ -89,3 +89,34 @@ test "a number that joins while it's in use, or is sampled too soon, is damage" 
     }
   })
 }
+
+test "a wait that only the unfinished last line would make a stall isn't one" with scenarios {
+  programs = [sketch("intake", "..D").listed([]), sketch("mail", "...").listed([])]
+  cut = recording_of(programs, half_seconds).text() + `{"at":1500,"pid":1,"saw":{"waiting":[1`
+  with_tool(() => {
+    expect run_command("report", input: cut) == CommandResult {
+      stdout: """
+        Watched 2 programs for 1.00s from 2027-01-08T09:20:00.000Z, and found 0 episodes.
+
+        Programs
+          intake (1)  0 stalls
+          mail (2)    0 stalls
+
+        """,
+      stderr: "stalls: the last line is unfinished, and was left out\n",
+    }
+  })
+}
+
+test "a recording that's whole, but has only failed readings, is refused too" with scenarios {
+  recording = recording_of([sketch("intake", "")], half_seconds).plus([
+    Event { at: 0, pid: 1, saw: :state_unreadable("access is denied") },
+    Event { at: 1000, pid: 1, saw: :end_of_recording },
+  ])
+  with_tool(() => {
+    expect run_command("report", input: recording.text()) == CommandResult {
+      exit_code: 1,
+      stderr: "stalls: line 4: the recording ends with no process sampled\n",
+    }
+  })
+}

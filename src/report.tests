@@ -1,8 +1,10 @@
 import random
-import ./fake_files { cifs, holding, no_files, together }
+import server/scenarios
+import ./fake_files { cifs, holding, nfs, no_files, system_disk, together }
 import ./locations { Listing }
 import ./office_model { make_office }
-import ./sketches { Sketch, history_of, joiner, list_files, sketch }
+import ./sketches { Sketch, half_seconds, history_of, joiner, list_files, recording_of, sketch }
+import ./tool { report_on, with_tool }
 
 fn report_of(sketches: [Sketch], min_victims: Size = 2, top: Size = 10) -> Text {
   write(history_of(sketches), Options { min_victims, top })
@@ -282,4 +284,84 @@ test "a name hasn't led if a program that was given by number may have, even one
   (given, led) = each(("..DDD..", 0), ("....DDD", 1))
   report = report_of([sketch("db", given), joiner("db", 5, "..DDDDD")])
   expect report.contains("  joined  episodes  led  name\n       1         1    {led}  db\n")
+}
+
+test "--top cuts each of the two lists short" with scenarios {
+  nas = nfs(45, "/nas", "depot", "/")
+  log = holding(system_disk, "var/log/a")
+  programs = [
+    sketch("intake", ".DDD..").listed([together([holding(nas, "aid/cases/a"), log])]),
+    sketch("payroll", ".DDD..").listed([together([holding(nas, "aid/pay/b"), log])]),
+    sketch("mail", "......").listed([log]),
+  ]
+  with_tool(() => {
+    expect report_on(recording_of(programs, half_seconds), "--top 1") == """
+      Watched 3 programs for 2.50s from 2027-01-08T09:20:00.000Z, and found 1 episode.
+
+      Locations that separate the victims from the healthy programs
+        score  episodes  victims  healthy  location
+         100%    1 of 1   2 of 2   0 of 1  folder /nas/aid (nfs4 depot:/, mount 45)
+        and 3 more (see --top)
+
+      Locations that victims held, but that don't set them apart
+        victims  healthy  location
+         2 of 2   1 of 1  folder /var/log (ext4 /dev/sda1, mount 21)
+        and 1 more (see --top)
+
+      Episode 1 at 2027-01-08T09:20:00.500Z, for 1.00s
+        maybe first  +0.00s  intake (1)   stalled for 1.00s
+        maybe first  +0.00s  payroll (2)  stalled for 1.00s
+        kept working: mail (3)
+
+      Programs
+        intake (1)   1 stall, 1.00s in all
+        payroll (2)  1 stall, 1.00s in all
+        mail (3)     0 stalls
+
+      """
+  })
+}
+
+test "a folder is one location through a bind mount, and the kernel's files are none"
+    with scenarios {
+  srv = Mount { ..system_disk, id: 30, device: "8:2", point: "/srv", source: "/dev/sda2" }
+  bound = Mount { ..srv, id: 31, root: "/aid/forms", point: "/home/ann/forms" }
+  proc = Mount { id: 5, device: "0:5", root: "/", point: "/proc", kind: "proc", source: "proc" }
+  dev = Mount { id: 6, device: "0:6", root: "/", point: "/dev", kind: "devtmpfs", source: "udev" }
+  files = together([
+    holding(srv, "aid/db/a"),
+    holding(srv, "aid/forms/a"),
+    holding(proc, "meminfo"),
+    holding(dev, "null"),
+  ])
+  programs = [
+    sketch("intake", ".DDD..").listed([files]),
+    sketch("payroll", ".DDD..").listed([files]),
+    sketch("mail", "......").listed([holding(bound)]),
+  ]
+  with_tool(() => {
+    expect report_on(recording_of(programs, half_seconds)) == """
+      Watched 3 programs for 2.50s from 2027-01-08T09:20:00.000Z, and found 1 episode.
+
+      Locations that separate the victims from the healthy programs
+        score  episodes  victims  healthy  location
+         100%    1 of 1   2 of 2   0 of 1  folder /srv/aid/db (ext4 /dev/sda2, mount 30)
+
+      Locations that victims held, but that don't set them apart
+        victims  healthy  location
+         2 of 2   1 of 1  folder /srv/aid/forms (ext4 /dev/sda2, mount 30)
+         2 of 2   1 of 1  file system /srv (ext4 /dev/sda2, mount 30)
+
+      Episode 1 at 2027-01-08T09:20:00.500Z, for 1.00s
+        maybe first  +0.00s  intake (1)   stalled for 1.00s
+        maybe first  +0.00s  payroll (2)  stalled for 1.00s
+        kept working: mail (3)
+
+      Programs
+        intake (1)   1 stall, 1.00s in all
+        payroll (2)  1 stall, 1.00s in all
+        mail (3)     0 stalls
+
+      """
+  })
 }
