@@ -1,4 +1,5 @@
 import ./fake_files { together, unlisted }
+import ./naming { visible_path }
 import ./sketches { Sketch, history_of, list_files, sketch }
 
 // Gives the victims and then the healthy programs that held each location, for each episode.
@@ -115,7 +116,8 @@ test "from events to scores, it matches a plain model" (plans: [Plan; 5]) {
   history = history_of(plans.map(plan => plan.sketch()))
   suspects = ranking.rank(gather(history, freezes.find(history)).evidence)
   for suspect in suspects {
-    place = suspect.evidence.location.visible_path(history.mounts.keys()) else panic("it's mounted")
+    place =
+      visible_path(suspect.evidence.location, history.mounts.keys()) else panic("it's mounted")
     expect suspect.score == model_score(plans, place)
   }
 
@@ -123,7 +125,7 @@ test "from events to scores, it matches a plain model" (plans: [Plan; 5]) {
   for place in ["/", "/aid", "/aid/db", "/aids", "/nas", "/nas/aid"] {
     score = model_score(plans, place)
     expect score == 0 or suspects.any(suspect => {
-      path = suspect.evidence.location.visible_path(history.mounts.keys()) else ""
+      path = visible_path(suspect.evidence.location, history.mounts.keys()) else ""
       suspect.score == score and (path == place or path.starts_with("{place}/"))
     })
   }

@@ -93,23 +93,3 @@ pub fn Listing.locations(self) -> Set<Location> {
 
   held
 }
-
-// Returns the mount that shows most of the file system, among those that show the location.
-pub fn Location.widest_mount(self, mounts: [Mount]) -> Mount? {
-  mounts
-    .filter(mount => @file_system == :device(mount.device))
-    .filter(mount => @folder is not some(folder) or path_within(mount.root, folder) is not none)
-    .min_by(mount => (mount.root.size, mount.id))
-}
-
-// Only a mount whose root is "/" shows all of a file system.
-pub fn Location.is_all_shown(self, mounts: [Mount]) -> Bool {
-  @widest_mount(mounts) is some(mount) and (@folder is not none or mount.root == "/")
-}
-
-// The path that a person would use for the location, if any of these mounts shows it.
-pub fn Location.visible_path(self, mounts: [Mount]) -> Text? {
-  mount = try @widest_mount(mounts)
-  below = try path_within(mount.root, @folder else mount.root)
-  if below.is_empty() { mount.point } else { mount.point.trim_suffix("/") + below }
-}

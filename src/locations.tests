@@ -54,17 +54,6 @@ test "a file at the top of an unlisted mount holds nothing by itself, but the to
   expect held("/jobs", 1) == `device("8:1")`
 }
 
-fn shown(folder: Text?, mounts: [Mount]) -> Text? {
-  Location { file_system: :device("8:2"), folder }.visible_path(mounts)
-}
-
-test "a location is shown through the widest mount that reaches it" {
-  expect shown("/aid/forms", table_of_mounts) == "/srv/aid/forms"
-  expect shown(none, table_of_mounts) == "/srv"
-  expect shown("/aid/forms/old", table_of_mounts[2..]) == "/home/ann/forms/old"
-  expect shown("/aid", table_of_mounts[2..]) is none
-}
-
 fn server_of(kind: Str, source: Str) -> Text {
   Mount { ..mount(1, "0:52", "/", "/nas", kind), source }.server()
 }

@@ -1,9 +1,13 @@
-// Which mount names a row of the ranking, and how.
 import json
 import server/scenarios
-import ./fake_files { aid_file, holding, mail_spool, nfs, no_files, sdb1, together }
+import ./fake_files {
+  aid_file, cifs, holding, mail_spool, nfs, no_files, sdb1, system_disk, together,
+}
+import ./history { History }
+import ./locations { Listing }
 import ./recording { Event }
-import ./sketches { freezes_holding, half_seconds, recording_of, sketch }
+import ./report
+import ./sketches { freezes_holding, half_seconds, history_of, list_files, recording_of, sketch }
 import ./tool { ranking_in, report_on, with_tool }
 
 test "an NFS location that no mount shows all of is named as it is on the server" with scenarios {
@@ -142,4 +146,111 @@ test "a mount that a victim only held between two of its stalls may name a row" 
 
       """
   })
+}
+
+fn report_of(history: History, min_victims: Int) -> Text {
+  report.write(history, report.Options { min_victims, top: 10 })
+}
+
+fn share(name: Str) -> Mount { cifs(45, "/{name}", "//nas/{name}") }
+
+fn db_on(mounts: [Mount]) -> Listing { together(mounts.map(mount => holding(mount, "db/x"))) }
+
+test "a share isn't blamed because another was later given its device number" {
+  var history = history_of([sketch("a", "....DDD.", none), sketch("b", "........", none)])
+  list_files(edit history, 0, 2, db_on([share("aid")]))
+  list_files(edit history, 100, 2, no_files())
+  list_files(edit history, 400, 1, db_on([share("pay")]))
+  list_files(edit history, 400, 2, no_files())
+  written = report_of(history, min_victims: 1)
+  expect written.contains("folder /pay/db (cifs //nas/pay") and not written.contains("aid")
+}
+
+fn any_numbered_share() -> Mount { Mount { ..share(each("aid", "pay")), id: each(44, 45, 46) } }
+
+test "a location is named as the victim held it, whatever had its number before or after" {
+  var history = history_of([sketch("a", "....DDD.....", none), sketch("b", "............", none)])
+  list_files(edit history, 0, each(1, 2), db_on([any_numbered_share()]))
+  for pid in [1, 2] { list_files(edit history, 100, pid, no_files()) }
+  list_files(edit history, 300, 1, db_on([share("pay")]))
+  list_files(edit history, 400, 2, no_files())
+  for pid in [1, 2] { list_files(edit history, 700, pid, no_files()) }
+  list_files(edit history, 900, each(1, 2), db_on([any_numbered_share()]))
+
+  rows = report_of(history, min_victims: 1).lines().filter(line => line.contains("100%"))
+  expect rows.size == 2
+  expect rows[0].contains("folder /pay/db (cifs //nas/pay,")
+  expect rows[1].contains("file system /pay (cifs //nas/pay,")
+}
+
+// Follows a row's name as its reader would, to a path on the server.
+fn path_on_depot(name: Str, mounts: [Mount]) -> Text? {
+  if name == "file system on depot" { return "/" }
+  if name.strip_prefix("folder depot:") is some(path) { return path }
+
+  local = name.trim_prefix("file system ").trim_prefix("folder ")
+  mount = try mounts.first_where(each => local.starts_with(each.point))
+  (mount.root + local.trim_prefix(mount.point)).replace("//", "/")
+}
+
+fn is_inside(path: Str, folder: Str) -> Bool { folder == "/" or "{path}/".starts_with("{folder}/") }
+
+test "however NFS is mounted, a row's name leads to what its victims held, and names the server" {
+  roots = ["/", "/export", "/export/pay", "/export/pay/db", "/export/web", "/exports"]
+  kind = each("nfs", "nfs4")
+  var history = history_of([sketch("a", "DDD.", none), sketch("b", "DDD.", none)])
+  var mounts = List<Mount>()
+  for pid in [1, 2] {
+    root = each(roots)
+    mount = Mount { id: pid, device: "0:52", root, point: "/m{pid}", kind, source: "depot:{root}" }
+    list_files(edit history, 0, pid, db_on([mount]))
+    mounts.push(mount)
+  }
+
+  files = mounts.map(mount => "{mount.root.trim_suffix("/")}/db/x")
+  rows = report_of(history, min_victims: 2).lines().filter(line => line.contains(" of 2 "))
+  expect rows.count(row => row.contains("file system")) == 1
+  for row in rows {
+    (holders, some(described)) = row.cut_text(" of 2   0 of 0  ") else panic("it's a row")
+    expect described.contains("depot")
+
+    name = described.cut_text(" ({kind}").0
+    path = path_on_depot(name, mounts) else panic("{name} leads nowhere")
+    expect holders.trim().to_int() == files.count(file => is_inside(file, path))
+    expect name.starts_with("file system") == (path == "/")
+    expect name.contains(" /m") == mounts.any(mount => is_inside(path, mount.root))
+  }
+}
+
+test "a location that no known mount shows is named by its device or its mount" {
+  expect location_name(Location { file_system: :device("8:2"), folder: "/aid" }, [])
+    == "folder /aid of device 8:2"
+  expect location_name(Location { file_system: :unlisted_mount(9) }, [])
+    == "file system of unlisted mount 9"
+}
+
+test "the widest mount gives the server and the kind, and only NFS is named by its server" {
+  disk = Location { file_system: :device("0:52") }
+  folder = Location { ..disk, folder: "/a" }
+  deep = Mount { ..share("deep"), id: 1, root: "/a/b/c", kind: "nfs4", source: "depot:/a/b/c" }
+  wide = Mount { ..share("wide"), id: 2, root: "/a/b", kind: "nfs", source: "nas:/a/b" }
+  expect location_name(disk, [deep, wide]) == "file system on nas (nfs, device 0:52)"
+  expect location_name(folder, [deep, wide]) == "folder nas:/a (nfs, device 0:52)"
+
+  bound = Mount { ..share("aid"), root: "/a/b" }
+  expect location_name(disk, [bound]) == "file system /aid (cifs //nas/aid, mount 45)"
+  expect location_name(folder, [bound]) == "folder /a of device 0:52"
+}
+
+test "a location is shown through the widest mount that reaches it" {
+  srv = sdb1(2, "/srv")
+  bound = Mount { ..sdb1(3, "/home/ann/forms"), root: "/aid/forms" }
+  expect shown("/aid/forms", [system_disk, srv, bound]) == "/srv/aid/forms"
+  expect shown(none, [system_disk, srv, bound]) == "/srv"
+  expect shown("/aid/forms/old", [bound, system_disk]) == "/home/ann/forms/old"
+  expect shown("/aid", [bound, system_disk]) is none
+}
+
+fn shown(folder: Text?, mounts: [Mount]) -> Text? {
+  visible_path(Location { file_system: :device("8:17"), folder }, mounts)
 }

@@ -3,6 +3,7 @@ import system { FakeDisk }
 import tasks
 import unix { FakeProcess }
 import ./fake_proc { FakeLinks, SlowProc, stat_text }
+import ./naming
 
 with Fs, Disk, FileInfo, FileControl = FakeDisk.new(),
   Links = FakeLinks {},
@@ -156,7 +157,7 @@ test "a folder on one NFS mount isn't named as if it were on another" {
   open(3, "/web/html/index", 45)
   open(4, "/pay/db/x", 46)
   listing = target.open_paths() else panic("it's running")
-  names = listing.locations().filter_map(each => each.visible_path(listing.mounts))
+  names = listing.locations().filter_map(each => naming.visible_path(each, listing.mounts))
   expect names.has("/pay/db") and not names.has("/web/db")
 }
 

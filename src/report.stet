@@ -6,7 +6,7 @@ import ./chosen_time { ChosenTime }
 import ./evidence { Comparison }
 import ./freezes { Freeze }
 import ./history { History, Program, max_gap }
-import ./locations { Location, Mount }
+import ./naming { location_name }
 import ./ranking { Suspect }
 import ./recording { ProgramId }
 
@@ -122,34 +122,6 @@ fn top_table(
   var text = titled_table(title, rows, figures.map(_ => unicode.Align.right))
   if suspects.size > top { text += "  and {suspects.size - top} more (see --top)\n" }
   text
-}
-
-fn location_name(location: Location, mounts: [Mount]) -> Text {
-  if name_on_server(location, mounts) is some(name) { return name }
-
-  kind = if location.folder is none { "file system" } else { "folder" }
-  if location.widest_mount(mounts) is some(mount) and location.visible_path(mounts) is some(path) {
-    return "{kind} {path} ({mount.kind} {mount.source}, mount {mount.id})"
-  }
-
-  place = if location.folder is some(folder) { "folder {folder}" } else { "file system" }
-  match location.file_system {
-    :device(device) => "{place} of device {device}"
-    :unlisted_mount(id) => "{place} of unlisted mount {id}"
-  }
-}
-
-// Returns none unless the location is on NFS, and none of the mounts shows all of it.
-fn name_on_server(location: Location, mounts: [Mount]) -> Text? {
-  mount = try Location { file_system: location.file_system }.widest_mount(mounts)
-  if not mount.is_nfs() or location.is_all_shown(mounts) { return none }
-
-  place = match location.folder {
-    some(folder) => "folder {mount.server()}:{folder}"
-    none => "file system on {mount.server()}"
-  }
-
-  "{place} ({mount.kind}, device {mount.device})"
 }
 
 fn episode_section(history: History, number: Int, freeze: Freeze) -> Text {

@@ -1,9 +1,9 @@
 import random
 import server/scenarios
-import ./fake_files { cifs, holding, nfs, no_files, system_disk, together }
-import ./locations { Listing }
+import ./fake_files { holding, nfs, system_disk, together }
+import ./locations { Mount }
 import ./office_model { make_office }
-import ./sketches { Sketch, half_seconds, history_of, joiner, list_files, recording_of, sketch }
+import ./sketches { Sketch, half_seconds, history_of, joiner, recording_of, sketch }
 import ./tool { report_on, with_tool }
 
 fn report_of(sketches: [Sketch], min_victims: Size = 2, top: Size = 10) -> Text {
@@ -103,99 +103,6 @@ test "it says so when nothing separates them, and when there's nobody to compare
   expect blind.contains("c (3)  0 stalls; couldn't list its files: access is denied")
 }
 
-fn share(name: Str) -> Mount { cifs(45, "/{name}", "//nas/{name}") }
-
-fn db_on(mounts: [Mount]) -> Listing { together(mounts.map(mount => holding(mount, "db/x"))) }
-
-test "a share isn't blamed because another was later given its device number" {
-  var history = history_of([sketch("a", "....DDD.", none), sketch("b", "........", none)])
-  list_files(edit history, 0, 2, db_on([share("aid")]))
-  list_files(edit history, 100, 2, no_files())
-  list_files(edit history, 400, 1, db_on([share("pay")]))
-  list_files(edit history, 400, 2, no_files())
-  report = write(history, Options { min_victims: 1, top: 10 })
-  expect report.contains("folder /pay/db (cifs //nas/pay") and not report.contains("aid")
-}
-
-fn any_numbered_share() -> Mount { Mount { ..share(each("aid", "pay")), id: each(44, 45, 46) } }
-
-test "a location is named as the victim held it, whatever had its number before or after" {
-  var history = history_of([sketch("a", "....DDD.....", none), sketch("b", "............", none)])
-  list_files(edit history, 0, each(1, 2), db_on([any_numbered_share()]))
-  for pid in [1, 2] { list_files(edit history, 100, pid, no_files()) }
-  list_files(edit history, 300, 1, db_on([share("pay")]))
-  list_files(edit history, 400, 2, no_files())
-  for pid in [1, 2] { list_files(edit history, 700, pid, no_files()) }
-  list_files(edit history, 900, each(1, 2), db_on([any_numbered_share()]))
-
-  rows = write(history, Options { min_victims: 1, top: 10 })
-    .lines()
-    .filter(line => line.contains("100%"))
-  expect rows.size == 2
-  expect rows[0].contains("folder /pay/db (cifs //nas/pay,")
-  expect rows[1].contains("file system /pay (cifs //nas/pay,")
-}
-
-// Each program holds /db on the same device under any of three names, which may change between two
-// freezes. Only the victim holds the other disk, and only in the first.
-test "a share that everyone holds, under whatever names, never outranks what separates" {
-  var history = history_of([sketch("a", "DDD.DDD.", none), sketch("b", "........", none)])
-  disk = Mount { ..share("disk"), id: 21, device: "8:1" }
-  for at in [0, 400] {
-    list_files(edit history, at, 1, db_on(if at == 0 { [any_name(), disk] } else { [any_name()] }))
-    list_files(edit history, at, 2, db_on([any_name()]))
-  }
-
-  (above, some(below)) = write(history, Options { min_victims: 1, top: 10 })
-      .cut_text("don't set them apart")
-    else panic("the share is listed")
-  expect above.contains("50%    1 of 2   1 of 1   0 of 1  folder /disk/db")
-  expect not above.contains("mount 45") and below.contains("mount 45")
-}
-
-fn any_name() -> Mount { share(each("aid", "pay", "web")) }
-
-// Follows a row's name as its reader would, to a path on the server.
-fn path_on_depot(name: Str, mounts: [Mount]) -> Text? {
-  if name == "file system on depot" { return "/" }
-  if name.strip_prefix("folder depot:") is some(path) { return path }
-
-  local = name.trim_prefix("file system ").trim_prefix("folder ")
-  mount = try mounts.first_where(each => local.starts_with(each.point))
-  (mount.root + local.trim_prefix(mount.point)).replace("//", "/")
-}
-
-fn is_inside(path: Str, folder: Str) -> Bool { folder == "/" or "{path}/".starts_with("{folder}/") }
-
-test "however NFS is mounted, a row's name leads to what its victims held, and names the server" {
-  roots = ["/", "/export", "/export/pay", "/export/pay/db", "/export/web", "/exports"]
-  kind = each("nfs", "nfs4")
-  var history = history_of([sketch("a", "DDD.", none), sketch("b", "DDD.", none)])
-  var mounts = List<Mount>()
-  for pid in [1, 2] {
-    root = each(roots)
-    mount = Mount { id: pid, device: "0:52", root, point: "/m{pid}", kind, source: "depot:{root}" }
-    list_files(edit history, 0, pid, db_on([mount]))
-    mounts.push(mount)
-  }
-
-  files = mounts.map(mount => "{mount.root.trim_suffix("/")}/db/x")
-  rows = write(history, Options { min_victims: 2, top: 10 })
-    .lines()
-    .filter(line => line.contains(" of 2 "))
-  expect rows.count(row => row.contains("file system")) == 1
-  for row in rows {
-    (holders, some(described)) = row.cut_text(" of 2   0 of 0  ") else panic("it's a row")
-    expect described.contains("depot")
-
-    name = described.cut_text(" ({kind}").0
-    path = path_on_depot(name, mounts) else panic("{name} leads nowhere")
-    expect holders.trim().to_int() == files.count(file => is_inside(file, path))
-    expect name.starts_with("file system") == (path == "/")
-    expect name.contains(" /m") == mounts.any(mount => is_inside(path, mount.root))
-  }
-}
-
 test "a long list is cut short, and says so" {
   sketches = [
     sketch("a", "DDDD", "/a/x /b/x /c/x"),
@@ -214,26 +121,6 @@ test "no name or path can send codes to the terminal" {
     joiner(clear, 9, "DDDD"),
   ])
   expect report.contains("[2J") and not report.contains("\u{1b}")
-}
-
-test "a location that no known mount shows is named by its device or its mount" {
-  expect location_name(Location { file_system: :device("8:2"), folder: "/aid" }, [])
-    == "folder /aid of device 8:2"
-  expect location_name(Location { file_system: :unlisted_mount(9) }, [])
-    == "file system of unlisted mount 9"
-}
-
-test "the widest mount gives the server and the kind, and only NFS is named by its server" {
-  disk = Location { file_system: :device("0:52") }
-  folder = Location { ..disk, folder: "/a" }
-  deep = Mount { ..share("deep"), id: 1, root: "/a/b/c", kind: "nfs4", source: "depot:/a/b/c" }
-  wide = Mount { ..share("wide"), id: 2, root: "/a/b", kind: "nfs", source: "nas:/a/b" }
-  expect location_name(disk, [deep, wide]) == "file system on nas (nfs, device 0:52)"
-  expect location_name(folder, [deep, wide]) == "folder nas:/a (nfs, device 0:52)"
-
-  bound = Mount { ..share("aid"), root: "/a/b" }
-  expect location_name(disk, [bound]) == "file system /aid (cifs //nas/aid, mount 45)"
-  expect location_name(folder, [bound]) == "folder /a of device 0:52"
 }
 
 test "a program that joined is only listed if it stalled, went unsampled or had a failed reading" {

@@ -1,6 +1,8 @@
 import server/scenarios
-import ./fake_files { cifs, holding, mail_spool, nfs }
-import ./sketches { freezes_holding }
+import ./fake_files { cifs, holding, mail_spool, nfs, no_files, together }
+import ./locations { Listing, Mount }
+import ./report
+import ./sketches { freezes_holding, history_of, list_files, sketch }
 import ./tool { ranking_in, with_tool }
 
 // Each word has the servers of one episode, a letter for each.
@@ -89,4 +91,29 @@ test "a folder is only left out for repeating one inside it on its own server" w
     expect ranking.contains("folder /a/db/old (") and ranking.contains("folder /b/db (")
     expect not ranking.contains("folder /a/db (")
   })
+}
+
+// Each program holds /db on the same device under any of three names, which may change between two
+// freezes. Only the victim holds the other disk, and only in the first.
+test "a share that everyone holds, under whatever names, never outranks what separates" {
+  var history = history_of([sketch("a", "DDD.DDD.", none), sketch("b", "........", none)])
+  disk = holding(Mount { ..cifs(21, "/disk", "//nas/disk"), device: "8:1" }, "db/x")
+  for at in [0, 400] {
+    list_files(edit history, at, 1, together([
+      under_any_name(),
+      if at == 0 { disk } else { no_files() },
+    ]))
+    list_files(edit history, at, 2, under_any_name())
+  }
+
+  (above, some(below)) = report.write(history, report.Options { min_victims: 1, top: 10 })
+      .cut_text("don't set them apart")
+    else panic("the share is listed")
+  expect above.contains("50%    1 of 2   1 of 1   0 of 1  folder /disk/db")
+  expect not above.contains("mount 45") and below.contains("mount 45")
+}
+
+fn under_any_name() -> Listing {
+  name = each("aid", "pay", "web")
+  holding(cifs(45, "/{name}", "//nas/{name}"), "db/x")
 }

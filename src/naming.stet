@@ -1,0 +1,55 @@
+// Names a row of the ranking: which mounts may name it, which of those does, and in what words.
+import ./locations { Location, Mount, path_within }
+
+pub fn location_name(location: Location, mounts: [Mount]) -> Text {
+  if name_on_server(location, mounts) is some(name) { return name }
+
+  kind = if location.folder is none { "file system" } else { "folder" }
+  if widest_mount(location, mounts) is some(mount)
+      and visible_path(location, mounts) is some(path) {
+    return "{kind} {path} ({mount.kind} {mount.source}, mount {mount.id})"
+  }
+
+  place = if location.folder is some(folder) { "folder {folder}" } else { "file system" }
+  match location.file_system {
+    :device(device) => "{place} of device {device}"
+    :unlisted_mount(id) => "{place} of unlisted mount {id}"
+  }
+}
+
+// Returns none unless the location is on NFS, and none of the mounts shows all of it.
+fn name_on_server(location: Location, mounts: [Mount]) -> Text? {
+  mount = try widest_mount(Location { file_system: location.file_system }, mounts)
+  if not mount.is_nfs() or is_all_shown(location, mounts) { return none }
+
+  place = match location.folder {
+    some(folder) => "folder {mount.server()}:{folder}"
+    none => "file system on {mount.server()}"
+  }
+
+  "{place} ({mount.kind}, device {mount.device})"
+}
+
+// The path that a person would use for the location, if any of these mounts shows it.
+pub fn visible_path(location: Location, mounts: [Mount]) -> Text? {
+  mount = try widest_mount(location, mounts)
+  below = try path_within(mount.root, location.folder else mount.root)
+  if below.is_empty() { mount.point } else { mount.point.trim_suffix("/") + below }
+}
+
+// Only a mount whose root is "/" shows all of a file system.
+fn is_all_shown(location: Location, mounts: [Mount]) -> Bool {
+  widest_mount(location, mounts) is some(mount)
+    and (location.folder is not none or mount.root == "/")
+}
+
+// Returns the mount that shows most of the file system, among those that show the location. A tie
+// goes to the lowest number, and then to the first in the list.
+fn widest_mount(location: Location, mounts: [Mount]) -> Mount? {
+  mounts
+    .filter(mount => location.file_system == :device(mount.device))
+    .filter(
+      mount => location.folder is not some(folder) or path_within(mount.root, folder) is not none
+    )
+    .min_by(mount => (mount.root.size, mount.id))
+}
