@@ -7,7 +7,7 @@ import ./recording { ProgramId }
 import ./servers { Contact }
 import ./spans { Span }
 
-type Side = victim | healthy
+pub type Side = victim | healthy
 
 // The programs that an episode compares, which are those whose open paths are known.
 pub data Headcount { victims: Size = 0, healthy: Size = 0 }
@@ -17,14 +17,11 @@ pub data Headcount { victims: Size = 0, healthy: Size = 0 }
 pub data Comparison {
   headcounts: List<Headcount>,
   evidence: List<Evidence>,
-  // These are in the order that the recording first describes them.
-  mounts: List<Mount>,
-  // For each episode, the positions in `mounts` of those that its victims held.
-  victims_mounts: List<List<Size>>,
+  mount_holders: MountHolders,
 }
 
 // For each mount, the episodes in which a compared program held it, and on which side.
-type MountHolders = Map<Mount, Set<(Int, Side)>>
+pub type MountHolders = Map<Mount, Set<(Int, Side)>>
 
 // For each device, the group that each episode is in.
 type Groups = Map<FileSystem, List<Size>>
@@ -56,8 +53,10 @@ pub fn gather(history: History, episodes: [Freeze]) -> Comparison {
       for run in windows_during(of_program, held).chunks_by(window => group_of[window.episode]) {
         edit by_episode = tallies.get_or_insert((location, group_of[run[0].episode]), Map())
         for window in run {
-          edit tally =
-            by_episode.get_or_insert(window.episode, headcounts[window.episode].blank_tally())
+          edit tally = by_episode.get_or_insert(
+            window.episode,
+            headcounts[window.episode].blank_tally(window.episode),
+          )
           match window.side {
             :victim => tally.victims.holding += 1
             :healthy => tally.healthy.holding += 1
@@ -67,13 +66,11 @@ pub fn gather(history: History, episodes: [Freeze]) -> Comparison {
     }
   }
 
-  mounts = history.mounts.keys()
-  Comparison {
-    headcounts,
-    evidence: worth_ranking(tallies),
-    mounts,
-    victims_mounts: victims_mounts(mounts, holders, episodes.size),
-  }
+  Comparison { headcounts, evidence: worth_ranking(tallies), mount_holders: holders }
+}
+
+fn Headcount.blank_tally(self, episode: Int) -> Tally {
+  Tally { episode, victims: Share { of: @victims }, healthy: Share { of: @healthy } }
 }
 
 fn mount_holders(history: History, windows: Map<ProgramId, List<Window>>) -> MountHolders {
@@ -98,29 +95,6 @@ fn groups_by_device(holders: MountHolders, episodes: Size) -> Groups {
   var groups = Groups()
   for device, of_device in contacts { groups[device] = servers.group_episodes(episodes, of_device) }
   groups
-}
-
-fn victims_mounts(mounts: [Mount], holders: MountHolders, episodes: Size) -> List<List<Size>> {
-  var by_episode = List.filled(episodes, List<Size>())
-  for position, mount in mounts {
-    of_mount = holders.get(mount) else continue
-    for (episode, side) in of_mount {
-      if side is :victim { by_episode[episode].push(position) }
-    }
-  }
-
-  by_episode
-}
-
-// Returns the mounts that victims held in the episodes in which one held the location. Any other
-// may be a different disk with the same device and source, or have a path that no victim can see.
-pub fn Comparison.mounts_to_name(self, evidence: Evidence) -> List<Mount> {
-  positions = Set.of(evidence.held_by_victims_in.flat_map(episode => @victims_mounts[episode]))
-  positions.keys().sorted().map(position => @mounts[position])
-}
-
-fn Headcount.blank_tally(self) -> Tally {
-  Tally { victims: Share { of: @victims }, healthy: Share { of: @healthy } }
 }
 
 // The program was a victim for just that span, or was healthy and the span is the whole episode.
@@ -219,9 +193,8 @@ fn worth_ranking(tallies: Map<(Location, Size), Map<Int, Tally>>) -> List<Eviden
   for (location, group), by_episode in tallies {
     if repeats.has((location, group)) { continue }
 
-    held_by_victims_in = by_episode.filter((_, tally) => tally.victims.holding > 0).keys()
-    if not held_by_victims_in.is_empty() {
-      kept.push(Evidence { location, tallies: by_episode.values(), held_by_victims_in })
+    if by_episode.any((_, tally) => tally.victims.holding > 0) {
+      kept.push(Evidence { location, tallies: by_episode.values() })
     }
   }
 

@@ -1,7 +1,46 @@
 // Names a row of the ranking: which mounts may name it, which of those does, and in what words.
+import ./evidence { Comparison }
+import ./history { History }
 import ./locations { Location, Mount, path_within }
+import ./ranking { Evidence }
 
-pub fn location_name(location: Location, mounts: [Mount]) -> Text {
+// Of two mounts that are otherwise as good, the one that the recording describes first is chosen.
+data Candidate { mount: Mount, order_described: Size }
+
+// It has the mounts that each episode's victims held.
+pub type Namer { by_episode: List<List<Frozen<Candidate>>> }
+
+pub fn Namer.new(history: History, comparison: Comparison) -> Namer {
+  var by_episode = List.filled(comparison.headcounts.size, List<Frozen<Candidate>>())
+  for order_described, mount in history.mounts.keys() {
+    holders = comparison.mount_holders.get(mount) else continue
+    candidate = Frozen.of(Candidate { mount, order_described })
+    for (episode, side) in holders {
+      if side is :victim { by_episode[episode].push(candidate) }
+    }
+  }
+
+  Namer { by_episode }
+}
+
+pub fn Namer.name(self, row: Evidence) -> Text { location_name(row.location, @mounts_for(row)) }
+
+// Rule 12: just the mounts that victims held in the episodes in which one held the location. Any
+// other may be a different disk with the same device and source, or have a path that no victim
+// sees.
+fn Namer.mounts_for(self, row: Evidence) -> List<Mount> {
+  var found = Map<Size, Mount>()
+  for tally in row.tallies {
+    if tally.victims.holding == 0 { continue }
+    for candidate in @by_episode[tally.episode] {
+      _ = found.get_or_insert_by(candidate.order_described, () => candidate.mount)
+    }
+  }
+
+  found.entry_list().sorted_by(entry => entry.key).map(entry => entry.value)
+}
+
+fn location_name(location: Location, mounts: [Mount]) -> Text {
   if name_on_server(location, mounts) is some(name) { return name }
 
   kind = if location.folder is none { "file system" } else { "folder" }

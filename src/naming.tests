@@ -3,7 +3,6 @@ import server/scenarios
 import ./fake_files {
   aid_file, cifs, holding, mail_spool, nfs, no_files, sdb1, system_disk, together,
 }
-import ./history { History }
 import ./locations { Listing }
 import ./recording { Event }
 import ./report
@@ -94,6 +93,24 @@ test "a location isn't named by its path in a healthy program's container" with 
         victims  healthy  location
          2 of 2   1 of 1  file system /srv/aid (ext4 /dev/sdb1, mount 145)
       """
+  })
+}
+
+test "of two mounts that are as wide and have one number, the one described first names the row"
+    with scenarios {
+  (earlier, later) = each(("/a", "/b"), ("/b", "/a"))
+  (first, second) = (holding(sdb1(47, earlier)), holding(sdb1(47, later)))
+  programs = [
+    sketch("intake", ".DD..DD.").listed([first, second]),
+    sketch("payroll", ".DD..DD.").listed([first, second]),
+    sketch("mail", "........").listed([mail_spool()]),
+  ]
+
+  // Here mail's lines come first, and describe the second freeze's mount.
+  mail_first = [programs[2].listed([second, mail_spool()]), programs[0], programs[1]]
+  with_tool(() => {
+    expect ranking_in(recording_of(programs, half_seconds)).contains("file system {earlier} (")
+    expect ranking_in(recording_of(mail_first, half_seconds)).contains("file system {later} (")
   })
 }
 

@@ -8,15 +8,10 @@ import ./locations { Location }
 pub data Share { holding: Size = 0, of: Size = 0 } where holding <= of
 
 // Who held one location in one episode.
-pub data Tally { victims: Share, healthy: Share }
+pub data Tally { episode: Int, victims: Share, healthy: Share }
 
 // A location's tallies in one group of episodes. In another, its device may be another share.
-pub data Evidence {
-  location: Location,
-  tallies: List<Tally>,
-  // The positions of the group's episodes in which a victim held it.
-  held_by_victims_in: List<Int>,
-}
+pub data Evidence { location: Location, tallies: List<Tally> }
 
 pub type Suspect { pub readonly evidence: Evidence, pub readonly score: Int }
   claim @score >= 0

@@ -1,5 +1,6 @@
 fn tally(victims: (Size, Size), healthy: (Size, Size)) -> Tally {
   Tally {
+    episode: 0,
     victims: Share { holding: victims.0, of: victims.1 },
     healthy: Share { holding: healthy.0, of: healthy.1 },
   }
@@ -7,7 +8,7 @@ fn tally(victims: (Size, Size), healthy: (Size, Size)) -> Tally {
 
 fn folder(name: Str, tallies: List<Tally>) -> Evidence {
   location = Location { file_system: :device("8:1"), folder: name }
-  Evidence { location, tallies, held_by_victims_in: [] }
+  Evidence { location, tallies }
 }
 
 fn order(evidence: [Evidence]) -> Text {

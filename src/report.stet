@@ -3,10 +3,10 @@ import printf
 import time
 import unicode
 import ./chosen_time { ChosenTime }
-import ./evidence { Comparison }
+import ./evidence { Headcount }
 import ./freezes { Freeze }
 import ./history { History, Program, max_gap }
-import ./naming { location_name }
+import ./naming { Namer }
 import ./ranking { Suspect }
 import ./recording { ProgramId }
 
@@ -49,6 +49,7 @@ pub fn write(history: History, options: Options) -> Text {
 fn location_sections(history: History, episodes: [Freeze], top: Int) -> List<Text> {
   comparison = evidence.gather(history, episodes)
   headcounts = comparison.headcounts
+  namer = Namer.new(history, comparison)
   suspects = ranking.rank(comparison.evidence)
   separating = suspects.count(suspect => suspect.score > 0)
   pairs = headcounts.sum(count => count.victims * count.healthy)
@@ -61,7 +62,7 @@ fn location_sections(history: History, episodes: [Freeze], top: Int) -> List<Tex
         ["score", "episodes", "victims", "healthy"],
         suspects[..separating],
         top,
-        suspect => separating_row(suspect, pairs, comparison),
+        suspect => separating_row(suspect, pairs, episodes.size, namer),
       )
     )
   } else if pairs > 0 {
@@ -79,7 +80,7 @@ fn location_sections(history: History, episodes: [Freeze], top: Int) -> List<Tex
         ["victims", "healthy"],
         suspects[separating..],
         top,
-        suspect => other_row(suspect, comparison),
+        suspect => other_row(suspect, headcounts, namer),
       )
     )
   }
@@ -88,25 +89,24 @@ fn location_sections(history: History, episodes: [Freeze], top: Int) -> List<Tex
 }
 
 // Its counts cover only the episodes that the location separates.
-fn separating_row(suspect: Suspect, pairs: Int, comparison: Comparison) -> List<Text> {
+fn separating_row(suspect: Suspect, pairs: Int, episodes: Size, namer: Namer) -> List<Text> {
   tallies = suspect.evidence.tallies.filter(tally => tally.pairs_separated() > 0)
   percent = suspect.score * 100 / pairs
   [
     if percent == 0 { "<1%" } else { "{percent}%" },
-    "{tallies.size} of {comparison.headcounts.size}",
+    "{tallies.size} of {episodes}",
     "{tallies.sum(each => each.victims.holding)} of {tallies.sum(each => each.victims.of)}",
     "{tallies.sum(each => each.healthy.holding)} of {tallies.sum(each => each.healthy.of)}",
-    location_name(suspect.evidence.location, comparison.mounts_to_name(suspect.evidence)),
+    namer.name(suspect.evidence),
   ]
 }
 
-fn other_row(suspect: Suspect, comparison: Comparison) -> List<Text> {
-  headcounts = comparison.headcounts
+fn other_row(suspect: Suspect, headcounts: [Headcount], namer: Namer) -> List<Text> {
   tallies = suspect.evidence.tallies
   [
     "{tallies.sum(each => each.victims.holding)} of {headcounts.sum(count => count.victims)}",
     "{tallies.sum(each => each.healthy.holding)} of {headcounts.sum(count => count.healthy)}",
-    location_name(suspect.evidence.location, comparison.mounts_to_name(suspect.evidence)),
+    namer.name(suspect.evidence),
   ]
 }
 
