@@ -9,19 +9,29 @@ import ./spans { Span }
 
 pub type Side = victim | healthy
 
-// The programs that an episode compares, which are those whose open paths are known.
 pub data Headcount { victims: Size = 0, healthy: Size = 0 }
 
-// `evidence` has the locations that a victim held in each group of episodes, with a tally for each
-// episode in which any of the compared programs did.
+fn Headcount.add(edit self, side: Side) {
+  match side {
+    :victim => @victims += 1
+    :healthy => @healthy += 1
+  }
+}
+
 pub data Comparison {
+  // The programs that each episode compares, which are those whose open paths are known.
   headcounts: List<Headcount>,
+  // The locations that a victim held in each group of episodes, with a tally for each episode in
+  // which any of the compared programs did.
   evidence: List<Evidence>,
   mount_holders: MountHolders,
 }
 
 // For each mount, the episodes in which a compared program held it, and on which side.
 pub type MountHolders = Map<Mount, Set<(Int, Side)>>
+
+// For each location and group of episodes, how many of the compared programs held it in each.
+type LocationHolders = Map<(Location, Size), Map<Int, Headcount>>
 
 // For each device, the group that each episode is in.
 type Groups = Map<FileSystem, List<Size>>
@@ -32,48 +42,23 @@ data Window { episode: Int, side: Side, span: Span }
 
 pub fn gather(history: History, episodes: [Freeze]) -> Comparison {
   windows = windows_by_program(history, episodes)
-  var headcounts = List.filled(episodes.size, Headcount {})
+  headcounts = count_heads(windows, episodes.size)
+  mount_holders = find_mount_holders(history, windows)
+  groups = groups_by_device(mount_holders, episodes.size)
+  holders = count_location_holders(history, windows, groups, episodes.size)
+  Comparison { headcounts, evidence: worth_ranking(holders, headcounts), mount_holders }
+}
+
+fn count_heads(windows: Map<ProgramId, List<Window>>, episodes: Size) -> List<Headcount> {
+  var headcounts = List.filled(episodes, Headcount {})
   for _, of_program in windows {
-    for window in of_program {
-      match window.side {
-        :victim => headcounts[window.episode].victims += 1
-        :healthy => headcounts[window.episode].healthy += 1
-      }
-    }
+    for window in of_program { headcounts[window.episode].add(window.side) }
   }
 
-  holders = mount_holders(history, windows)
-  groups = groups_by_device(holders, episodes.size)
-  one_group = List.filled(episodes.size, Size(0))  // An unlisted mount has no server to go by.
-
-  var tallies = Map<(Location, Size), Map<Int, Tally>>()
-  for id, of_program in windows {
-    for location, held in history.program(id).holdings.by_item() {
-      group_of = groups.get(location.file_system) else one_group
-      for run in windows_during(of_program, held).chunks_by(window => group_of[window.episode]) {
-        edit by_episode = tallies.get_or_insert((location, group_of[run[0].episode]), Map())
-        for window in run {
-          edit tally = by_episode.get_or_insert(
-            window.episode,
-            headcounts[window.episode].blank_tally(window.episode),
-          )
-          match window.side {
-            :victim => tally.victims.holding += 1
-            :healthy => tally.healthy.holding += 1
-          }
-        }
-      }
-    }
-  }
-
-  Comparison { headcounts, evidence: worth_ranking(tallies), mount_holders: holders }
+  headcounts
 }
 
-fn Headcount.blank_tally(self, episode: Int) -> Tally {
-  Tally { episode, victims: Share { of: @victims }, healthy: Share { of: @healthy } }
-}
-
-fn mount_holders(history: History, windows: Map<ProgramId, List<Window>>) -> MountHolders {
+fn find_mount_holders(history: History, windows: Map<ProgramId, List<Window>>) -> MountHolders {
   var holders = MountHolders()
   for id, of_program in windows {
     for mount, held in history.program(id).mounts.by_item() {
@@ -95,6 +80,29 @@ fn groups_by_device(holders: MountHolders, episodes: Size) -> Groups {
   var groups = Groups()
   for device, of_device in contacts { groups[device] = servers.group_episodes(episodes, of_device) }
   groups
+}
+
+fn count_location_holders(
+  history: History,
+  windows: Map<ProgramId, List<Window>>,
+  groups: Groups,
+  episodes: Size,
+) -> LocationHolders {
+  one_group = List.filled(episodes, Size(0))  // An unlisted mount has no server to go by.
+  var holders = LocationHolders()
+  for id, of_program in windows {
+    for location, held in history.program(id).holdings.by_item() {
+      group_of = groups.get(location.file_system) else one_group
+      for run in windows_during(of_program, held).chunks_by(window => group_of[window.episode]) {
+        edit by_episode = holders.get_or_insert((location, group_of[run[0].episode]), Map())
+        for window in run {
+          by_episode.get_or_insert(window.episode, Headcount {}).add(window.side)
+        }
+      }
+    }
+  }
+
+  holders
 }
 
 // The program was a victim for just that span, or was healthy and the span is the whole episode.
@@ -179,24 +187,31 @@ fn windows_during(windows: [Window], held: [Span]) -> List<Window> {
   found
 }
 
-// Leaves out what no victim held, and each folder that only repeats the tallies of one inside it.
-fn worth_ranking(tallies: Map<(Location, Size), Map<Int, Tally>>) -> List<Evidence> {
+// Leaves out what no victim held, and each folder that only repeats the counts of one inside it.
+fn worth_ranking(holders: LocationHolders, headcounts: [Headcount]) -> List<Evidence> {
   var repeats = Set<(Location, Size)>()
-  for (location, group), by_episode in tallies {
+  for (location, group), by_episode in holders {
     parent = location.parent() else continue
-    if parent.folder is not none and tallies.get((parent, group)) == by_episode {
+    if parent.folder is not none and holders.get((parent, group)) == by_episode {
       repeats.add((parent, group))
     }
   }
 
   var kept = List<Evidence>()
-  for (location, group), by_episode in tallies {
-    if repeats.has((location, group)) { continue }
+  for (location, group), by_episode in holders {
+    if repeats.has((location, group)) or by_episode.all((_, held) => held.victims == 0) { continue }
 
-    if by_episode.any((_, tally) => tally.victims.holding > 0) {
-      kept.push(Evidence { location, tallies: by_episode.values() })
-    }
+    tallies = by_episode.map((episode, held) => tally_of(episode, held, headcounts[episode]))
+    kept.push(Evidence { location, tallies })
   }
 
   kept
+}
+
+fn tally_of(episode: Int, holding: Headcount, compared: Headcount) -> Tally {
+  Tally {
+    episode,
+    victims: Share { holding: holding.victims, of: compared.victims },
+    healthy: Share { holding: holding.healthy, of: compared.healthy },
+  }
 }
