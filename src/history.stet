@@ -1,6 +1,7 @@
 // All that's known of the watched programs, built up one event at a time.
-import ./holdings { Holdings }
+import ./holdings { Held, Holdings }
 import ./locations { Location, Mount }
+import ./queues { QueueFilter }
 import ./recording { Event, Header, Period, Pid, ProgramId }
 import ./samples { Sample }
 import ./spans { Span, Time }
@@ -14,8 +15,6 @@ pub data Program {
   timeline: Timeline,
   holdings: Holdings<Location>,
   mounts: Holdings<Mount>,
-  // The unlisted mounts that its last listing had a file at the top of.
-  doubtful_mounts: Set<Int> = Set(),
   joined: Joining? = none,
   name: Text = "?",
   exited: Time? = none,
@@ -40,15 +39,6 @@ pub fn Program.has_part_in(self, episode: Span) -> Bool {
   @watched_since() < episode.to and not has_exited
 }
 
-// A mount that an earlier listing described is no message queue, so a file at its top holds it.
-fn Program.hold_once_described(edit self, described: Set<Int>) {
-  for id in @doubtful_mounts {
-    if described.has(id) {
-      @holdings.add_to_listing(Location { file_system: :unlisted_mount(id) })
-    }
-  }
-}
-
 pub type History {
   pub readonly header: Header,
   pub readonly min_stall: Milliseconds,
@@ -57,7 +47,7 @@ pub type History {
   // How many programs have had each number.
   owners: Map<Pid, Int>,
   pub readonly mounts: Set<Mount> = Set(),
-  mount_numbers: Set<Int> = Set(),
+  queues: QueueFilter = QueueFilter.new(),
   pub readonly length: Time = 0,
 }
   claim every id, program in @programs { program.id == id and program.timeline.id == id }
@@ -206,21 +196,16 @@ pub fn History.add(edit self, event: Event) {
       check_order(program.timeline.last_sample, at)
       program.timeline.add_sample(at, threads)
     }
-    :files(listing) => {
+    :files(_) | :same_files => {
+      listing = event.saw.new_listing()
+      if listing is none and program.holdings.last_listing is none {
+        fail Inconsistency.nothing_to_repeat
+      }
+
       check_order(program.holdings.last_listing, at)
-      program.holdings.add_listing(at, listing.locations())
-      program.mounts.add_listing(at, Set.of(listing.mounts))
-      program.doubtful_mounts = listing.doubtful_mounts()
-      program.hold_once_described(@mount_numbers)
-      @mounts.extend(listing.mounts)
-      @mount_numbers.extend(listing.mounts.map(mount => mount.id))
-    }
-    :same_files => {
-      if program.holdings.last_listing is none { fail Inconsistency.nothing_to_repeat }
-      check_order(program.holdings.last_listing, at)
-      program.holdings.repeat_listing(at)
-      program.mounts.repeat_listing(at)
-      program.hold_once_described(@mount_numbers)
+      program.holdings.add_listing(at, @queues.locations(id, listing))
+      program.mounts.add_listing(at, Held { items: listing.map(each => Set.of(each.mounts)) })
+      if listing is some(fresh) { @mounts.extend(fresh.mounts) }
     }
     :exit => program.exited = at
     :joined(_) | :state_unreadable(_) | :files_unreadable(_) | :end_of_recording => {}

@@ -127,64 +127,3 @@ test "no sample or listing may be dated before its process joined" {
   expect history.add(Event { at: 999, pid: 3, saw }) fails Inconsistency.before_joining
   history.add(Event { at: 1000, pid: 3, saw })
 }
-
-// What a listing may have on one mount.
-table Held       | path: Str  | is_folder: Bool {
-  top_file       | "/jobs"    | false
-  deep_file      | "/cases/a" | false
-  top_folder     | "/cases"   | true
-  root_folder    | "/"        | true
-  described_file | "/nas/a"   | false
-}
-
-// With no `held`, it's the same as that program's last listing.
-data Step { is_first_program: Bool, held: [Held?; 3]? }
-
-fn listing_with(held: [Held?]) -> Listing {
-  var listing = Listing { paths: [], mounts: [] }
-  for id, on_mount in held {
-    kind = on_mount else continue
-    listing.paths.push(OpenPath { path: kind.path, mount: id, is_folder: kind.is_folder })
-    if kind is :described_file {
-      listing.mounts.push(Mount {
-        id,
-        device: "0:52",
-        root: "/",
-        point: "/nas",
-        kind: "xfs",
-        source: "disk",
-      })
-    }
-  }
-
-  listing
-}
-
-test "a file at the top of an unlisted mount only counts once any listing has described it" (
-  steps: [Step],
-) {
-  var history = History.new(Header { ..new_history().header, pids: [7, 8] }, 200)
-  var latest = Map<Pid, [Held?; 3]>(), described = Set<Int>()
-  for at, step in steps {
-    pid: Pid = if step.is_first_program { 7 } else { 8 }
-    held = step.held else latest.get(pid) else continue
-    latest[pid] = held
-    history.add(Event {
-      at,
-      pid,
-      saw: if step.held is none { :same_files } else { :files(listing_with(held)) },
-    })
-
-    all = history.program(first_owner(pid)).holdings.by_item()
-    for id, on_mount in held {
-      spans = all.get(Location { file_system: :unlisted_mount(id) }) else []
-      expect spans.any(span => span.from <= at < span.to) == match on_mount {
-        some(:deep_file | :top_folder | :root_folder) => true
-        some(:top_file) => described.has(id)
-        some(:described_file) | none => false
-      }
-
-      if on_mount is some(:described_file) { described.add(id) }
-    }
-  }
-}

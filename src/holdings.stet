@@ -6,6 +6,15 @@
 import ./spans { Span, Time, are_in_order }
 import ./timeline { Milliseconds }
 
+// What one listing shows to be held.
+pub data Held<T: Key + Copy + Owned> {
+  // It's none if the listing is the same as the one before it.
+  items: Set<T>?,
+  // These are held too, and may grow while the listing stays the same. New `items` release them, to
+  // be held anew, which shows in the order of `by_item`.
+  extras: List<T> = [],
+}
+
 pub type Holdings<T: Key + Copy + Owned> {
   pub readonly max_age: Milliseconds,
   pub readonly last_listing: Time? = none,
@@ -31,23 +40,27 @@ pub fn Holdings.new<T: Key + Copy + Owned>(max_age: Milliseconds) -> Holdings<T>
   Holdings { max_age }
 }
 
-pub fn Holdings.add_listing(edit self, at: Time, held: Set<T>) {
+pub fn Holdings.add_listing(edit self, at: Time, held: Held<T>) {
   require at > (@last_listing else -1)
   claim @listings == old @listings + [at] and @last_listing == at and @max_age == old @max_age
 
   @repeat_listing(at)
-  for item, since in @held_since {
-    if not held.has(item) and since < at {
-      @released.get_or_insert(item, []).push(Span { from: since, to: at })
+  if held.items is some(items) {
+    for item, since in @held_since {
+      if not items.has(item) and since < at {
+        @released.get_or_insert(item, []).push(Span { from: since, to: at })
+      }
     }
+
+    @held_since.retain((item, _) => items.has(item))
+    for item in items { _ = @held_since.get_or_insert(item, at) }
   }
 
-  @held_since.retain((item, _) => held.has(item))
-  for item in held { _ = @held_since.get_or_insert(item, at) }
+  for item in held.extras { _ = @held_since.get_or_insert(item, at) }
 }
 
 // Adds a listing that's the same as the one before it.
-pub fn Holdings.repeat_listing(edit self, at: Time) {
+fn Holdings.repeat_listing(edit self, at: Time) {
   require at > (@last_listing else -1)
   claim @listings == old @listings + [at] and @last_listing == at and @max_age == old @max_age
 
@@ -66,12 +79,6 @@ pub fn Holdings.repeat_listing(edit self, at: Time) {
   }
 
   @listed.push(Span { from: at, to: at + @max_age })
-}
-
-// Counts one more item as being in the last listing.
-pub fn Holdings.add_to_listing(edit self, item: T) {
-  at = @last_listing else panic("there's a listing to add to")
-  _ = @held_since.get_or_insert(item, at)
 }
 
 pub fn Holdings.are_known(self, window: Span) -> Bool {
@@ -96,7 +103,8 @@ pub fn Holdings.are_mostly_known(self, window: Span) -> Bool {
   known > window.length() - known
 }
 
-// Returns the spans in which each item was held, in order.
+// Returns the spans in which each item was held, in order. Rows that tie in the ranking are printed
+// in the order of these keys.
 pub fn Holdings.by_item(self) -> Map<T, List<Span>> {
   latest = @listed.last() else return Map()
   var all = @released

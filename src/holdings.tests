@@ -1,7 +1,7 @@
 import ./locations { Location }
 
-fn disks(names: Str) -> Set<Location> {
-  Set.of(names.words().map(name => Location { file_system: :device(name) }))
+fn disks(names: Str) -> Held<Location> {
+  Held { items: Set.of(names.words().map(name => Location { file_system: :device(name) })) }
 }
 
 fn times(holdings: Holdings<Location>, name: Str) -> Text {
@@ -13,7 +13,7 @@ fn times(holdings: Holdings<Location>, name: Str) -> Text {
 test "a location is held from the listing that has it to the first that doesn't" {
   var holdings = Holdings<Location>.new(30)
   holdings.add_listing(0, disks("a b"))
-  holdings.repeat_listing(10)
+  holdings.add_listing(10, Held { items: none })
   holdings.add_listing(20, disks("b"))
   holdings.add_listing(30, disks("a b"))
   expect times(holdings, "a") == "0-20 30-60"
@@ -49,7 +49,7 @@ test "at each moment, a location is held if the latest listing has it and isn't 
         holdings.add_listing(time, disks(if has_disk { "a b" } else { "b" }))
       }
 
-      if tick is :same { holdings.repeat_listing(time) }
+      if tick is :same { holdings.add_listing(time, Held { items: none }) }
       age = if tick is :nothing { age + 1 } else { 0 }
       expected.push((age < max_age, age < max_age and has_disk))
     }

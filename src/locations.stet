@@ -66,26 +66,12 @@ fn Listing.innermost(self, open: OpenPath) -> Location? {
   if open.is_folder { itself } else { itself.parent() }
 }
 
-// A file directly at the top of an unlisted mount may be on a share after `umount -l`. But a
-// message queue looks just the same, and one listing can't tell them apart.
-fn Listing.is_doubtful(self, open: OpenPath) -> Bool {
-  not open.is_folder
-    and open.path.cut_last('/') is ("", some(name))
-    and not name.is_empty()
-    and not @mounts.any(mount => mount.id == open.mount)
-}
-
-// The numbers of the mounts that have such a file.
-pub fn Listing.doubtful_mounts(self) -> Set<Int> {
-  Set.of(@paths.filter(open => @is_doubtful(open)).map(open => open.mount))
-}
-
-// Holding a path holds each folder above it on its own file system, and that file system. Doubtful
-// files are left out.
-pub fn Listing.locations(self) -> Set<Location> {
+// Returns what's held by the paths that count. Holding a path holds each folder above it on its own
+// file system, and that file system.
+pub fn Listing.locations(self, counts: fn(OpenPath) -> Bool) -> Set<Location> {
   var held = Set<Location>()
   for open in @paths {
-    if @is_doubtful(open) { continue }
+    if not counts(open) { continue }
 
     var next = @innermost(open)
     while next is some(location) and held.add(location) { next = location.parent() }

@@ -18,7 +18,7 @@ fn held(path: Str, mount_id: Int, is_folder: Bool = false) -> Text {
     mounts: table_of_mounts,
   }
 
-  listing.locations().map(each => each.folder else "{each.file_system}").join(" ")
+  listing.locations(_ => true).map(each => each.folder else "{each.file_system}").join(" ")
 }
 
 test "a file holds the folders above it, as far as the top of its own file system" {
@@ -45,13 +45,6 @@ test "the kernel's own file systems aren't storage" {
 test "a path that can't be placed still holds what's known of it" {
   expect held("/aid/list.db", 9) == "/aid unlisted_mount(9)"
   expect held("/srv2/aid/list.db", 2) == `device("8:2")`
-}
-
-test "a file at the top of an unlisted mount holds nothing by itself, but the top and a folder do" {
-  expect held("/jobs", 9) == ""
-  expect held("/", 9, each(true, false)) == "unlisted_mount(9)"
-  expect held("/jobs", 9, true) == "/jobs unlisted_mount(9)"
-  expect held("/jobs", 1) == `device("8:1")`
 }
 
 fn server_of(kind: Str, source: Str) -> Text {

@@ -125,7 +125,7 @@ fn table_inside(root: Str) -> Text {
 fn held_from(root: Str, target: Target) -> Set<locations.Location> {
   Links.targets["7/root"] = root
   put("7/task/7/mountinfo", table_inside(root))
-  (target.open_paths() else panic("it's running")).locations()
+  (target.open_paths() else panic("it's running")).locations(_ => true)
 }
 
 test "a file or a working folder is in the same locations, wherever its holder's root is" {
@@ -157,7 +157,7 @@ test "a folder on one NFS mount isn't named as if it were on another" {
   open(3, "/web/html/index", 45)
   open(4, "/pay/db/x", 46)
   listing = target.open_paths() else panic("it's running")
-  names = listing.locations().filter_map(each => naming.visible_path(each, listing.mounts))
+  names = listing.locations(_ => true).filter_map(each => naming.visible_path(each, listing.mounts))
   expect names.has("/pay/db") and not names.has("/web/db")
 }
 
@@ -175,7 +175,7 @@ test "a file is in the same folders, whichever of them is mounted and however" {
   put("7/task/7/mountinfo", line)
   Links.targets["7/cwd"] = "/nas"
   open(3, "/nas{below}/x", 45)
-  held = (target.open_paths() else panic("it's running")).locations()
+  held = (target.open_paths() else panic("it's running")).locations(_ => true)
   expect held.map(each => each.folder else "all") == ["/share/a:/b", "/share/a:", "/share", "all"]
 }
 

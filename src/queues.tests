@@ -1,11 +1,88 @@
-// A message queue looks like a file at the top of an unlisted mount, but isn't storage.
 import server/scenarios
 import ./fake_files {
   aid_file, holding, mail_spool, nfs, no_files, system_disk, together, unlisted,
 }
-import ./recording { Event }
-import ./sketches { freezes_holding, half_seconds, recording_of, sketch }
+import ./history { History }
+import ./locations { Mount }
+import ./recording { Event, Header, Pid }
+import ./sketches { first_owner, freezes_holding, half_seconds, recording_of, sketch }
 import ./tool { ranking_in, report_on, with_tool }
+
+fn held_by(listing: Listing) -> Text {
+  var filter = QueueFilter.new()
+  held = filter.locations(first_owner(7), listing)
+  all = (held.items?.keys() else []) + held.extras
+  all.map(each => each.folder else "{each.file_system}").join(" ")
+}
+
+test "a file at the top of an unlisted mount holds nothing by itself, but the top and a folder do" {
+  expect held_by(unlisted(9, "/jobs")) == ""
+  expect held_by(unlisted(9, "/", is_folder: each(true, false))) == "unlisted_mount(9)"
+  expect held_by(unlisted(9, "/jobs", is_folder: true)) == "/jobs unlisted_mount(9)"
+  expect held_by(holding(system_disk, "jobs")) == `device("8:1")`
+}
+
+// What a listing may have on one mount.
+table Opened     | path: Str  | is_folder: Bool {
+  top_file       | "/jobs"    | false
+  deep_file      | "/cases/a" | false
+  top_folder     | "/cases"   | true
+  root_folder    | "/"        | true
+  described_file | "/nas/a"   | false
+}
+
+// With no `held`, it's the same as that program's last listing.
+data Step { is_first_program: Bool, held: [Opened?; 3]? }
+
+fn listing_with(held: [Opened?]) -> Listing {
+  var listing = Listing { paths: [], mounts: [] }
+  for id, on_mount in held {
+    kind = on_mount else continue
+    listing.paths.push(OpenPath { path: kind.path, mount: id, is_folder: kind.is_folder })
+    if kind is :described_file {
+      listing.mounts.push(Mount {
+        id,
+        device: "0:52",
+        root: "/",
+        point: "/nas",
+        kind: "xfs",
+        source: "disk",
+      })
+    }
+  }
+
+  listing
+}
+
+test "a file at the top of an unlisted mount only counts once any listing has described it" (
+  steps: [Step],
+) {
+  header = Header { began: Moment.epoch(), every_ms: 100, files_every_ms: 500, pids: [7, 8] }
+  var history = History.new(header, 200)
+  var latest = Map<Pid, [Opened?; 3]>(), described = Set<Int>()
+  for at, step in steps {
+    pid: Pid = if step.is_first_program { 7 } else { 8 }
+    held = step.held else latest.get(pid) else continue
+    latest[pid] = held
+    history.add(Event {
+      at,
+      pid,
+      saw: if step.held is none { :same_files } else { :files(listing_with(held)) },
+    })
+
+    all = history.program(first_owner(pid)).holdings.by_item()
+    for id, on_mount in held {
+      spans = all.get(Location { file_system: :unlisted_mount(id) }) else []
+      expect spans.any(span => span.from <= at < span.to) == match on_mount {
+        some(:deep_file | :top_folder | :root_folder) => true
+        some(:top_file) => described.has(id)
+        some(:described_file) | none => false
+      }
+
+      if on_mount is some(:described_file) { described.add(id) }
+    }
+  }
+}
 
 test "a message queue that the victims share doesn't outrank their folder" with scenarios {
   aid = holding(system_disk, "srv/aid/f")

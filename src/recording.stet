@@ -39,6 +39,10 @@ pub type Sight =
   | files_unreadable(Text)
   | end_of_recording
 
+pub fn Sight.new_listing(self) -> read Listing? {
+  if self is :files(listing) { listing } else { none }
+}
+
 pub fn Sight.problem(self) -> Text? {
   match self {
     :state_unreadable(reason) => "couldn't read its state: {reason}"
