@@ -15,13 +15,14 @@ pub data Thresholds {
   min_stall: Milliseconds,
   // A reading is due at each multiple of this.
   period: Milliseconds,
-  // Nothing is assumed about the time between samples that are further apart than this.
+  // Nothing is assumed about the time between samples that are further apart than this. Work has
+  // a limit of its own, `max_work_gap`, which may be shorter.
   max_gap: Milliseconds,
 }
 
 // Samples of work that are this close have no room between them for a stall, or else none was
 // missed, with half a period to spare for a late wake-up.
-fn Thresholds.max_unseen(self) -> Int { min(max(@min_stall, @period * 3 / 2), @max_gap) }
+fn Thresholds.max_work_gap(self) -> Int { min(max(@min_stall, @period * 3 / 2), @max_gap) }
 
 pub type Timeline {
   pub readonly id: ProgramId,
@@ -45,7 +46,7 @@ pub type Timeline {
   claim every stall in @stalls { stall.last_working is not some(time) or @work.seen.has(time) }
 
   claim @samples.thresholds == @thresholds
-  claim @work.max_gap == work_limit(@thresholds)
+  claim @work.max_work_gap == work_gap_limit(@thresholds)
 
   // The rest say what the fields hold.
   claim (@last_sample else -1) == last_time(@samples) and are_in_order(@samples)
@@ -53,8 +54,8 @@ pub type Timeline {
   claim @last_due is not some(due) or is_last_due(due, @samples)
   claim every stall in @stalls { is_behind(stall, @waiting_since, @samples) }
 
-// No part of a longer gap between two sightings counts as work.
-spec fn work_limit(thresholds: Thresholds) -> Int {
+// Rule 8, as the claims state it: no part of a longer gap between two sightings counts as work.
+spec fn work_gap_limit(thresholds: Thresholds) -> Int {
   min(max(thresholds.min_stall, thresholds.period * 15 / 10), thresholds.max_gap)
 }
 
@@ -77,7 +78,7 @@ pub fn Timeline.new(id: ProgramId, thresholds: Thresholds) -> Timeline {
     id,
     thresholds,
     samples: proof_only(Samples { all: [], thresholds }),
-    work: Work.new(thresholds.max_unseen()),
+    work: Work.new(thresholds.max_work_gap()),
   }
 }
 
@@ -168,7 +169,7 @@ fn mark_stalled(
 
 // It was seen working for most of the span, and what's left over has no room to hide a stall.
 pub spec fn Timeline.was_seen_through(self, span: Span) -> Bool {
-  worked = work.time_worked(@work.seen, span.from, span.to, work_limit(@thresholds))
+  worked = work.time_worked(@work.seen, span.from, span.to, work_gap_limit(@thresholds))
   rest = span.to - span.from - worked
   rest < worked
     and (rest < @thresholds.min_stall or rest * 10 < span.to - span.from)
@@ -176,7 +177,7 @@ pub spec fn Timeline.was_seen_through(self, span: Span) -> Bool {
       @work.seen,
       span.from,
       span.to,
-      work_limit(@thresholds),
+      work_gap_limit(@thresholds),
       @thresholds.min_stall,
     )
 }

@@ -1,7 +1,7 @@
 import ./sketches { first_owner }
 
-// Each character is a tenth of a second: "." is working, a letter is a thread that's waiting, and "
-// " has no sample.
+// Each character is a tenth of a second: "." is working, a letter is a thread that's waiting, and a
+// space has no sample.
 fn timeline_of(samples: Str) -> Timeline {
   var timeline =
     Timeline.new(first_owner(1), Thresholds { min_stall: 500, period: 100, max_gap: 350 })
@@ -96,7 +96,7 @@ test "several threads may wait at each turn, but none may wait at two" {
   expect timeline.last_work() == [if carries_over { 0 } else { 100 }]
 }
 
-test "what's left over of a span has to be shorter than a stall" {
+test "what's left over of a span may not have an unbroken stretch as long as a stall" {
   timeline = timeline_of("...........")
   expect timeline.kept_working(Span { from: 0, to: 1499 })
   expect not timeline.kept_working(Span { from: 0, to: 1500 })

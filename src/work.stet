@@ -2,14 +2,14 @@
 import ./spans { Span, Time, are_in_order }
 
 pub type Work {
-  // Work is taken to go on between two times that are this close.
-  pub readonly max_gap: Int,
+  // Rule 8: work is only taken to go on between two sightings that are this close.
+  pub readonly max_work_gap: Int,
   pub readonly seen: ProofOnly<List<Time>> = proof_only([]),
   stretches: List<Span> = [],
 }
   claim are_in_order(@stretches)
   claim every stretch in @stretches { @seen.has(stretch.from) and @seen.has(stretch.to) }
-  claim every stretch in @stretches { is_unbroken(stretch, @seen, @max_gap) }
+  claim every stretch in @stretches { is_unbroken(stretch, @seen, @max_work_gap) }
 
 spec fn is_between_close(seen: [Time], time: Int, limit: Int) -> Bool {
   any before in seen {
@@ -37,12 +37,12 @@ pub spec fn has_no_break(seen: [Time], from: Int, to: Int, limit: Int, length: I
 pub spec fn Work.was_seen_during(self, span: Span) -> Bool {
   (any time in @seen { span.from <= time <= span.to }) or any before in @seen {
     any after in @seen {
-      before < span.from and span.to < after and after - before <= @max_gap
+      before < span.from and span.to < after and after - before <= @max_work_gap
     }
   }
 }
 
-pub fn Work.new(max_gap: Int) -> Work { Work { max_gap } }
+pub fn Work.new(max_work_gap: Int) -> Work { Work { max_work_gap } }
 
 pub fn Work.latest(self) -> Time? {
   claim if result is some(time) { @seen.has(time) }
@@ -55,32 +55,34 @@ pub fn Work.add(edit self, at: Time) {
   claim @seen == old @seen + [at] and @latest() == at
 
   @seen = proof_only(@seen + [at])
-  if edit @stretches.last() is some(stretch) and at - stretch.to <= @max_gap {
+  if edit @stretches.last() is some(stretch) and at - stretch.to <= @max_work_gap {
     stretch.to = at
   } else {
     @stretches.push(Span { from: at, to: at })
   }
 }
 
-// Whether it fills most of the span, with less than `max_rest` left over. Or more may be left over,
-// if that's under a tenth of the span, and no unbroken part of it is as long as `max_rest`.
-pub fn Work.fills(self, span: Span, max_rest: Int) -> Bool {
+// Whether it fills most of the span, and no unbroken part of the rest is as long as `min_stall`.
+// The rest also has to be shorter than that in all, or else be under a tenth of the span.
+pub fn Work.fills(self, span: Span, min_stall: Int) -> Bool {
   claim if result { @was_seen_during(span) }
   claim if result {
-    worked = time_worked(@seen, span.from, span.to, @max_gap)
+    worked = time_worked(@seen, span.from, span.to, @max_work_gap)
     rest = span.to - span.from - worked
-    rest < min(worked, max_rest) or rest * 10 < span.to - span.from
+    rest < min(worked, min_stall) or rest * 10 < span.to - span.from
   }
 
-  claim if result { has_no_break(@seen, span.from, span.to, @max_gap, max_rest) }
+  claim if result {
+    has_no_break(@seen, span.from, span.to, @max_work_gap, min_stall)
+  }
 
   during = spans.overlapping(@stretches, span)
   filled = during.sum(stretch => min(stretch.to, span.to) - max(stretch.from, span.from))
-  proof stretches_are_work(during, @seen, span.from, span.to, @max_gap)
+  proof stretches_are_work(during, @seen, span.from, span.to, @max_work_gap)
 
   rest = span.length() - filled
-  longest_break(during, span) < max_rest
-    and (rest < min(filled, max_rest) or rest * 10 < span.length())
+  longest_break(during, span) < min_stall
+    and (rest < min(filled, min_stall) or rest * 10 < span.length())
 }
 
 // Some of the time from `start` to `wait` after it, inclusive, is in one of the stretches.
