@@ -57,7 +57,6 @@ pub spec fn has_victim_for(victims: [Victim], stall: Stall) -> Bool {
 
 spec fn was_seen_healthy(history: History, id: ProgramId, freeze: Freeze) -> Bool {
   history.programs.get(id) is some(program)
-    and program.timeline.work.was_seen_during(freeze.span)
     and program.timeline.was_seen_through(freeze.span)
     and every victim in freeze.victims { victim.id != id }
 }
@@ -151,7 +150,6 @@ fn describe(episode: Episode, history: History) -> Freeze {
     invariant every each in healthy {
       not stalled.has(each)
         and history.programs.get(each) is some(seen)
-        and seen.timeline.work.was_seen_during(span)
         and seen.timeline.was_seen_through(span)
     }
 

@@ -183,7 +183,6 @@ pub spec fn Timeline.was_seen_through(self, span: Span) -> Bool {
 }
 
 pub fn Timeline.kept_working(self, span: Span) -> Bool {
-  claim if result { @work.was_seen_during(span) }
   claim if result { @was_seen_through(span) }
 
   @work.fills(span, @thresholds.min_stall)

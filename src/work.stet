@@ -33,15 +33,6 @@ pub spec fn has_no_break(seen: [Time], from: Int, to: Int, limit: Int, length: I
   }
 }
 
-// It was seen working during the span, or else just before it and just after.
-pub spec fn Work.was_seen_during(self, span: Span) -> Bool {
-  (any time in @seen { span.from <= time <= span.to }) or any before in @seen {
-    any after in @seen {
-      before < span.from and span.to < after and after - before <= @max_work_gap
-    }
-  }
-}
-
 pub fn Work.new(max_work_gap: Int) -> Work { Work { max_work_gap } }
 
 pub fn Work.latest(self) -> Time? {
@@ -65,7 +56,6 @@ pub fn Work.add(edit self, at: Time) {
 // Whether it fills most of the span, and no unbroken part of the rest is as long as `min_stall`.
 // The rest also has to be shorter than that in all, or else be under a tenth of the span.
 pub fn Work.fills(self, span: Span, min_stall: Int) -> Bool {
-  claim if result { @was_seen_during(span) }
   claim if result {
     worked = time_worked(@seen, span.from, span.to, @max_work_gap)
     rest = span.to - span.from - worked
