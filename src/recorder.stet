@@ -79,25 +79,22 @@ fn Recorder.start_samplers(edit self, pid: Pid, start_time: Int?) {
       :files => @header.files_every_ms
     }
 
-    kind = exec.any_argument(reading.name)
-    since = exec.any_argument(start_time.map(time => "{time}"))
-    origin = @stopwatch.origin
-    @start(
-      :sampler(Key { pid, start_time, reading }),
-      "/proc/self/exe sample --pid {pid} --reading {kind} --period {period} --origin {origin} --start-time={since}",
-    )
+    var arguments: List<Text> = ["sample", "--pid", "{pid}", "--reading", reading.name]
+    arguments += ["--period", "{period}", "--origin", "{@stopwatch.origin}"]
+    if start_time is some(time) { arguments.push("--start-time={time}") }
+    @start(:sampler(Key { pid, start_time, reading }), arguments)
   }
 }
 
 fn Recorder.start_searcher(edit self) {
-  names = exec.any_argument(copy @header.names_sought())
-  period = @header.files_every_ms
-  origin = @stopwatch.origin
-  @start(:searcher, "/proc/self/exe search --period {period} --origin {origin} --name={names}")
+  var arguments: List<Text> = ["search"]
+  arguments += ["--period", "{@header.files_every_ms}", "--origin", "{@stopwatch.origin}"]
+  for name in @header.names_sought() { arguments.push("--name={name}") }
+  @start(:searcher, arguments)
 }
 
-fn Recorder.start(edit self, child: Child, command: exec.Command) {
-  started = @start_copy(command)
+fn Recorder.start(edit self, child: Child, arguments: [Text]) {
+  started = @start_copy(arguments)
 
   // The recording may end just as a process is joining, which is nothing to warn of.
   is_given = child is :sampler(key) and key.start_time is none
@@ -107,16 +104,16 @@ fn Recorder.start(edit self, child: Child, command: exec.Command) {
 
 // A copy of this program looks for its C library beside its file, and by that file's name. So once
 // the file has left its place, the release that's there now is started, if there is one.
-fn Recorder.start_copy(self, command: exec.Command) -> exec.StartResult {
+fn Recorder.start_copy(self, arguments: [Text]) -> exec.StartResult {
   // In a group of its own, it doesn't get Ctrl-C. With its errors piped, one that's stuck doesn't
   // keep this program's own streams open.
   options = exec.Start { output: :pipe, error: :pipe, group: :new_group }
   if @installed_at is some(path) and procfs.own_program() != path {
-    started = exec.start(exec.any_program(path, command.words()[1..]), options)
+    started = exec.start(exec.any_program(path, arguments), options)
     if started is :started(_) { return started }
   }
 
-  exec.start(command, options)
+  exec.start(exec.any_program("/proc/self/exe", arguments), options)
 }
 
 // The other sampler of a program may be blocked, or not due again for a long time.
