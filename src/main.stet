@@ -14,7 +14,7 @@ import ./recorder
 import ./recording { ClockTime, Event, Header, Period, Pid }
 import ./replay
 import ./report
-import ./sampler { Reading, Sampler }
+import ./sampler { Reading, Sampler, Selection }
 import ./search { Searcher }
 import ./stopwatch { Stopwatch }
 
@@ -144,7 +144,8 @@ fn report_on_input(reporting: Reporting, chosen: ChosenTime) -> u8 {
 
 fn run_sampler(sample: Sample) -> u8 {
   Sample { pid, start_time, reading, period, origin } = sample
-  with_stopwatch(origin, stopwatch => Sampler { pid, start_time, reading, period, stopwatch }.run())
+  selection: Selection = if start_time is some(time) { :by_name(time) } else { :by_number }
+  with_stopwatch(origin, stopwatch => Sampler { pid, selection, reading, period, stopwatch }.run())
 }
 
 fn run_searcher(options: Search) -> u8 {

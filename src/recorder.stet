@@ -13,12 +13,11 @@ import ./links { Links }
 import ./procfs
 import ./recording { Event, Header, Pid }
 import ./roster { Roster }
-import ./sampler { Reading }
+import ./sampler { Reading, Selection }
 import ./search { Finding, Match }
 import ./stopwatch { Stopwatch }
 
-// `start_time` is none for a process that was given by number.
-data Key { pid: Pid, start_time: Int? = none, reading: Reading }
+data Key { pid: Pid, selection: Selection, reading: Reading }
 
 type Child = sampler(Key) | searcher
 
@@ -54,7 +53,7 @@ pub fn record<E>(header: Header, length: Duration, handle: fn(Event) fails E) {
   }
 
   has_names = not header.names_sought().is_empty()
-  for pid in header.pids { recorder.start_samplers(pid, none) }
+  for pid in header.pids { recorder.start_samplers(pid, :by_number) }
   if has_names { recorder.start_searcher() }
 
   while (has_names or recorder.is_sampling_any(header.pids)) and not tasks.is_canceled() {
@@ -72,7 +71,7 @@ pub fn record<E>(header: Header, length: Duration, handle: fn(Event) fails E) {
   // Dropping the children kills them. Unlike `stop_all`, it doesn't wait for one that's stuck.
 }
 
-fn Recorder.start_samplers(edit self, pid: Pid, start_time: Int?) {
+fn Recorder.start_samplers(edit self, pid: Pid, selection: Selection) {
   for reading in Reading.all {
     period = match reading {
       :state => @header.every_ms
@@ -81,8 +80,8 @@ fn Recorder.start_samplers(edit self, pid: Pid, start_time: Int?) {
 
     var arguments: List<Text> = ["sample", "--pid", "{pid}", "--reading", reading.name]
     arguments += ["--period", "{period}", "--origin", "{@stopwatch.origin}"]
-    if start_time is some(time) { arguments.push("--start-time={time}") }
-    @start(:sampler(Key { pid, start_time, reading }), arguments)
+    if selection is :by_name(start_time) { arguments.push("--start-time={start_time}") }
+    @start(:sampler(Key { pid, selection, reading }), arguments)
   }
 }
 
@@ -97,7 +96,7 @@ fn Recorder.start(edit self, child: Child, arguments: [Text]) {
   started = @start_copy(arguments)
 
   // The recording may end just as a process is joining, which is nothing to warn of.
-  is_given = child is :sampler(key) and key.start_time is none
+  is_given = child is :sampler(key) and key.selection is :by_number
   if not is_given and tasks.is_canceled() { return }
   if not @children.add(child, started) { panic("no process is listed or joins twice") }
 }
@@ -118,7 +117,7 @@ fn Recorder.start_copy(self, arguments: [Text]) -> exec.StartResult {
 
 // The other sampler of a program may be blocked, or not due again for a long time.
 fn Recorder.is_sampling_any(self, pids: [Pid]) -> Bool {
-  pids.any(pid => @children.has(:sampler(Key { pid, reading: :state })))
+  pids.any(pid => @children.has(:sampler(Key { pid, selection: :by_number, reading: :state })))
 }
 
 // One process joins at a time, so that a crowd of them holds up neither the reading nor the end.
@@ -135,14 +134,13 @@ fn Recorder.join_next(edit self) -> List<Event> {
     if not @roster.is_new(found) { continue }
 
     pid = found.pid
-    last = @roster.start_time_of(pid)
-    for reading in Reading.all {
-      @children.stop(:sampler(Key { pid, start_time: last, reading }))
+    if @roster.last_owner(pid) is some(selection) {
+      for reading in Reading.all { @children.stop(:sampler(Key { pid, selection, reading })) }
     }
 
     // It's dated before its samplers start, so none of their readings can be dated earlier.
     events = @roster.join(found, @stopwatch.now())
-    @start_samplers(pid, found.start_time)
+    @start_samplers(pid, :by_name(found.start_time))
     return events
   }
 
@@ -187,7 +185,7 @@ fn Recorder.failure(self, key: Key, what: Str) -> Event {
 }
 
 fn Recorder.pass_on(edit self, key: Key, take event: Event, edit events: List<Event>) {
-  if not @roster.accept(key.start_time, event) { return }
+  if not @roster.accept(key.selection, event) { return }
   if event.saw is :exit { @children.stop(:sampler(Key { ..key, reading: :files })) }
   events.push(event)
 }

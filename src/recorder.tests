@@ -96,10 +96,10 @@ test "it ends just when the last program has exited, whatever the files' sampler
 }
 
 const samplers: List<Key> = [
-  Key { pid: 7, reading: :state },
-  Key { pid: 7, reading: :files },
-  Key { pid: 8, reading: :state },
-  Key { pid: 8, reading: :files },
+  Key { pid: 7, selection: :by_number, reading: :state },
+  Key { pid: 7, selection: :by_number, reading: :files },
+  Key { pid: 8, selection: :by_number, reading: :state },
+  Key { pid: 8, selection: :by_number, reading: :files },
 ]
 
 fn Key.event(self, at: Int) -> Event {

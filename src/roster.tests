@@ -14,7 +14,7 @@ test "a given number is only new to a process that started after the recording d
 test "the last owner's exit is recorded once, before its number joins again" {
   var roster = Roster.new([7], origin: 0)
   expect sights(roster.join(web(7, 1), 100)) == [:exit, :joined("web")]
-  expect roster.accept(1, Event { at: 200, pid: 7, saw: :exit })
+  expect roster.accept(:by_name(1), Event { at: 200, pid: 7, saw: :exit })
   expect not roster.is_new(web(7, 1))
   expect sights(roster.join(web(7, 2), 300)) == [:joined("web")]
 }
@@ -23,7 +23,10 @@ test "the end is recorded for those given or still running, or else for one that
   (given, exiting, ended) = each((1, 0, [1, 8, 9]), (1, 2, [1]), (0, 1, [9]), (0, 2, [9]))
   var roster = Roster.new(List.filled(given, Pid(1)), origin: 0)
   for pid in [8, 9] { _ = roster.join(web(pid, 1), 0) }
-  for pid in 8..8 + exiting { _ = roster.accept(1, Event { at: 0, pid, saw: :exit }) }
+  for pid in 8..8 + exiting {
+    _ = roster.accept(:by_name(1), Event { at: 0, pid, saw: :exit })
+  }
+
   expect roster.last_lines(500).map(event => Int(event.pid)) == ended
 }
 
@@ -48,17 +51,21 @@ test "whatever comes late, the recording is sound and gives each line to its own
   }
 
   var roster = Roster.new(header.pids, origin: 0), history = History.new(header, 1)
-  var start_times = [0, 0, 0], watched: List<List<Int?>> = [[], [none], []]
+  var start_times = [0, 0, 0], watched: List<List<Selection>> = [[], [:by_number], []]
   for at, step in steps {
     match step {
       :reuse(pid) => start_times[pid] += 1
       :search(pid) => {
         found = web(pid, start_times[pid])
-        is_watched = watched[pid].any(each => (each else 0) == found.start_time)
+        is_watched = watched[pid].any(each => match each {
+          :by_number => found.start_time == 0
+          :by_name(start_time) => found.start_time == start_time
+        })
+
         expect roster.is_new(found) != is_watched
         if is_watched { continue }
         for event in roster.join(found, at) { history.add(event) }
-        watched[pid].push(found.start_time)
+        watched[pid].push(:by_name(found.start_time))
       }
       :sample(pid, age) | :exit(pid, age) => {
         owner = watched[pid].size - age

@@ -16,10 +16,13 @@ pub fn Reading.failure(self, reason: Str) -> Sight {
   }
 }
 
-// With a `start_time`, it only reads the process that started then, which may already have exited.
+// How a process came to be watched. One that a search found is also known by when it started, so
+// its samplers read no other owner of its number, though it may already have exited.
+pub type Selection = by_number | by_name(start_time: Int)
+
 pub data Sampler {
   pid: Pid,
-  start_time: Int? = none,
+  selection: Selection,
   reading: Reading,
   period: Period,
   stopwatch: Stopwatch,
@@ -43,7 +46,10 @@ pub fn Sampler.run(self) {
 }
 
 fn Sampler.target(self) -> Target {
-  if @start_time is some(start_time) { Target { pid: @pid, start_time } } else { procfs.find(@pid) }
+  match @selection {
+    :by_number => procfs.find(@pid)
+    :by_name(start_time) => Target { pid: @pid, start_time }
+  }
 }
 
 // Work is dated from the start of the reading, and a wait from its end. However slow the reading

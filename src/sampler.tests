@@ -18,8 +18,8 @@ fn events_of(reading: Reading, change: concurrent fn()) -> List<(Int, Sight)> {
   put("stat", stat_text("S"))
   Fs.folders["/proc/7/task/7/fd"] = true
   put("mountinfo", fake_proc.mountinfo)
-  start_time = each(none, some(500))
-  sampler = Sampler { pid: 7, start_time, reading, period: 100, stopwatch: stopwatch.start() }
+  selection = each(Selection.by_number, Selection.by_name(500))
+  sampler = Sampler { pid: 7, selection, reading, period: 100, stopwatch: stopwatch.start() }
   _ = tasks.all(
     () => sampler.run(),
     () => {
@@ -79,7 +79,14 @@ test "nothing is sent of the files of a program that's exiting" {
 fn slow_samples(stalls_at: Int, delay: Duration) -> List<(Int, Sight)> {
   sim.set_max_delay(0ms)
   put("stat", stat_text("S"))
-  sampler = Sampler { pid: 7, reading: :state, period: 100, stopwatch: stopwatch.start() }
+  sampler = Sampler {
+    pid: 7,
+    selection: :by_number,
+    reading: :state,
+    period: 100,
+    stopwatch: stopwatch.start(),
+  }
+
   _ = tasks.all(
     () => with Fs = SlowProc { delay } { sampler.run() },
     () => {
@@ -117,7 +124,13 @@ test "a process that a search found has simply exited if it's gone, or its numbe
   }
 
   for reading in Reading.all {
-    Sampler { pid: 7, start_time: 500, reading, period: 100, stopwatch: stopwatch.start() }.run()
+    Sampler {
+      pid: 7,
+      selection: :by_name(500),
+      reading,
+      period: 100,
+      stopwatch: stopwatch.start(),
+    }.run()
   }
 
   expect printed() == [(0, :exit)]
