@@ -123,3 +123,20 @@ test "each of a number's owners is warned of, and watch reports as a recording d
     expect watched.stdout.cut_text(", and found").1 == replayed.stdout.cut_text(", and found").1
   })
 }
+
+test "what a child prints as an error is passed on, and a searcher that ends is warned of"
+    with scenarios {
+  with_tool(() => {
+    Exec.register("/proc/self/exe", Script {})
+    Exec.register("/proc/self/exe", Script { steps: [:stderr("oh no\n")] }, ["state"])
+    searcher = Script { steps: [:sleep(1s), :stderr("nor I\n"), :sleep(1s)], code: 101 }
+    Exec.register("/proc/self/exe", searcher, ["search"])
+    expect run_command("watch 7 --name web --for 3s").stderr == """
+      stalls: a sampler of 7 says "oh no"
+      stalls: the searcher says "nor I"
+      stalls: no more processes can join: the searcher exited with 101
+      stalls: no process could be sampled
+
+      """
+  })
+}

@@ -152,32 +152,32 @@ fn Recorder.next_events(edit self) -> List<Event> {
   var events = List<Event>()
   while @children.next() is some(news) {
     match take news {
-      :output(:sampler(key), bytes) => for line in @decode<Event>(:sampler(key), bytes) {
-        event = line else @failure(key, "printed a line that this release can't read")
-        @pass_on(key, event, edit events)
-      }
-      :output(:searcher, bytes) => for line in @decode<Finding>(:searcher, bytes) {
-        @take_in(line else Finding.failed("it printed a line that this release can't read"))
-      }
-      :error(:sampler(key), bytes) =>
-        Log.line("stalls: a sampler of {key.pid} says {bytes.utf8_lossy().trim()}")
-      :error(:searcher, bytes) => Log.line("stalls: the searcher says {bytes.utf8_lossy().trim()}")
-      :exited(:sampler(key), result) => {
-        _ = @lines.swap_remove(:sampler(key))
-
-        // One that was canceled was stopped here, as its process had exited.
-        if result.status is not :exited(0) | :canceled {
-          @pass_on(key, @failure(key, ending(result.status)), edit events)
-        }
-      }
-      :exited(:searcher, result) => Log.line(
-        "stalls: no more processes can join: the searcher {system.unquoted_line(ending(result.status))}"
-      )
+      :output(:sampler(key), bytes) => @read_sampler(key, bytes, edit events)
+      :output(:searcher, bytes) => @read_searcher(bytes)
+      :error(child, bytes) => child.log_error(bytes)
+      :exited(:sampler(key), result) => @sampler_ended(key, result.status, edit events)
+      :exited(:searcher, result) => searcher_ended(result.status)
       :writable(_) => {}
     }
   }
 
   events
+}
+
+fn Recorder.read_sampler(edit self, key: Key, take bytes: List<u8>, edit events: List<Event>) {
+  for line in @decode<Event>(:sampler(key), bytes) {
+    event = line else @failure(key, "printed a line that this release can't read")
+    @pass_on(key, event, edit events)
+  }
+}
+
+fn Recorder.sampler_ended(edit self, key: Key, status: exec.ExitStatus, edit events: List<Event>) {
+  _ = @lines.swap_remove(:sampler(key))
+
+  // One that was canceled was stopped here, as its process had exited.
+  if status is not :exited(0) | :canceled {
+    @pass_on(key, @failure(key, ending(status)), edit events)
+  }
 }
 
 fn Recorder.failure(self, key: Key, what: Str) -> Event {
@@ -190,6 +190,12 @@ fn Recorder.pass_on(edit self, key: Key, take event: Event, edit events: List<Ev
   events.push(event)
 }
 
+fn Recorder.read_searcher(edit self, take bytes: List<u8>) {
+  for line in @decode<Finding>(:searcher, bytes) {
+    @take_in(line else Finding.failed("it printed a line that this release can't read"))
+  }
+}
+
 fn Recorder.take_in(edit self, finding: Finding) {
   match finding {
     :found(found) => @found.push_back(found)
@@ -197,6 +203,18 @@ fn Recorder.take_in(edit self, finding: Finding) {
     :failed(reason) => if @search_failures.add(reason) {
       Log.line("stalls: a search may have missed a process: {system.unquoted_line(reason)}")
     }
+  }
+}
+
+fn searcher_ended(status: exec.ExitStatus) {
+  how = system.unquoted_line(ending(status))
+  Log.line("stalls: no more processes can join: the searcher {how}")
+}
+
+fn Child.log_error(self, bytes: [u8]) {
+  match self {
+    :sampler(key) => Log.line("stalls: a sampler of {key.pid} says {bytes.utf8_lossy().trim()}")
+    :searcher => Log.line("stalls: the searcher says {bytes.utf8_lossy().trim()}")
   }
 }
 
