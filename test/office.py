@@ -17,7 +17,7 @@ from subprocess import PIPE
 PROGRAM = os.environ["PROGRAM"]
 WORKER = Path(__file__).with_name("worker.py")
 PTRACE_SEIZE, PTRACE_DETACH, PTRACE_O_TRACEEXIT = 0x4206, 17, 0x40
-SYS_MEMFD_SECRET = 447
+READINGS_OF_STATE = ("working", "waiting", "state_unreadable")
 
 
 def ptrace(request, pid, data):
@@ -84,34 +84,33 @@ def swap_the_folder(tool):
     shutil.rmtree(f"{os.path.dirname(tool)}.old")
 
 
+def sight(event):
+    """Returns the kind of what a line saw, and its detail if it has one."""
+    saw = event["saw"]
+    return (saw, None) if isinstance(saw, str) else next(iter(saw.items()))
+
+
 class Recording:
     def __init__(self, process):
         self.process = process
         self.lines = [process.stdout.readline()]
 
-    def wait_for(self, worker, sight, times=1):
+    def wait_for(self, worker, *kinds, times=1):
+        """Reads on until that many of its lines are of those kinds. Returns the last as `sight` does."""
         while times > 0:
             self.lines.append(self.process.stdout.readline())
             event = json.loads(self.lines[-1])
-            [kind] = [event["saw"]] if isinstance(event["saw"], str) else event["saw"]
-            times -= event["pid"] == worker.pid and kind == sight
+            kind, detail = sight(event)
+            times -= event["pid"] == worker.pid and kind in kinds
+        return kind, detail
 
-    def first_reading(self, worker):
-        """Returns "sampled", or why the first reading of its state failed."""
-        while True:
-            self.lines.append(self.process.stdout.readline())
-            event = json.loads(self.lines[-1])
-            if event["pid"] != worker.pid:
-                continue
-            if event["saw"] == "working" or "waiting" in event["saw"]:
-                return "sampled"
-            if "state_unreadable" in event["saw"]:
-                return event["saw"]["state_unreadable"]
+    def wait_for_warning(self, text):
+        """The warning of a name that matches nothing also shows that the searcher has started."""
+        assert any(text in line for line in self.process.stderr)
 
     def joinings(self):
         events = [json.loads(line) for line in "".join(self.lines).splitlines()[1:]]
-        sights = [(event["pid"], event["saw"]) for event in events if isinstance(event["saw"], dict)]
-        return [(pid, saw["joined"]) for pid, saw in sights if "joined" in saw]
+        return [(event["pid"], sight(event)[1]) for event in events if sight(event)[0] == "joined"]
 
     def report(self, *options):
         self.process.send_signal(signal.SIGINT)
@@ -132,17 +131,16 @@ class Office(unittest.TestCase):
         self.addCleanup(process.kill)
         return process
 
-    def worker(self, name, *paths):
-        process = self.start(sys.executable, WORKER, name, *paths)
+    def worker(self, name, *held):
+        """Starts worker.py, which holds those files, and which `stall` can stall."""
+        process = self.start(sys.executable, WORKER, name, *held)
         self.assertEqual(process.stdout.readline(), "ready\n")
         return process
 
-    def record(self, *workers):
-        return Recording(self.start(PROGRAM, "record", "--every=200ms", *(w.pid for w in workers)))
-
-    def record_names(self, names, *arguments):
-        options = [f"--name={name}" for name in names]
-        return Recording(self.start(PROGRAM, "record", *options, *arguments))
+    def record(self, *options, given=(), names=(), tool=(PROGRAM,)):
+        """Starts to record the given processes, and any with those names."""
+        watched = [process.pid for process in given] + [f"--name={name}" for name in names]
+        return Recording(self.start(*tool, "record", *options, *watched))
 
     def named(self, name, code="input()"):
         """Runs the code in a process of that name, which can call rename."""
@@ -169,7 +167,7 @@ class Office(unittest.TestCase):
         payroll = self.worker("payroll", "aid files/pay\udcff/b.db", "log/payroll")
         mail = self.worker("mail", "spool/c", "log/mail")
         unseen = self.worker("unseen", "aid files/d")
-        recording = self.record(unseen, payroll, intake, mail)
+        recording = self.record("--every=200ms", given=[unseen, payroll, intake, mail])
         recording.wait_for(mail, "same_files")
 
         stuck = samplers_of(unseen)
@@ -196,7 +194,7 @@ class Office(unittest.TestCase):
 
     def test_a_time_that_the_report_prints_can_be_given_back_to_it(self):
         intake = self.worker("intake", "aid/a.db")
-        recording = self.record(intake)
+        recording = self.record("--every=200ms", given=[intake])
         recording.wait_for(intake, "working")
         self.stall(intake)
         recording.wait_for(intake, "waiting", times=6)
@@ -210,9 +208,8 @@ class Office(unittest.TestCase):
         """Runs the code in a process of its own, and returns what's recorded of its open paths."""
         holder = self.start(sys.executable, "-c", f"import os\n{code}\nprint(flush=True)\ninput()")
         self.assertEqual(holder.stdout.readline(), "\n")
-        recording = self.record(holder)
-        recording.wait_for(holder, "files")
-        listing = json.loads(recording.lines[-1])["saw"]["files"]
+        recording = self.record("--every=200ms", given=[holder])
+        _, listing = recording.wait_for(holder, "files")
         mounts = {mount["id"]: mount for mount in listing["mounts"]}
         return [{**each, "mount": mounts[each["mount"]]} for each in listing["paths"]]
 
@@ -250,19 +247,8 @@ class Office(unittest.TestCase):
 
     def test_a_message_queue_or_secret_memory_isnt_a_location(self):
         # Where Linux allows neither, it only holds its working folder.
-        queue = f"/{unique('jobs')}".encode()
-        holder = self.named("holder", textwrap.dedent(f"""
-            import ctypes
-            libc = ctypes.CDLL(None)
-            libc.mq_open({queue}, os.O_CREAT | os.O_RDWR, 0o600, None)
-            libc.mq_unlink({queue})
-            libc.syscall({SYS_MEMFD_SECRET}, 0)
-            print(flush=True)
-            open_pipe = (os.POSIX_SPAWN_OPEN, 0, input(), os.O_RDONLY, 0)
-            os.posix_spawn("/bin/true", ["true"], {{}}, file_actions=[open_pipe])
-        """))
-        self.assertEqual(holder.stdout.readline(), "\n")
-        recording = self.record(holder)
+        holder = self.worker("holder", "--queue")
+        recording = self.record("--every=200ms", given=[holder])
         self.stall(holder)
         recording.wait_for(holder, "waiting", times=6)
 
@@ -306,7 +292,7 @@ class Office(unittest.TestCase):
 
     def test_goes_on_under_nohup(self):
         mail = self.worker("mail", "spool/c")
-        recording = Recording(self.start("nohup", PROGRAM, "record", mail.pid))
+        recording = self.record(given=[mail], tool=["nohup", PROGRAM])
         recording.wait_for(mail, "working")
         recording.process.send_signal(signal.SIGHUP)
         recording.wait_for(mail, "working", times=10)
@@ -315,7 +301,7 @@ class Office(unittest.TestCase):
         archive = self.worker("archive", *(f"aid/{number}/x" for number in range(3000)))
         intake = self.worker("intake", "aid/a.db")
         idle = [self.start("sleep", 60) for _ in range(100)]
-        recording = self.record(archive, intake, *idle)
+        recording = self.record("--every=200ms", given=[archive, intake, *idle])
         recording.wait_for(idle[-1], "same_files", times=2)
         self.stall(archive)
         self.stall(intake)
@@ -355,7 +341,7 @@ class Office(unittest.TestCase):
         name = unique("again")
         subprocess.run(["cc", "-pthread", "-o", name, WORKER.with_name("exec_again.c")], check=True)
         processes = [self.start(f"./{name}") for _ in range(4)]
-        recording = self.record_names([name], "--every=1ms", "--for=30s", *(each.pid for each in processes[:2]))
+        recording = self.record("--every=1ms", "--for=30s", given=processes[:2], names=[name])
 
         sampled, killed, exited = set(), set(), set()
         while len(exited) < len(processes):
@@ -380,7 +366,7 @@ class Office(unittest.TestCase):
         mail = self.worker("mail", "spool/c")
         old_payroll = self.worker(unique("payroll"), "aid/b.db")
         names = [unique("payroll"), unique("backup")]
-        recording = self.record_names(names, "--every=200ms", intake.pid, mail.pid)
+        recording = self.record("--every=200ms", given=[intake, mail], names=names)
         self.assertEqual(json.loads(recording.lines[0])["names"], names)
         warning = recording.process.stderr.readline()
         self.assertEqual(warning, f"stalls: no running process is named {names[1]} yet\n")
@@ -413,7 +399,7 @@ class Office(unittest.TestCase):
         expected = [(fickle.pid, web), (self.named(long).pid, long), (self.named(odd).pid, escaped)]
 
         own = [Path(PROGRAM).name, "exe"]
-        recording = self.record_names([web, long, long + "s", odd, *own], given.pid, "--files-every=20ms")
+        recording = self.record("--files-every=20ms", given=[given], names=[web, long, long + "s", odd, *own])
         for _ in range(3):
             recording.wait_for(fickle, "name")
             recording.wait_for(fickle, "same_files", times=10)
@@ -427,7 +413,7 @@ class Office(unittest.TestCase):
 
     def test_a_search_that_is_stuck_holds_up_neither_the_sampling_nor_the_report(self):
         web = self.worker(unique("web"), "aid/a")
-        recording = self.record_names([unique("web")])
+        recording = self.record(names=[unique("web")])
         recording.wait_for(web, "working")
         [searcher] = set(children_of(recording.process)) & set(processes_with("cmdline", "\0search\0"))
 
@@ -479,23 +465,16 @@ class Office(unittest.TestCase):
         self.assertNotIn("its sampler", run("watch", "--name", name, "--for=100ms").stderr)
 
         for last in (crowd[0], crowd[-1]):
-            recording = self.record_names([name], "--every=1s", "--files-every=1h")
+            recording = self.record("--every=1s", "--files-every=1h", names=[name])
             recording.wait_for(last, "working")
             report = recording.report()
             self.assertEqual(recording.process.stderr.read(), "")
         self.assertRegex(report, "^Watched 150 programs")
 
-    def record_from(self, tool, *names):
-        """Returns once the searcher has started. Nothing may have the last name yet."""
-        options = [f"--name={name}" for name in names]
-        recording = Recording(self.start(tool, "record", "--files-every=50ms", *options))
-        for line in recording.process.stderr:
-            if names[-1] in line:
-                return recording
-
     def check_a_job_is_sampled(self, recording, name):
         job = self.worker(name, "aid/a.db")
-        self.assertEqual(recording.first_reading(job), "sampled")
+        kind, detail = recording.wait_for(job, *READINGS_OF_STATE)
+        self.assertNotEqual(kind, "state_unreadable", detail)
         self.stall(job)
         recording.wait_for(job, "waiting", times=8)
         report = recording.report("--min-victims=1")
@@ -506,9 +485,11 @@ class Office(unittest.TestCase):
 
     def test_a_job_that_starts_after_an_upgrade_is_sampled(self):
         tool = install("upgraded/stalls")
-        recording = self.record_from(tool, unique("latejob"))
+        job = unique("latejob")
+        recording = self.record("--files-every=50ms", names=[job], tool=[tool])
+        recording.wait_for_warning(job)
         move_a_copy_over(tool)
-        self.check_a_job_is_sampled(recording, unique("latejob"))
+        self.check_a_job_is_sampled(recording, job)
 
     def test_however_the_tool_is_replaced_or_moved_just_the_job_joins_and_is_sampled(self):
         for change in (move_a_copy_over, rename_and_copy, remove_and_install, swap_the_folder, move_the_folder):
@@ -517,7 +498,8 @@ class Office(unittest.TestCase):
                 own, job = f"{unique('tool')} (deleted)", unique(change.__name__[:2] + change.__name__[-4:])
                 tool = install(f"{change.__name__} \udcff/{own}")
                 os.symlink(tool, change.__name__)
-                recording = self.record_from(f"./{change.__name__}", own, job)
+                recording = self.record("--files-every=50ms", names=[own, job], tool=[f"./{change.__name__}"])
+                recording.wait_for_warning(job)
                 change(tool)
                 self.check_a_job_is_sampled(recording, job)
                 self.assertEqual([name for _, name in recording.joinings()], [job])
@@ -527,7 +509,8 @@ class Office(unittest.TestCase):
         for number, leftover in enumerate([None, "", "#!/bin/sh\necho hello\n"]):
             with self.subTest(leftover):
                 tool = install(f"removed{number}/stalls")
-                recording = self.record_from(tool, early, late)
+                recording = self.record("--files-every=50ms", names=[early, late], tool=[tool])
+                recording.wait_for_warning(late)
                 watched = self.named(early)
                 recording.wait_for(watched, "same_files", times=2)
                 os.remove(tool)
@@ -536,7 +519,9 @@ class Office(unittest.TestCase):
                     os.chmod(tool, 0o755)
 
                 job = self.named(late)
-                self.assertRegex(recording.first_reading(job), "^its sampler ")
+                kind, detail = recording.wait_for(job, *READINGS_OF_STATE)
+                self.assertEqual(kind, "state_unreadable")
+                self.assertRegex(detail, "^its sampler ")
                 recording.wait_for(watched, "working", times=3)
                 self.assertRegex(recording.report(), rf"\({job.pid}\) .*couldn't read its state")
                 self.assertIn(f"process {job.pid}: couldn't read its state", recording.process.stderr.read())
