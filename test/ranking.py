@@ -4,8 +4,9 @@ import os
 import re
 import signal
 import unittest
+from pathlib import Path
 
-from office import Office, samplers_of
+from office import PROGRAM, Office, samplers_of
 
 
 class Ranking(Office):
@@ -38,6 +39,14 @@ class Ranking(Office):
         self.assertRegex(report, rf"apart\n.*\n +2 of 2 +1 of 1  folder {here}/log \(")
         self.assertRegex(report, r"\n  first +\+0.00s  intake .*\n  followed .* payroll ")
         self.assertIn(f"kept working: mail ({mail.pid})\n  couldn't tell: unseen", report)
+
+    def test_the_readmes_first_example_ends_in_a_ranking(self):
+        example = Path(__file__).resolve().parent.parent / "example" / "freeze.py"
+        shell = self.start("sh", "-c", '"$0" watch $(python3 "$1")', PROGRAM, example)
+        report, errors = shell.communicate()
+        self.assertEqual((shell.returncode, errors), (0, ""))
+        self.assertRegex(report, r"location\n +100% +1 of 1 +2 of 2 +0 of 1  folder \S*/aid \(")
+        self.assertRegex(report, r"\n  first +\+0.00s  intake .*\n  followed .* payroll ")
 
     def test_a_time_that_the_report_prints_can_be_given_back_to_it(self):
         intake = self.worker("intake", "aid/a.db")
