@@ -20,7 +20,7 @@
 These are the ones that neither SPEC.md nor README.md gives.
 
 ### Stalls and health
-- A stall is one thread in state D at every sample for `--min-stall` or longer, whatever it's waiting for, and runs from the first such sample to the last. One program stalling alone isn't an episode, unless `--min-victims 1` says so. Stalls that only touch don't overlap, and victims that stall less than two periods apart may both be "maybe first".
+- A stall is one thread in state D at every sample for `--min-stall` or longer, whatever it's waiting for, and runs from the first such sample to the last. Stalls that only touch don't overlap, and victims that stall less than two periods apart may both be "maybe first".
 - Samples up to 3.5 periods apart count as unbroken, for stalls, roles and the time that a program was sampled. A listing of files stands until the next, or for 3.5 of its own periods.
 - Threads take turns at a sample if each that waits is in neither the sample before nor the one after, there's no gap on either side, and another waits next. That work is dated from when the reading was due.
 - In judging whether a program kept working, only time inside the episode is measured, though the sightings on either side of it may be outside. Waiting, unsampled time and the time before it joined all count alike as not working, and a lone sighting of work doesn't break a stretch of that.
@@ -34,7 +34,7 @@ These are the ones that neither SPEC.md nor README.md gives.
 
 ### The ranking
 - A victim is judged by what it held from its first stall in the episode to its last, and is compared if a listing stood at any time in that span. A healthy program is judged by what it held at any time in the episode, and is only compared if listings stood for most of it.
-- Within one episode, a device number is one file system, and its servers are those of the mounts that the compared programs held, victims or healthy. Episodes that no server links get separate rows for the file system and its folders, but scores and totals are out of all the episodes. NFS means the kinds `nfs` and `nfs4`. An unlisted mount has no server, and isn't split.
+- Within one episode, a device number is one file system, and its servers are those of the mounts that the compared programs held in the spans that they're judged by, victims or healthy. Episodes that no server links get separate rows for the file system and its folders, but scores and totals are out of all the episodes. NFS means the kinds `nfs` and `nfs4`. An unlisted mount has no server, and isn't split.
 - "Held equally" is judged one episode at a time, as the same share of the victims and of the healthy programs.
 - A location that no victim held isn't listed, and nor is a folder with the same counts as one inside it. Among equal scores, the location that more victims held comes first, and then the deeper one.
 - A mount may name a row if a victim held it in the span that it's judged by, even if only between two of its stalls. Of those that show the location, the widest is chosen, then the lowest number, and then the one that the recording describes first. If none shows all of it, the widest of them all says whether it's on NFS, and on which server. Only a mount whose root is `/` shows all of a file system.

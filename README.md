@@ -1,68 +1,82 @@
 # stalls
 
-Programs on a server freeze together for a few seconds, and then recover. `stalls` samples them for
-uninterruptible waits, groups the overlapping stalls into episodes, and ranks the folders and file
-systems that the victims held and the healthy programs didn't. It's for Linux.
+Sometimes several programs on a Linux server freeze together for a few seconds, and then recover.
+`stalls` finds the folder or file system that's most likely to blame. It samples the programs for
+uninterruptible waits, notes which files they have open, and ranks the locations that the frozen
+programs held and the others didn't. It never opens a suspect file itself, since that could freeze it too.
 
-## Running it
+## Trying it
 
-Build it with `stet release -o out/stalls`, which needs a C compiler. Keep all of out/ together, on a
-disk that you don't suspect. To see the files of other users' programs, run it as root.
+You need `stet`, a C compiler and, for this example, Python 3. Run these from the top of the checkout:
 
-Give it the processes that freeze, **and some that don't**, since it works by comparing them:
+    stet release -o out/stalls
+    out/stalls watch $(python3 example/freeze.py)
+
+The example starts three small programs, and prints their process numbers. Two of them have files in a
+folder named `aid`, and stall one after the other. After about four seconds they all exit, and you get a
+report that begins like this, with your own machine's names and numbers:
+
+    Watched 3 programs for 4.12s from 2027-01-09T11:39:59.694Z, and found 1 episode.
+
+    Locations that separate the victims from the healthy programs
+      score  episodes  victims  healthy  location
+       100%    1 of 1   2 of 2   0 of 1  folder /tmp/office-x/aid (ext4 /dev/sda1, mount 21)
+
+## Using it on a server
+
+Keep all of out/ together, on a disk that you don't suspect. To see the files of other users' programs,
+run it as root. Give it the processes that freeze, **and some busy ones that don't**, since it works by
+comparing them. In the commands below, put your own programs' names in place of `intake` and the rest.
 
     out/stalls watch $(pgrep 'intake|payroll|mail') --for 10s
 
-Without `--for`, it goes on until Ctrl-C. To keep a recording, and report on it later:
+Without `--for`, it goes on until you press Ctrl-C. You can also keep a recording, which is lines of
+JSON, and report on it later. Don't send it to a suspect disk either.
 
     out/stalls record $(pgrep 'intake|payroll|mail') --for 10s > /dev/shm/stalls.jsonl
     out/stalls report --min-stall 1s < /dev/shm/stalls.jsonl
 
-Don't send a recording to a suspect disk either. It's lines of JSON, about 2 MB for each program and
-hour, and more if the program's files keep changing. `--help` after a command lists its options.
+Put `--help` after a command to list its options.
 
-### Overnight
+### Watching overnight
 
 A process number is no use once its program restarts, or for a job that has yet to start. Give names
-instead, or as well:
+instead, or as well. This recording goes to memory, so first read about its size under [Limits](#limits).
 
     out/stalls record --name intake --name payroll --name backup --name mail --for 12h > /dev/shm/night.jsonl
     out/stalls report < /dev/shm/night.jsonl
 
 It searches at the start and every `--files-every`. Each process that has one of the names **joins**,
-and is watched until it exits. The name is the one in `ps -e`, of which only the first 15 bytes count.
-A name that matches nothing at the start gets a warning, in case it's misspelled, and is still looked
-for. With a name, sampling goes on until `--for` or Ctrl-C, even while there's nobody to watch.
-
-- **A process that lives for less than `--files-every` may be missed.**
-- **A child has its parent's name until it takes another,** so it joins too, as a program of its own. An
-  idle one that has inherited its parent's files counts as healthy, and can clear a guilty location.
-- **Nobody new joins while a search is blocked,** as it may be by a match that has stalled in the
-  middle of an exec. Those already watched are still sampled.
-- **Don't give `--name exe` to two runs at once.** That's the samplers' name, and a run only leaves out
-  its own, so each would go on starting samplers for the other's. After an upgrade, that goes for the
-  name of the tool's file too.
+and is watched until it exits. The name is the one in `ps -e`, and only the first 15 bytes of that and of
+yours count. A name that matches nothing at the start gets a warning at once, in case it's misspelled,
+and is still looked for. With a name, sampling goes on until `--for` or Ctrl-C, even while there's nobody
+to watch.
 
 You can put a new release in the tool's place during a run. Those that join afterwards are sampled by the
-new release, with the run's rights, so keep the tool where others can't write. One that joins just as
-the tool is being replaced, or while it's missing, may get warnings and no samples.
+new release, with the run's rights, so keep the tool where others can't write.
+
+### Reporting on part of a recording
 
 A share that froze all night can bury the trouble that you care about. To report on part of the night,
-give `report` a `--from`, a `--to` or both:
+give `report` a `--from`, a `--to` or both. One that you leave out sets no limit.
 
     out/stalls report --from 2027-01-09T02:10:00Z --to 2027-01-09T02:15:00Z < /dev/shm/night.jsonl
 
 Write a time as the report prints it. The milliseconds may be left off, and an offset such as `+01:00`
 may replace the `Z`. The report then covers the stalls that were under way between the two times, at
-their full length. One that ends at `--from`, or begins at `--to`, is outside. The episodes, the
-locations, and `episodes` and `led` under "Names" come from the covered stalls alone, and the second
-line says how many were left out. The rest still describes the whole recording.
+their full length. One that ends at `--from`, or begins at `--to`, is outside. But an episode is never cut
+in two, so a stall outside the chosen time is still covered if it overlaps one that is, since it may be
+the one that came first.
 
-- **An episode is never cut in two.** A stall outside the chosen time is still covered if it overlaps
-  one that is, since it may be the one that came first. So a program that's stalled for good brings in
-  every freeze that it overlaps.
+The episodes with their numbers and count, the locations, and `episodes` and `led` under "Names" come from
+the covered stalls alone, and the second line says how many were left out. The rest still describes the
+whole recording.
 
 ## Reading the report
+
+A **stall** is an uninterruptible wait that lasts for `--min-stall` or longer. Stalls that overlap make an
+**episode**, and the programs that stalled in it are its **victims**. One program stalling alone isn't
+reported as an episode, unless you give `--min-victims 1`. A program that kept working is **healthy**.
 
     Locations that separate the victims from the healthy programs
       score  episodes  victims  healthy  location
@@ -80,51 +94,87 @@ line says how many were left out. The rest still describes the whole recording.
       couldn't tell: mail (4)
 
 - In one episode, a location's **score** is the share of the victims that held it, less the share of
-  the healthy programs that did, and at least 0. Episodes are weighted by their victims times their
-  healthy programs. So 100% means that every victim held it, and no healthy program.
-- **episodes** says how many it separated. The two counts beside that cover just those episodes.
+  the healthy programs that did, and at least 0. It separates them if that's above 0. Episodes are
+  weighted by their victims times their healthy programs. So 100% means that every victim held it, and no
+  healthy program did.
+- The **episodes** column says how many it separated. The two counts beside that cover just those episodes.
 - A **location** is named by a mount that a victim held, in an episode in which a victim held the location.
   One on NFS that none of those mounts shows all of is named as it is on the server, as in
   `folder depot:/export (nfs4, device 0:52)` or `file system on depot (nfs4, device 0:52)`.
-- **maybe first** marks victims that the samples can't put in order. A shorter `--every` may help.
-- **couldn't tell** names programs that weren't seen to stall or to keep working. They count on neither side.
-  A program **kept working** if it worked for most of the episode, and the rest is shorter than
+- An automounter may give one share the device number that another has just had. So episodes are only
+  added up in one row if their programs held that device from a **server** in common, directly or through
+  other episodes. A server is an NFS source up to `:/`, or the whole of any other source.
+- Victims that the samples can't put in order are marked **maybe first**. A shorter `--every` may help.
+- A program **kept working** if it worked for most of the episode, and the rest is shorter than
   `--min-stall`, or is under a tenth of the episode with no unbroken stretch as long as `--min-stall`.
-  The time between two sightings of work only counts if it's at most `--min-stall` or 1.5 times `--every`,
+  The time between two sightings of work counts just if it's at most `--min-stall` or 1.5 times `--every`,
   whichever is longer, and at most 3.5 times `--every`.
-- **Names**, with `--name`, has a row for each. `joined` counts the processes that joined under it,
-  `episodes` those in which any of them was a victim, and `led` those in which every victim that didn't
-  follow was one of them.
-- **Programs** only lists one that joined if it stalled, went unsampled or had a failed reading.
+- Programs that weren't seen to stall or to keep working are under **couldn't tell**. They count on
+  neither side.
+- With `--name`, the **Names** table has a row for each. `joined` counts the processes that joined under
+  it, `episodes` those in which any of them was a victim, and `led` those in which every victim that
+  didn't follow was one of them.
+- The **Programs** table only lists one that joined if it stalled, went unsampled or had a failed reading.
   `payroll (7#2)` is the second watched process to have the number 7.
 
-It only sees open files, open folders and working folders. It misses a file that's only mapped into
-memory, a raw device, and a path that a program is stuck trying to open. Beware of these too:
+## Limits
 
-- **A program that's stalled for good joins all the freezes that it overlaps into one episode.** So does
-  one that's waiting at every sample though it makes progress, as a backup may. Leave it out of the list.
-- **An idle or stopped program counts as healthy.** It isn't using what it holds, so it can clear a
-  guilty location. Compare with programs that are busy.
-- **A folder that's opened without O_DIRECTORY counts as a file,** so the folder above it is blamed.
-- **A file directly at the top of a share is missed after `umount -l`,** unless an earlier listing, of any
-  program, described a mount with that number. It looks just like a message queue, which isn't storage.
-  Deeper paths and open folders still count, as on an "unlisted mount".
+### What it can miss or misplace
 
-An automounter may give one share the device number that another has just had. So episodes are only
-added up in one row if their programs held that device from a server in common, directly or through
-other episodes. A server is an NFS source up to `:/`, or the whole of any other source. This has limits:
+- It only sees open files, open folders and working folders. It misses a file that's only mapped into
+  memory, a raw device, and a path that a program is stuck trying to open.
+- A thread's own working folder isn't seen.
+- A working folder whose real name ends in " (deleted)" is taken for the one without that ending.
+- A folder that's opened without O_DIRECTORY counts as a file, so the folder above it is blamed.
+- A file directly at the top of a share is missed after `umount -l`, unless an earlier listing of any
+  program's files described a mount with that number. It looks just like a message queue, which isn't
+  storage. Deeper paths and open folders still count, as on an "unlisted mount".
 
+### What can mislead the report
+
+- A program that's stalled for good joins all the freezes that it overlaps into one episode, and `--from`
+  and `--to` then bring in all of them. So does one that's waiting at every sample though it makes
+  progress, as a backup may. Leave such a program out.
+- An idle or stopped program counts as healthy. It isn't using what it holds, so it can clear a guilty
+  location. Compare with programs that are busy.
+- A job that starts during a freeze and stalls at once makes the real leader "maybe first".
 - One share with two names may be split into two sets of rows, if no episode has both names.
 - Two shares that had one device number are added up if they have one server name, or meet in one episode.
-- **Two local disks that had one device and source in turn are added up,** as two USB disks that were each
+- Two local disks that had one device and source in turn are added up, as two USB disks that were each
   /dev/sdb1 are. A row that victims held on both, such as the file system's, is named after just one.
+- If `record`'s first line is held up, as by a full pipe, every time in the report is early by that long.
+- A recording that's cut at the end of a line gets no warning.
+
+### Watching by name
+
+- A process that lives for less than `--files-every` may be missed.
+- A child has its parent's name until it takes another, so it joins too, as a program of its own. An idle
+  one that has inherited its parent's files counts as healthy, and can clear a guilty location.
+- Nobody new joins while a search is blocked, as it may be by a match that has stalled in the middle of
+  an exec. Those already watched are still sampled.
+- A process that joins just as the tool is being replaced, or while it's missing, may get warnings and no
+  samples.
+- Don't give `--name exe` to two runs at once. That's the name of the processes that do the sampling, and
+  a run only leaves out its own, so each would go on starting more for the other's. After an upgrade,
+  that goes for the name of the tool's file too.
+
+### Size
+
+- A recording takes about 2 MB for each program and hour, and more if the program's files keep changing.
+  A program with 1,000 open files, and one that keeps changing, records about 550 MB an hour. The
+  overnight example sends that to memory, since that's what /dev/shm is.
+- With a hard limit of 1,024 open files, only about 250 programs are sampled. It warns of the others, and
+  exits with 0.
+- Thousands of held folders over thousands of episodes can take gigabytes of memory to report on.
 
 ## What's proved, and what's only tested
 
 A sample is one look at a program's threads, and a listing is one look at its open files. A program is
 "seen working" if no thread is in an uninterruptible wait, or if its threads take turns at short ones.
+Each program has two sampler processes of its own, and one more process, the searcher, looks for names.
 
-Proved, for any samples and listings that are accepted, whether watched or read from a recording:
+The following is proved for any samples and listings that are accepted, whether they're watched or read
+from a recording.
 
 - **Stalls and episodes.** Every wait that the samples show lasting `--min-stall` is inside an episode
   that names its program as a victim, though `--min-victims`, `--from` or `--to` may leave that out of the
@@ -140,7 +190,7 @@ Proved, for any samples and listings that are accepted, whether watched or read 
 - **Health.** A program that "kept working" isn't a victim, and was seen working for most of the episode.
   What's left over is less than `--min-stall` or under a tenth of the episode, and no unbroken stretch of
   it is as long as `--min-stall`. The time between two sightings only counts within the limit that's
-  given under "couldn't tell" above. That every program which was seen well enough is counted is only
+  given for "kept working" above. That every program which was seen well enough is counted is only
   tested.
 - **Joining.** No program has a sample or a listing from before it joined, and none "kept working" or is
   under "couldn't tell" in an episode that had ended by then.
@@ -158,10 +208,10 @@ Proved, for any samples and listings that are accepted, whether watched or read 
   outranks one that separates victims from healthy programs in any. The size of a score is only tested,
   and so the order among the locations that separate is too.
 
-Also proved, whatever /proc gives: a reading of a process's state only says that it has exited if Linux says
-that no process has its number, one that started at another time has it, or a dead main thread is all
-that's left. That an exec never looks like one of those, that a real exit is noticed, and that no exit is
-recorded on other grounds but the number's joining again, are only tested.
+It's also proved that, whatever /proc gives, a reading of a process's state only says that it has exited if
+Linux says that no process has its number, one that started at another time has it, or a dead main thread
+is all that's left. It's only tested that an exec never looks like one of those, that a real exit is
+noticed, and that no exit is recorded on other grounds but the number's joining again.
 
 The proofs don't rule out a crash, and they stop short in three places, which are only tested:
 
@@ -176,16 +226,26 @@ The proofs don't rule out a crash, and they stop short in three places, which ar
   location, and the table of names. The ranking's rows, their order and which mounts may name them, and
   the count of stalls that are left out, are compared with plain models. The rest is tried on examples.
 
-Checked by the compiler and at run time: the Stet code can read only /proc, and can't follow a link
-out of it. Links are read by src/links.c, which calls `readlink` and is outside those checks. The
-compiler also checks that `watch` and `record` read no file or link themselves, but for the link to the
-tool's own file, and leave that to the samplers and the searcher. That the tool starts nothing but itself,
-or the release in its place, is only tested. Where strace is installed, a test shows that a suspect file
-is never opened or looked up, and lists all that's read of a watched process.
+The compiler and the runtime check that the Stet code can read only /proc, and can't follow a link out
+of it. Links are read by src/links.c, which calls `readlink` and is outside those checks. The compiler
+also checks that `watch` and `record` read no file or link themselves, but for the link to the tool's own
+file, and leave that to the samplers and the searcher. It's only tested that the tool starts nothing but
+itself, or the release in its place. Where strace is installed, a test shows that a suspect file is never
+opened or looked up, and lists all that's read of a watched process.
 
-That a blocked reading or search holds up no other sampling, nor the report, is only tested. So is that
-short-lived workers use up no processes or files. Each program has two sampler processes of its own,
-and one more process makes the searches. test/office.py uses real uninterruptible waits, and samplers
-and a searcher that are stopped or can't be killed. No test has a really hung disk or a really reused
-number, and NFS, bind mounts and namespaces are only tried as made-up tables.
-A real chroot is tried where that's allowed.
+It's only tested that a blocked reading or search holds up neither other sampling nor the report, and that
+short-lived workers use up no processes or files. The scripts in test/ use real uninterruptible waits, and
+samplers and a searcher that are stopped or can't be killed. No test has a really hung disk or a really
+reused number, and NFS, bind mounts and namespaces are only tried as made-up tables. A real chroot is tried
+where that's allowed.
+
+## Working on it
+
+Run `stet prove --thorough` to check the proofs, and `stet test --thorough --scripts` to run all the tests.
+NOTES.md has the rules that must always hold, which comments refer to by number, and the finer rules that
+aren't given here.
+
+A module's tests are beside it in src/, and health.tests and joining.tests have those of two rules that span
+several modules. A test draws its recording with sketches.tests, takes its mounts and files from
+fake_files.tests, and runs the whole command through tool.tests. The scripts in test/ try the built tool on
+real processes, and share the helpers in test/office.py.

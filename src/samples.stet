@@ -1,4 +1,4 @@
-// What a program's samples show, as NOTES.md words it. Only claims use these.
+// What a program's samples show, as README.md and NOTES.md word it. Only claims use these.
 import ./spans { Time }
 import ./timeline { Thresholds }
 
