@@ -29,15 +29,15 @@ pub fn Namer.name(self, row: Evidence) -> Text { location_name(row.location, @mo
 // other may be a different disk with the same device and source, or have a path that no victim
 // sees.
 fn Namer.mounts_for(self, row: Evidence) -> List<Mount> {
-  var found = Map<Size, Mount>()
+  var found = Map<Size, Frozen<Candidate>>()
   for tally in row.tallies {
     if tally.victims.holding == 0 { continue }
     for candidate in @by_episode[tally.episode] {
-      _ = found.get_or_insert_by(candidate.order_described, () => candidate.mount)
+      _ = found.get_or_insert_by(candidate.order_described, () => candidate)
     }
   }
 
-  found.entry_list().sorted_by(entry => entry.key).map(entry => entry.value)
+  found.values().sorted_by(each => each.order_described).map(each => each.mount)
 }
 
 fn location_name(location: Location, mounts: [Mount]) -> Text {
