@@ -40,7 +40,7 @@ pub fn Holdings.new<T: Key + Copy + Owned>(max_age: Milliseconds) -> Holdings<T>
   Holdings { max_age }
 }
 
-pub fn Holdings.add_listing(edit self, at: Time, held: Held<T>) {
+pub inline fn Holdings.add_listing(edit self, at: Time, held: Held<T>) {
   require at > (@last_listing else -1)
   claim @listings == old @listings + [at] and @last_listing == at and @max_age == old @max_age
 

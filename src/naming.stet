@@ -85,10 +85,10 @@ fn is_all_shown(location: Location, mounts: [Mount]) -> Bool {
 // Returns the mount that shows most of the file system, among those that show the location. A tie
 // goes to the lowest number, and then to the first in the list.
 fn widest_mount(location: Location, mounts: [Mount]) -> Mount? {
-  mounts
-    .filter(mount => location.file_system == :device(mount.device))
-    .filter(
-      mount => location.folder is not some(folder) or path_within(mount.root, folder) is not none
-    )
-    .min_by(mount => (mount.root.size, mount.id))
+  mounts.filter(mount => shows(mount, location)).min_by(mount => (mount.root.size, mount.id))
+}
+
+fn shows(mount: Mount, location: Location) -> Bool {
+  location.file_system == :device(mount.device)
+    and (location.folder is not some(folder) or path_within(mount.root, folder) is not none)
 }

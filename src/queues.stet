@@ -18,7 +18,11 @@ pub fn QueueFilter.new() -> QueueFilter { QueueFilter {} }
 
 // Returns the locations that a program's next listing holds. `listing` is none if it's the same as
 // the program's last, whose doubtful files are then judged afresh.
-pub fn QueueFilter.locations(edit self, id: ProgramId, listing: read Listing?) -> Held<Location> {
+pub inline fn QueueFilter.locations(
+  edit self,
+  id: ProgramId,
+  listing: read Listing?,
+) -> Held<Location> {
   fresh = listing else return Held { items: none, extras: @shares_held_by(id) }
 
   doubtful = Set.of(fresh.paths.filter(open => is_doubtful(open, fresh)).map(open => open.mount))
@@ -35,7 +39,7 @@ fn is_doubtful(open: OpenPath, listing: Listing) -> Bool {
 }
 
 // The file systems of those of its doubtful files that have turned out not to be queues.
-fn QueueFilter.shares_held_by(self, id: ProgramId) -> List<Location> {
+inline fn QueueFilter.shares_held_by(self, id: ProgramId) -> List<Location> {
   mounts = @doubtful.get(id) else return []
   mounts.filter_map(mount => {
     if @described.has(mount) { Location { file_system: :unlisted_mount(mount) } } else { none }
